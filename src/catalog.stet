@@ -1,0 +1,117 @@
+// A catalog of parts, read from CSV. The first column names the part, and each of the others is an
+// attribute, which holds either numbers or words.
+import csv
+import unicode
+
+pub type Number = F64 where it.is_finite()
+pub type Value = missing | number(Number) | word(Text)
+
+// The text is kept so that a price of 12.50 is shown as it was written.
+pub data Cell { value: Value, text: Text }
+
+// A part has one cell for each attribute. A `column` is an index into both lists.
+pub data Part { name: Text, cells: List<Cell> }
+
+// The heading "Load (kN)" has the name "Load" and the unit "kN".
+pub data Attribute { heading: Text, name: Text, unit: Text }
+
+pub data Catalog { attributes: List<Attribute>, parts: List<Part> }
+
+// A mistake in the catalog or in what the buyer asked for, in words for the user.
+pub data BadInput { message: Text }
+
+// "NA" isn't among these, since it's a series of needle bearings.
+const missing_marks: List<Text> = ["", "-", "?", "n/a"]
+
+pub fn parse_number(text: Str) -> Number? { Number.of(try text.to_float()) }
+
+fn is_missing(text: Str) -> Bool { missing_marks.any(mark => text.equals_no_case_ascii(mark)) }
+
+fn is_word(text: Str) -> Bool { not is_missing(text) and parse_number(text) is none }
+
+fn parse_cell(text: Str, column_has_words: Bool) -> Cell {
+  value: Value = if is_missing(text) {
+    :missing
+  } else if not column_has_words and parse_number(text) is some(number) {
+    :number(number)
+  } else {
+    :word(text)
+  }
+
+  Cell { value, text }
+}
+
+fn parse_heading(heading: Str) -> Attribute {
+  if heading.strip_suffix(")") is some(open) and open.cut_last('(') is (name, some(unit)) {
+    if not name.is_blank() {
+      return Attribute { heading, name: name.trim(), unit: unit.trim() }
+    }
+  }
+
+  Attribute { heading, name: heading, unit: "" }
+}
+
+fn parse_header(header: [Text]) -> List<Attribute> {
+  if header.size < 2 {
+    fail BadInput { message: "the first line needs two or more headings, separated by commas" }
+  }
+
+  var attributes = List<Attribute>()
+  for column, cell in header[1..] {
+    heading = unicode.trim(cell)
+    if heading.is_empty() {
+      fail BadInput { message: "column {column + 2} has no heading" }
+    }
+
+    if attributes.any(earlier => earlier.heading == heading) {
+      fail BadInput { message: "two columns have the heading \"{heading}\"" }
+    }
+
+    attributes.push(parse_heading(heading))
+  }
+
+  attributes
+}
+
+// Returns the trimmed cells of each row, and leaves out rows with nothing in them.
+fn read_rows(edit reader: csv.Reader) -> List<List<Text>> {
+  var rows = List<List<Text>>()
+  while reader.next() {
+    row = reader.row.map(cell => copy unicode.trim(cell))
+    if row.all(cell => cell.is_empty()) { continue }
+    if row[0].is_empty() {
+      fail BadInput { message: "line {reader.line}: the part has no name" }
+    }
+
+    rows.push(row)
+  }
+
+  rows
+}
+
+fn parse_csv(text: Str) -> Catalog {
+  var reader = csv.named_reader(text, ',')
+  attributes = parse_header(reader.names)
+  rows = read_rows(edit reader)
+  if rows.is_empty() { fail BadInput { message: "the catalog has no parts" } }
+
+  has_words = List.filled_by(attributes.size, column => rows.any(row => is_word(row[column + 1])))
+  parts = rows.map(row => Part {
+    name: row[0],
+    cells: List.filled_by(
+      attributes.size,
+      column => parse_cell(row[column + 1], has_words[column]),
+    ),
+  })
+
+  Catalog { attributes, parts }
+}
+
+pub fn parse(text: Str) -> Catalog {
+  parse_csv(text) catch csv.ParseError(e) { fail BadInput { message: "{e}" } }
+}
+
+// Returns each part's value in one column.
+pub fn Catalog.values(self, column: Size) -> List<Value> {
+  @parts.map(part => part.cells[column].value)
+}

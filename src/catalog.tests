@@ -1,0 +1,37 @@
+fn refusal(text: Str) -> Text {
+  _ = parse(text) catch e { return e.message }
+  "accepted"
+}
+
+test "a heading is split into a name and a unit" {
+  attributes = parse("Part, Load (kN) ,Material,(x)\n6204,1,steel,2\n").attributes
+  expect attributes.map(it => (it.name, it.unit)) == [("Load", "kN"), ("Material", ""), ("(x)", "")]
+}
+
+test "a column of numbers may have gaps" {
+  stock = parse("Part,Price\na, 12.50 \nb,\nc,-\nd,?\ne,N/A\nf,-1e2\n")
+  expect stock.values(0) == [:number(12.5), :missing, :missing, :missing, :missing, :number(-100.0)]
+  expect stock.parts[0].cells[0].text == "12.50"
+}
+
+test "one word makes it a column of words" {
+  other = each("NA", "nan", "inf", "1e999", "12 kN")
+  expect parse("Part,Series\na,62\nb,{other}\nc,\n").values(0)
+    == [:word("62"), :word(other), :missing]
+}
+
+test "a spreadsheet's byte-order mark, quotes and empty rows are understood" {
+  stock = parse("\u{feff}Part,Load\r\n\"6204, sealed\",3\r\n,\r\n\r\n")
+  expect stock.parts.map(part => part.name) == ["6204, sealed"]
+}
+
+test "a damaged catalog is refused with the reason" {
+  expect refusal(each("", "Part;Load\na;1\n"))
+    == "the first line needs two or more headings, separated by commas"
+  expect refusal("Part,Load\n") == "the catalog has no parts"
+  expect refusal("Part,Load,\na,1,\n") == "column 3 has no heading"
+  expect refusal("Part,Load, Load\na,1,2\n") == "two columns have the heading \"Load\""
+  expect refusal("Part,Load\na,1\n,2\n") == "line 3: the part has no name"
+  expect refusal("Part,Load\na,1,2\n")
+    == "a row has a different number of cells than the header, on line 2"
+}

@@ -1,0 +1,36 @@
+// These tests run the real main on a simulated machine.
+import server/scenarios { CommandResult, run_command, write_file }
+
+const bearings = """
+  Part,Load (kN),Material,Price
+  light,10,steel,5
+  heavy,30,steel,20
+  dear,30,steel,25
+  glass,20,ceramic,90
+  unpriced,25,steel,
+  toy,1,plastic,200
+  """
+
+fn with_tool(scene: fn()) {
+  scenarios.run(main, autostart: false, files: [("in.csv", bearings)], scene)
+}
+
+fn refused(message: Str) -> CommandResult {
+  CommandResult { exit_code: 2, stderr: "axes: {message}\n" }
+}
+
+test "the catalog comes from a file or from standard input" with scenarios {
+  with_tool(() => {
+    expect run_command("in.csv") == CommandResult { stdout: "6 parts, 3 attributes\n" }
+    expect run_command("", input: bearings) == run_command("in.csv")
+  })
+}
+
+test "a catalog that can't be read is refused" with scenarios {
+  with_tool(() => {
+    write_file("latin1.csv", [u8(0xe9)])
+    expect run_command("x") == refused("\"x\": no such file or folder")
+    expect run_command("latin1.csv") == refused("the catalog isn't UTF-8 text")
+    expect run_command("", input: "Part,Load\n") == refused("the catalog has no parts")
+  })
+}

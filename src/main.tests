@@ -1,5 +1,6 @@
 // These tests run the real main on a simulated machine.
-import server/scenarios { CommandResult, run_command, write_file }
+import server/scenarios { CommandResult, read_file, run_command, write_file }
+import ./picture { lines, texts }
 
 const bearings = """
   Part,Load (kN),Material,Price
@@ -21,7 +22,7 @@ fn refused(message: Str) -> CommandResult {
 
 test "the catalog comes from a file or from standard input" with scenarios {
   with_tool(() => {
-    expect run_command("in.csv") == CommandResult { stdout: "6 parts, 3 attributes\n" }
+    expect lines(run_command("in.csv").stdout).size == 6
     expect run_command("", input: bearings) == run_command("in.csv")
   })
 }
@@ -32,5 +33,19 @@ test "a catalog that can't be read is refused" with scenarios {
     expect run_command("x") == refused("\"x\": no such file or folder")
     expect run_command("latin1.csv") == refused("the catalog isn't UTF-8 text")
     expect run_command("", input: "Part,Load\n") == refused("the catalog has no parts")
+  })
+}
+
+test "the chart can be saved, but not over the catalog" with scenarios {
+  with_tool(() => {
+    expect run_command("in.csv --title Bearings -o out.svg") == CommandResult {}
+    expect read_file("out.svg") == run_command("in.csv --title Bearings").stdout
+    expect texts(read_file("out.svg") else "", "title") == ["Bearings"]
+    expect run_command("in.csv -o ./in.csv") == refused("--out would overwrite the catalog")
+    expect read_file("in.csv") == bearings
+    expect run_command("in.csv -o nowhere/out.svg") == CommandResult {
+      exit_code: 1,
+      stderr: "axes: the chart wasn't written: \"nowhere/out.svg\": no such file or folder\n",
+    }
   })
 }

@@ -20,7 +20,7 @@ expect_text() {
 
 printf 'Part,Load,Price\na,1,2\nb,2,1\n' > in.csv
 expect_exit 0 "$PROGRAM" in.csv
-expect_text out '2 parts'
+expect_text out '</svg>'
 
 expect_exit 2 "$PROGRAM" missing
 expect_text err 'no such file or folder'

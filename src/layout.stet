@@ -1,0 +1,35 @@
+// Measurements of the picture, in pixels from its top left corner.
+import unicode
+import ./scale
+
+pub type Pixels = Decimal(3)
+
+pub const margin = 40
+pub const min_width = 1200
+pub const axis_top = 190
+pub const axis_foot = axis_top + scale.top / 1000
+pub const chart_bottom = axis_foot - scale.missing_height / 1000 + 20
+
+// Lines run on for this far past the outer axes, so that they show even if there's only one axis.
+pub const overhang = 12
+
+const first_axis_x = 130
+const min_axis_gap = 160
+const room_on_right = 240
+
+// A generous guess, since the viewer picks the font.
+pub const character_width = 7
+
+pub fn text_width(text: Str) -> Int { unicode.display_width(text) * character_width }
+
+pub fn y_at(height: Int) -> Pixels { Pixels(axis_foot) - Pixels.units(height) }
+
+pub fn axis_x(position: Size, axis_count: Size) -> Int {
+  room = min_width - first_axis_x - room_on_right
+  if axis_count == 1 { return first_axis_x + room / 2 }
+  first_axis_x + position * max(min_axis_gap, room / (axis_count - 1))
+}
+
+pub fn chart_width(axis_count: Size) -> Int {
+  max(min_width, axis_x(axis_count - 1, axis_count) + room_on_right)
+}

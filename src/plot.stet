@@ -1,0 +1,27 @@
+// The geometry of a chart: its axes from left to right, and where every line meets them.
+import ./arrangement { Axis, Heights }
+import ./catalog { Catalog }
+import ./scale { Scale }
+
+// `scales` and `columns` are in the catalog's order.
+pub data Plot { scales: List<Scale>, columns: List<Heights>, axes: List<Axis> }
+
+fn measure(stock: Catalog, column: Size, column_scale: Scale) -> Heights {
+  values = stock.values(column)
+  Heights {
+    upright: values.map(value => column_scale.height(value, flipped: false)),
+    flipped: values.map(value => column_scale.height(value, flipped: true)),
+  }
+}
+
+pub fn Plot.new(stock: Catalog) -> Plot {
+  count = stock.attributes.size
+  scales = List.filled_by(count, column => scale.fit(stock.values(column)))
+  columns = List.filled_by(count, column => measure(stock, column, scales[column]))
+  Plot { scales, columns, axes: arrangement.original(count) }
+}
+
+// Returns the height of every part's line on the axis at this position from the left.
+pub fn Plot.heights(self, position: Size) -> [Int] {
+  arrangement.heights_on(@columns, @axes[position])
+}

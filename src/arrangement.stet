@@ -1,4 +1,4 @@
-// The order and direction of the axes.
+// The order and direction of the axes, and how often the lines between them cross.
 
 // A flipped axis has its lowest value at the top.
 pub data Axis { column: Size, flipped: Bool = false }
@@ -16,4 +16,77 @@ pub fn original(column_count: Size) -> List<Axis> {
   claim every i, axis in result { axis.column == i and not axis.flipped }
 
   List.filled_by(column_count, column => Axis { column })
+}
+
+// Two lines cross if one is above the other on the left, and below it on the right. Lines that
+// only meet on an axis don't cross.
+spec fn cross(left: [Int], right: [Int], a: Int, b: Int) -> Bool {
+  if not (0 <= a < left.size and 0 <= b < left.size and left.size == right.size) { return false }
+  (left[a] > left[b] and right[a] < right[b]) or (left[a] < left[b] and right[a] > right[b])
+}
+
+spec fn crossings_with_earlier(left: [Int], right: [Int], a: Int) -> Int {
+  range_list(0, a).count(b => cross(left, right, a, b))
+}
+
+spec fn crossing_pairs(left: [Int], right: [Int]) -> Int {
+  range_list(0, left.size).sum(a => crossings_with_earlier(left, right, a))
+}
+
+spec fn spec_heights(columns: [Heights], axes: [Axis], position: Int) -> [Int] {
+  axis = axes.get(position) else return []
+  column = columns.get(axis.column) else return []
+  if axis.flipped { column.flipped } else { column.upright }
+}
+
+// How often the lines cross in a chart with these axes.
+pub spec fn chart_crossings(columns: [Heights], axes: [Axis]) -> Int {
+  range_list(1, axes.size).sum(
+    position => crossing_pairs(
+      spec_heights(columns, axes, position - 1),
+      spec_heights(columns, axes, position),
+    )
+  )
+}
+
+// Counts the pairs of lines that cross between two neighboring axes.
+pub fn crossings_between(left: [Int], right: [Int]) -> Int {
+  require left.size == right.size
+  claim result == crossing_pairs(left, right)
+
+  var total = 0
+  for a in 0..left.size {
+    invariant total == range_list(0, a).sum(done => crossings_with_earlier(left, right, done))
+
+    var count = 0
+    for b in 0..a {
+      invariant count == range_list(0, b).count(done => cross(left, right, a, done))
+
+      count += Int(
+        if left[a] > left[b] {
+          right[a] < right[b]
+        } else {
+          left[a] < left[b] and right[a] > right[b]
+        }
+      )
+    }
+
+    total += count
+  }
+
+  total
+}
+
+pub fn count_crossings(columns: [Heights], axes: [Axis]) -> Int {
+  claim result == chart_crossings(columns, axes)
+
+  var total = 0
+  for position in 1..axes.size {
+    total += crossings_between(
+      heights_on(columns, axes[position - 1]),
+      heights_on(columns, axes[position]),
+    )
+  }
+
+  total
 }

@@ -1,5 +1,6 @@
 // Puts the whole picture together, as SVG.
 import markup
+import ./arrangement
 import ./axes
 import ./catalog { Catalog }
 import ./layout { margin, overhang, y_at }
@@ -33,6 +34,10 @@ fn draw_lines(stock: Catalog, geometry: Plot) -> List<Html> {
   lines
 }
 
+fn describe_crossings(geometry: Plot) -> Text {
+  "{arrangement.count_crossings(geometry.columns, geometry.axes).with_commas()} crossings."
+}
+
 pub fn draw(title: Str, stock: Catalog) -> Text {
   geometry = Plot(stock)
   count = geometry.axes.size
@@ -44,7 +49,9 @@ pub fn draw(title: Str, stock: Catalog) -> Text {
     {style}<rect class="paper" width="{width}" height="{height}"/>
     <text class="title" x="{margin}" y="50">{title}</text>
     <text class="summary" x="{margin}" y="76">{stock.parts.size.with_noun("part", "parts")}</text>
-    {draw_lines(stock, geometry)}{List.filled_by(count, position => axes.draw(stock, geometry, position))}</svg>
+    {draw_lines(stock, geometry)}{List.filled_by(count, position => axes.draw(stock, geometry, position))}
+    <text class="footer" x="{margin}" y="{height - 20}">{describe_crossings(geometry)}</text>
+    </svg>
 
     """
   picture.xml()

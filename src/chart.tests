@@ -24,3 +24,21 @@ test "a name can't add markup" {
   expect not svg.contains(each("<script>", "<b>", "<i>"))
   expect lines(svg)[0].title == "&lt;script&gt;&amp;"
 }
+
+// With few values, there are many ties and gaps.
+type Sample = Int where 0 <= it <= 5
+
+fn sample_csv(rows: [[Sample; 4]]) -> Text {
+  var csv = "Part,A,B,C,D\nfirst,2,3,2,3\n"
+  for index, row in rows {
+    cells = row.map(sample => if sample == 0 { "" } else { "{sample}" })
+    csv.add("p{index},{cells.join(",")}\n")
+  }
+
+  csv
+}
+
+test "the chart reports the crossings that it shows" (rows: List<[Sample; 4]>) {
+  svg = drawn(sample_csv(rows))
+  expect texts(svg, "footer") == ["{picture.crossings(svg).with_commas()} crossings."]
+}

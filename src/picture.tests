@@ -26,3 +26,17 @@ pub fn lines(svg: Str) -> List<Line> {
     }
   })
 }
+
+pub fn crossings(svg: Str) -> Int {
+  all = lines(svg)
+  var count = 0
+  for i, a in all {
+    for b in all[..i] {
+      for gap in 1..a.ys.size {
+        if (a.ys[gap - 1] - b.ys[gap - 1]) * (a.ys[gap] - b.ys[gap]) < 0.0 { count += 1 }
+      }
+    }
+  }
+
+  count
+}

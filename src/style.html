@@ -7,6 +7,7 @@ text { font: 12px Helvetica, Arial, sans-serif; fill: #1f2933; }
 .heading { font-size: 14px; font-weight: bold; text-anchor: middle; }
 .note { font-size: 11px; fill: #616e7c; text-anchor: middle; }
 .tick { font-size: 11px; text-anchor: end; }
+.footer { fill: #616e7c; }
 .rule { stroke: #323f4b; }
 .slot { fill: #fff; stroke: #616e7c; }
 polyline { fill: none; stroke-linejoin: round; stroke-linecap: round; }

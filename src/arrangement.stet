@@ -90,3 +90,25 @@ pub fn count_crossings(columns: [Heights], axes: [Axis]) -> Int {
 
   total
 }
+
+pub fn has_each_column_once(axes: [Axis], column_count: Size) -> Bool {
+  axes.size == column_count
+    and List
+      .filled_by(column_count, column => column)
+      .all(column => axes.any(axis => axis.column == column))
+}
+
+// Returns the proposed axes if they have fewer crossings than the original ones, and else those.
+pub fn choose(columns: [Heights], take proposed: List<Axis>) -> List<Axis> {
+  require has_each_column_once(proposed, columns.size)
+  claim chart_crossings(columns, result) <= chart_crossings(columns, original(columns.size))
+  claim chart_crossings(columns, result) <= chart_crossings(columns, old proposed)
+  claim result.size == columns.size
+  claim every column in 0..columns.size {
+    any axis in result { axis.column == column }
+  }
+
+  unchanged = original(columns.size)
+  is_better = count_crossings(columns, proposed) < count_crossings(columns, unchanged)
+  if is_better { proposed } else { unchanged }
+}

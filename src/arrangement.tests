@@ -7,3 +7,16 @@ test "lines that meet on an axis don't cross" {
   expect crossings_between([1, 1, 1], [3, 1, 2]) == 0
   expect crossings_between([3, 1, 2], [1, 1, 1]) == 0
 }
+
+test "a proposal is taken only if it's better" {
+  rising = Heights { upright: [1, 2], flipped: [2, 1] }
+  falling = Heights { upright: [2, 1], flipped: [1, 2] }
+  swapped = [Axis { column: 1 }, Axis { column: 0 }]
+  flipped = [Axis { column: 0 }, Axis { column: 1, flipped: true }]
+  expect choose([rising, falling], flipped) == flipped
+  expect choose([rising, falling], swapped) == original(2)
+  expect choose([rising, rising], flipped) == original(2)
+}
+
+expect not has_each_column_once([Axis { column: 0 }], 2)
+expect not has_each_column_once([Axis { column: 0 }, Axis { column: 0, flipped: true }], 2)

@@ -1,6 +1,6 @@
 // Puts the whole picture together, as SVG.
 import markup
-import ./arrangement
+import ./arrangement { count_crossings, original }
 import ./axes
 import ./catalog { Catalog }
 import ./layout { margin, overhang, y_at }
@@ -35,7 +35,9 @@ fn draw_lines(stock: Catalog, geometry: Plot) -> List<Html> {
 }
 
 fn describe_crossings(geometry: Plot) -> Text {
-  "{arrangement.count_crossings(geometry.columns, geometry.axes).with_commas()} crossings."
+  chosen = count_crossings(geometry.columns, geometry.axes)
+  unchanged = count_crossings(geometry.columns, original(geometry.axes.size))
+  "Crossings: {chosen.with_commas()} as drawn, and {unchanged.with_commas()} in the catalog's order."
 }
 
 pub fn draw(title: Str, stock: Catalog) -> Text {

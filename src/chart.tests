@@ -22,14 +22,16 @@ test "labels that would overlap are left out" {
 test "a name can't add markup" {
   svg = drawn("Part,<b>\n<script>&,<i>\n")
   expect not svg.contains(each("<script>", "<b>", "<i>"))
-  expect lines(svg)[0].title == "&lt;script&gt;&amp;"
+  expect lines(svg)[0].title == "<script>&"
 }
 
-// With few values, there are many ties and gaps.
+// With few values, there are many ties and gaps. 0 is a missing value.
 type Sample = Int where 0 <= it <= 5
 
-fn sample_csv(rows: [[Sample; 4]]) -> Text {
-  var csv = "Part,A,B,C,D\nfirst,2,3,2,3\n"
+type Rows = List<[Sample; 4]> where it.size > 0
+
+fn sample_csv(rows: Rows) -> Text {
+  var csv = "Part,A,B,C,D\n"
   for index, row in rows {
     cells = row.map(sample => if sample == 0 { "" } else { "{sample}" })
     csv.add("p{index},{cells.join(",")}\n")
@@ -38,7 +40,33 @@ fn sample_csv(rows: [[Sample; 4]]) -> Text {
   csv
 }
 
-test "the chart reports the crossings that it shows" (rows: List<[Sample; 4]>) {
+fn crossings_in_column_order(rows: Rows) -> Int {
+  var count = 0
+  for a in rows {
+    for b in rows {
+      count += [1, 2, 3].count(i => a[i - 1] < b[i - 1] and a[i] > b[i])
+    }
+  }
+
+  count
+}
+
+test "the chart reports the crossings that it shows, and the catalog's order has no fewer" (
+  rows: Rows,
+) {
   svg = drawn(sample_csv(rows))
-  expect texts(svg, "footer") == ["{picture.crossings(svg).with_commas()} crossings."]
+  shown = picture.crossings(svg)
+  unchanged = crossings_in_column_order(rows)
+  expect shown <= unchanged
+  expect texts(svg, "heading").sorted() == ["A", "B", "C", "D"]
+  expect texts(svg, "footer") == [
+    "Crossings: {shown.with_commas()} as drawn, and {unchanged.with_commas()} in the catalog's order.",
+  ]
+}
+
+test "a flipped axis says so, and its ticks are flipped with it" {
+  svg = drawn("Part,Load,Speed (rpm)\na,1,20\nb,2,10\n")
+  expect texts(svg, "note") == ["", "rpm · flipped"]
+  expect lines(svg).map(line => line.ys) == [[650.0, 650.0], [190.0, 190.0]]
+  expect svg.contains(`y="194.000">10</text>`)
 }

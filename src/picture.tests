@@ -5,10 +5,19 @@ pub fn between(svg: Str, before: Str, after: Str) -> List<Text> {
   svg.split_text(before).list()[1..].map(rest => copy rest.cut_text(after).0)
 }
 
+fn unescape(text: Str) -> Text {
+  text
+    .replace("&lt;", "<")
+    .replace("&gt;", ">")
+    .replace("&#39;", "'")
+    .replace("&quot;", "\"")
+    .replace("&amp;", "&")
+}
+
 // Returns the content of each text element of one class.
 pub fn texts(svg: Str, class: Str) -> List<Text> {
   between(svg, "<text class=\"{class}\"", "</text>")
-    .map(element => copy (element.cut('>').1 else ""))
+    .map(element => unescape(element.cut('>').1 else ""))
 }
 
 // A part's line, with its y coordinate on each axis from left to right.
@@ -21,7 +30,7 @@ pub fn lines(svg: Str) -> List<Line> {
     ys = between(element, "points=\"", "\"")[0].split(' ').map(y_of)
     Line {
       class: between(element, "class=\"", "\"")[0],
-      title: between(element, "<title>", "</title>")[0],
+      title: unescape(between(element, "<title>", "</title>")[0]),
       ys: copy ys[1..ys.size - 1],
     }
   })

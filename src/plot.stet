@@ -1,7 +1,8 @@
 // The geometry of a chart: its axes from left to right, and where every line meets them.
-import ./arrangement { Axis, Heights }
+import ./arrangement { Axis, Heights, chart_crossings, original }
 import ./catalog { Catalog }
 import ./scale { Scale }
+import ./search
 
 // `scales` and `columns` are in the catalog's order.
 pub data Plot { scales: List<Scale>, columns: List<Heights>, axes: List<Axis> }
@@ -15,10 +16,18 @@ fn measure(stock: Catalog, column: Size, column_scale: Scale) -> Heights {
 }
 
 pub fn Plot.new(stock: Catalog) -> Plot {
+  claim chart_crossings(result.columns, result.axes)
+    <= chart_crossings(result.columns, original(stock.attributes.size))
+  claim result.axes.size == stock.attributes.size
+  claim every column in 0..stock.attributes.size {
+    any axis in result.axes { axis.column == column }
+  }
+
   count = stock.attributes.size
   scales = List.filled_by(count, column => scale.fit(stock.values(column)))
   columns = List.filled_by(count, column => measure(stock, column, scales[column]))
-  Plot { scales, columns, axes: arrangement.original(count) }
+  axes = arrangement.choose(columns, search.propose(columns))
+  Plot { scales, columns, axes }
 }
 
 // Returns the height of every part's line on the axis at this position from the left.

@@ -1,6 +1,9 @@
 // Looks for the order and direction of the axes with the fewest crossings.
 import ./arrangement { Axis, Heights, crossings_between, heights_on }
 
+// The exact search takes twice the time and memory with each column more.
+const max_columns_for_exact_search = 16
+
 // The search works on choices, which number the axes: two for each column, upright and then
 // flipped.
 fn axis_of(choice: Size) -> Axis { Axis { column: choice / 2, flipped: choice % 2 == 1 } }
@@ -69,4 +72,74 @@ fn Costs.cheapest(self) -> List<Size> {
   choices
 }
 
-pub fn propose(columns: [Heights]) -> List<Axis> { Costs(columns).cheapest().map(axis_of) }
+fn Costs.total(self, choices: [Size]) -> Int {
+  var total = 0
+  for position, choice in choices { total += @step(choices[..position].last(), choice) }
+  total
+}
+
+// Starts from one choice, and keeps adding whichever is cheapest to put next.
+fn Costs.greedy(self, first: Size) -> List<Size> {
+  var choices: List<Size> = [first]
+  var unused = List.filled_by(@choice_count(), choice => choice)
+  loop {
+    last = choices[choices.size - 1]
+    unused.retain(choice => choice / 2 != last / 2)
+    next = unused.min_by(choice => @step(last, choice)) else return choices
+    choices.push(next)
+  }
+}
+
+// Ways to change a run of neighboring axes.
+table Move | reverses: Bool | flips: Bool {
+  reversal | true           | false
+  flip     | false          | true
+  both     | true           | true
+}
+
+fn Move.apply(self, edit run: [Size]) {
+  if @reverses { run.reverse() }
+  if @flips {
+    for edit choice in run { choice = choice ^ 1 }
+  }
+}
+
+// Makes moves until none of them lowers the cost.
+fn Costs.improve(self, take choices: List<Size>) -> List<Size> {
+  var best = choices
+  var lowest = @total(best)
+  loop {
+    before = lowest
+    for start in 0..best.size {
+      for end in start + 1..=best.size {
+        for move in Move.all {
+          var changed = best
+          move.apply(edit changed[start..end])
+          cost = @total(changed)
+          if cost >= lowest { continue }
+          best = changed
+          lowest = cost
+        }
+      }
+    }
+
+    if lowest == before { return best }
+  }
+}
+
+// Finds a cheap arrangement, which may not be the cheapest.
+fn Costs.cheap(self) -> List<Size> {
+  starts = List.filled_by(@choice_count(), first => @greedy(first))
+  @improve(starts.min_by(choices => @total(choices)) else [])
+}
+
+pub fn propose(columns: [Heights]) -> List<Axis> {
+  costs = Costs(columns)
+  choices = if columns.size <= max_columns_for_exact_search {
+    costs.cheapest()
+  } else {
+    costs.cheap()
+  }
+
+  choices.map(axis_of)
+}

@@ -1,3 +1,4 @@
+import random
 import ./arrangement { count_crossings }
 
 // 0 stands for a missing value, which stays at the bottom when its axis is flipped.
@@ -40,4 +41,30 @@ test "a column that runs against the others is flipped" {
   columns = [column_of([1, 2, 3]), column_of([3, 2, 1]), column_of([1, 2, 3])]
   expect propose(columns)
     == [Axis { column: 0 }, Axis { column: 1, flipped: true }, Axis { column: 2 }]
+}
+
+test "the quick search uses each column once, and no single flip improves on it" (
+  rows: [[Level; 6]; 7],
+) {
+  columns = List.filled_by(6, column => column_of(rows.map(row => Int(row[column]))))
+  axes = Costs(columns).cheap().map(axis_of)
+  expect arrangement.has_each_column_once(axes, 6)
+  for position, axis in axes {
+    var changed = copy axes
+    changed[position].flipped = not axis.flipped
+    expect count_crossings(columns, changed) >= count_crossings(columns, axes)
+  }
+}
+
+test "a wide catalog whose columns were shuffled and flipped is untangled" {
+  // Each column swaps one more pair of lines than the one before, so 39 crossings is the least.
+  var columns = List<Heights>(), levels = List.filled_by(80, part => part + 1)
+  for step in 0..40 {
+    levels.swap(2 * step, 2 * step + 1)
+    columns.push(column_of(if step % 3 == 0 { levels.map(level => 81 - level) } else { levels }))
+  }
+
+  var rng = random.new(1)
+  rng.shuffle(edit columns)
+  expect count_crossings(columns, propose(columns)) == 39
 }

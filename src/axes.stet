@@ -10,11 +10,7 @@ import ./scale { Scale }
 const min_tick_gap = 15_000
 
 fn tick_label(value: Value) -> Text {
-  match value {
-    :number(number) => "{number}"
-    :word(word) => unicode.truncate(word, 16)
-    :missing => "no value"
-  }
+  if value is :word(word) { unicode.truncate(word, 16) } else { value.label() }
 }
 
 fn draw_ticks(x: Int, axis_scale: Scale, flipped: Bool) -> List<Html> {

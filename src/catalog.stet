@@ -111,7 +111,63 @@ pub fn parse(text: Str) -> Catalog {
   parse_csv(text) catch csv.ParseError(e) { fail BadInput { message: "{e}" } }
 }
 
+pub fn Value.label(self) -> Text {
+  match self {
+    :number(number) => "{number}"
+    :word(word) => word
+    :missing => "no value"
+  }
+}
+
+pub fn Attribute.with_unit(self, amount: Str) -> Text {
+  if @unit.is_empty() { amount } else { "{amount} {@unit}" }
+}
+
 // Returns each part's value in one column.
 pub fn Catalog.values(self, column: Size) -> List<Value> {
   @parts.map(part => part.cells[column].value)
+}
+
+// Finds the column that a buyer means, by its exact heading, or else in any case and with or
+// without its unit.
+pub fn Catalog.column_named(self, name: Str) -> Size {
+  if @attributes.find_where(attribute => attribute.heading == name) is some(column) {
+    return column
+  }
+
+  var found = List<Size>()
+  for column, attribute in @attributes {
+    if unicode.equals_no_case(attribute.name, name)
+        or unicode.equals_no_case(attribute.heading, name) {
+      found.push(column)
+    }
+  }
+
+  if found is [column] { return column }
+  if found.is_empty() {
+    headings = @attributes.map(attribute => attribute.heading).join(", ")
+    fail BadInput { message: "no column is called \"{name}\". The catalog has {headings}" }
+  }
+
+  headings = found.map(column => @attributes[column].heading).join(" or ")
+  fail BadInput { message: "\"{name}\" could be {headings}" }
+}
+
+pub fn Catalog.has_numbers(self, column: Size) -> Bool {
+  @parts.any(part => part.cells[column].value is :number(_))
+}
+
+// Fails if the column holds words, and names the cell that made it so, since that may be a typo.
+pub fn Catalog.refuse_words(self, column: Size) {
+  part = @parts.first_where(part => is_word(part.cells[column].text)) else return
+  name = @attributes[column].name
+  fail BadInput {
+    message: "{name} isn't a column of numbers, since {part.name} has \"{part.cells[column].text}\"",
+  }
+}
+
+// Returns a part's value. A spec function needs an answer even for a column that isn't there.
+pub spec fn value_of(part: Part, column: Int) -> Value {
+  cell = part.cells.get(column) else return :missing
+  cell.value
 }

@@ -35,3 +35,17 @@ test "a damaged catalog is refused with the reason" {
   expect refusal("Part,Load\na,1,2\n")
     == "a row has a different number of cells than the header, on line 2"
 }
+
+fn lookup(name: Str) -> Text {
+  stock = parse("Part,Load (kN),Load (lbf),Speed (rpm),d,D\na,1,2,3,4,5\n")
+  column = stock.column_named(name) catch e { return e.message }
+  stock.attributes[column].heading
+}
+
+expect lookup("speed") == "Speed (rpm)"
+expect lookup("load (KN)") == "Load (kN)"
+expect lookup("d") == "d" and lookup("D") == "D"
+expect lookup("load") == "\"load\" could be Load (kN) or Load (lbf)"
+
+expect lookup("mass")
+  == "no column is called \"mass\". The catalog has Load (kN), Load (lbf), Speed (rpm), d, D"

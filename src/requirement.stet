@@ -1,0 +1,136 @@
+// What a buyer needs of one attribute, such as "load>=20" or "material=steel|ceramic".
+import unicode
+import ./catalog { BadInput, Catalog, Number, Part, Value, value_of }
+
+pub type Condition =
+  | at_least(Number)
+  | above(Number)
+  | at_most(Number)
+  | below(Number)
+  | between(low: Number, high: Number)
+  | one_of(List<Value>)
+  | none_of(List<Value>)
+
+pub data Requirement { column: Size, condition: Condition }
+
+pub spec fn meets(part: Part, need: Requirement) -> Bool {
+  value = value_of(part, need.column)
+  match need.condition {
+    :at_least(limit) => value is :number(x) and x >= limit
+    :above(limit) => value is :number(x) and x > limit
+    :at_most(limit) => value is :number(x) and x <= limit
+    :below(limit) => value is :number(x) and x < limit
+    :between(low, high) => value is :number(x) and low <= x and x <= high
+    :one_of(allowed) => value is not :missing and any choice in allowed { choice == value }
+    :none_of(barred) => value is not :missing and every choice in barred { choice != value }
+  }
+}
+
+pub fn Requirement.is_met_by(self, part: Part) -> Bool {
+  claim result == meets(part, self)
+  claim if value_of(part, @column) is :missing { not result }
+
+  value = part.cells[@column].value
+  match (@condition, value) {
+    (_, :missing) => false
+    (:one_of(allowed), _) => allowed.has(value)
+    (:none_of(barred), _) => not barred.has(value)
+    (_, :word(_)) => false
+    (:at_least(limit), :number(x)) => x >= limit
+    (:above(limit), :number(x)) => x > limit
+    (:at_most(limit), :number(x)) => x <= limit
+    (:below(limit), :number(x)) => x < limit
+    (:between(low, high), :number(x)) => low <= x <= high
+  }
+}
+
+// An operator comes before any that it starts with.
+table Operator | symbol: Str {
+  at_least     | ">="
+  above        | ">"
+  at_most      | "<="
+  below        | "<"
+  differs      | "!="
+  equals       | "="
+}
+
+// Splits a requirement at its first operator.
+fn split(text: Str) -> (Str, Operator, Str)? {
+  for (at, _) in unicode.char_indices(text) {
+    for operator in Operator.all {
+      if text[at..].strip_prefix(operator.symbol) is some(rest) {
+        return (text[..at], operator, rest)
+      }
+    }
+  }
+
+  none
+}
+
+fn parse_limit(stock: Catalog, column: Size, text: Str) -> Number {
+  stock.refuse_words(column)
+  limit = unicode.trim(text)
+  catalog.parse_number(limit) else fail BadInput { message: "\"{limit}\" isn't a number" }
+}
+
+fn parse_choices(stock: Catalog, column: Size, text: Str) -> List<Value> {
+  var choices = List<Value>()
+  for choice in text.split('|') {
+    word = unicode.trim(choice)
+    if word.is_empty() { fail BadInput { message: "a value is missing" } }
+    choices.push(
+      if stock.has_numbers(column) {
+        :number(parse_limit(stock, column, word))
+      } else {
+        :word(word)
+      }
+    )
+  }
+
+  choices
+}
+
+fn parse_range_or_choices(stock: Catalog, column: Size, text: Str) -> Condition {
+  (from, some(to)) = text.cut_text("..") else return :one_of(parse_choices(stock, column, text))
+  if catalog.parse_number(unicode.trim(from)) is none {
+    return :one_of(parse_choices(stock, column, text))
+  }
+
+  low = parse_limit(stock, column, from)
+  high = parse_limit(stock, column, to)
+  if low > high { fail BadInput { message: "the range runs backward" } }
+  :between(low, high)
+}
+
+pub fn parse(stock: Catalog, text: Str) -> Requirement {
+  (name, operator, rest) = split(text)
+    else fail BadInput { message: "expected a column, one of >= > <= < = != and a value" }
+  column = stock.column_named(unicode.trim(name))
+  condition: Condition = match operator {
+    :at_least => :at_least(parse_limit(stock, column, rest))
+    :above => :above(parse_limit(stock, column, rest))
+    :at_most => :at_most(parse_limit(stock, column, rest))
+    :below => :below(parse_limit(stock, column, rest))
+    :differs => :none_of(parse_choices(stock, column, rest))
+    :equals => parse_range_or_choices(stock, column, rest)
+  }
+
+  Requirement { column, condition }
+}
+
+pub fn Condition.describe(self) -> Text {
+  match self {
+    :at_least(limit) => "≥ {limit}"
+    :above(limit) => "> {limit}"
+    :at_most(limit) => "≤ {limit}"
+    :below(limit) => "< {limit}"
+    :between(low, high) => "{low} to {high}"
+    :one_of(allowed) => allowed.map(value => value.label()).join(" or ")
+    :none_of(barred) => "not " + barred.map(value => value.label()).join(" or ")
+  }
+}
+
+pub fn Requirement.describe(self, stock: Catalog) -> Text {
+  attribute = stock.attributes[@column]
+  attribute.with_unit("{attribute.name} {@condition.describe()}")
+}

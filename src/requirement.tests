@@ -1,0 +1,55 @@
+const bearings = """
+  Part,Load (kN),Material,Seal
+  a,10,steel,
+  b,20.0,ceramic,
+  c,30,plastic,
+  blank,,,
+  """
+
+// Returns the names of the parts that meet a requirement, or else why it's refused.
+fn matching(text: Str) -> Text {
+  stock = catalog.parse(bearings)
+  need = parse(stock, text) catch e { return e.message }
+  stock.parts.filter(part => need.is_met_by(part)).map(part => part.name).join(" ")
+}
+
+test "each operator is exact at its limit, and none accepts a missing value" {
+  expect matching("load>=20") == "b c"
+  expect matching("load>20") == "c"
+  expect matching("load<=20") == "a b"
+  expect matching("load<20") == "a"
+  expect matching("load=20") == "b"
+  expect matching("load!=20") == "a c"
+  expect matching("load=10|30") == "a c"
+  expect matching(" Load (kN) = 10 .. 20 ") == "a b"
+  expect matching("load=-5..1e1") == "a"
+  expect matching("material = steel | ceramic") == "a b"
+  expect matching("material!=plastic|ceramic") == "a"
+  expect matching(each("seal=rubber", "seal!=rubber", "seal<5", "seal=1..2", "material=n/a")) == ""
+}
+
+test "a requirement that can't be understood is refused" {
+  expect matching("load") == "expected a column, one of >= > <= < = != and a value"
+  expect matching("load>=20kN") == "\"20kN\" isn't a number"
+  expect matching("load=heavy") == "\"heavy\" isn't a number"
+  expect matching("load!=10..20") == "\"10..20\" isn't a number"
+  expect matching("load=20..10") == "the range runs backward"
+  expect matching(each("material=", "material!=steel|")) == "a value is missing"
+  expect matching(each("material<5", "material=1..5"))
+    == "Material isn't a column of numbers, since a has \"steel\""
+}
+
+fn described(text: Str) -> Text {
+  stock = catalog.parse(bearings)
+  parse(stock, text).describe(stock)
+}
+
+expect described("load>=20") == "Load ≥ 20 kN" and described("load>20") == "Load > 20 kN"
+expect described("load<=2.5") == "Load ≤ 2.5 kN" and described("load<2.5") == "Load < 2.5 kN"
+expect described("load=10..20") == "Load 10 to 20 kN"
+expect described("material=steel|ceramic") == "Material steel or ceramic"
+expect described("material!=plastic") == "Material not plastic"
+
+test "any text is either understood or refused" (text: Text) {
+  _ = matching(each("", "load", "load=", "material!=") + text)
+}

@@ -1,0 +1,91 @@
+// Which way is better on one attribute, and when one part beats another outright.
+import unicode
+import ./catalog { BadInput, Catalog, Part, Value, value_of }
+
+// A ranking has the best word first. Words that it leaves out tie for last place.
+pub type Better = higher | lower | ranked(List<Text>)
+pub data Preference { column: Size, better: Better }
+
+spec fn ranks_above(ranking: [Text], a: Text, b: Text) -> Bool {
+  any place in 0..ranking.size { ranking[place] == a and not ranking[..place + 1].has(b) }
+}
+
+// Any known value is better than a missing one.
+pub spec fn is_better_at(count: Preference, part: Part, rival: Part) -> Bool {
+  match (value_of(part, count.column), value_of(rival, count.column)) {
+    (:missing, _) => false
+    (_, :missing) => true
+    (:number(a), :number(b)) =>
+      (count.better is :higher and a > b) or (count.better is :lower and a < b)
+    (:word(a), :word(b)) => count.better is :ranked(ranking) and ranks_above(ranking, a, b)
+    else => false
+  }
+}
+
+// The part is at least as good as its rival everywhere, and better somewhere.
+pub spec fn dominates(counts: [Preference], part: Part, rival: Part) -> Bool {
+  (every count in counts { not is_better_at(count, rival, part) })
+    and (any count in counts { is_better_at(count, part, rival) })
+}
+
+pub fn place_in(ranking: [Text], word: Text) -> Size { ranking.find(word) else ranking.size }
+
+fn Better.prefers(self, value: Value, other: Value) -> Bool {
+  match (self, value, other) {
+    (_, :missing, _) => false
+    (_, _, :missing) => true
+    (:higher, :number(a), :number(b)) => a > b
+    (:lower, :number(a), :number(b)) => a < b
+    (:ranked(ranking), :word(a), :word(b)) => place_in(ranking, a) < place_in(ranking, b)
+    else => false
+  }
+}
+
+pub fn Preference.favors(self, part: Part, rival: Part) -> Bool {
+  claim result == is_better_at(self, part, rival)
+
+  @better.prefers(part.cells[@column].value, rival.cells[@column].value)
+}
+
+pub fn beats(counts: [Preference], part: Part, rival: Part) -> Bool {
+  claim result == dominates(counts, part, rival)
+
+  counts.all(count => not count.favors(rival, part))
+    and counts.any(count => count.favors(part, rival))
+}
+
+pub fn parse_direction(stock: Catalog, name: Str, better: Better) -> Preference {
+  column = stock.column_named(unicode.trim(name))
+  stock.refuse_words(column)
+  Preference { column, better }
+}
+
+// Reads a ranking such as "material=ceramic>steel".
+pub fn parse_ranking(stock: Catalog, text: Str) -> Preference {
+  (name, some(words)) = text.cut('=') else fail BadInput { message: "expected COLUMN=BEST>NEXT>…" }
+  column = stock.column_named(unicode.trim(name))
+  if stock.has_numbers(column) {
+    fail BadInput {
+      message: "{stock.attributes[column].name} holds numbers, so use --high or --low",
+    }
+  }
+
+  var ranking = List<Text>()
+  for piece in words.split('>') {
+    word = copy unicode.trim(piece)
+    if word.is_empty() { fail BadInput { message: "a value is missing" } }
+    if ranking.has(word) { fail BadInput { message: "\"{word}\" is ranked twice" } }
+    ranking.push(word)
+  }
+
+  Preference { column, better: :ranked(ranking) }
+}
+
+pub fn Preference.describe(self, stock: Catalog) -> Text {
+  name = stock.attributes[@column].name
+  match @better {
+    :higher => "high {name}"
+    :lower => "low {name}"
+    :ranked(ranking) => "{name} {ranking.join(" > ")}"
+  }
+}

@@ -2,37 +2,12 @@
 import markup
 import ./arrangement { count_crossings, original }
 import ./axes
-import ./catalog { Catalog }
-import ./layout { margin, overhang, y_at }
+import ./layout { margin }
+import ./lines
 import ./plot { Plot }
+import ./study { Study }
 
 const style: Html = embed "style.html"
-
-fn line_points(geometry: Plot, part: Size) -> Text {
-  var points = List<Text>()
-  count = geometry.axes.size
-  for position in 0..count {
-    x = layout.axis_x(position, count)
-    y = y_at(geometry.heights(position)[part])
-    if position == 0 { points.push("{x - overhang},{y}") }
-    points.push("{x},{y}")
-    if position == count - 1 { points.push("{x + overhang},{y}") }
-  }
-
-  points.join(" ")
-}
-
-fn draw_lines(stock: Catalog, geometry: Plot) -> List<Html> {
-  var lines = List<Html>()
-  for index, part in stock.parts {
-    lines.push("""
-      <polyline class="part" points="{line_points(geometry, index)}"><title>{part.name}</title></polyline>
-
-      """)
-  }
-
-  lines
-}
 
 fn describe_crossings(geometry: Plot) -> Text {
   chosen = count_crossings(geometry.columns, geometry.axes)
@@ -40,8 +15,9 @@ fn describe_crossings(geometry: Plot) -> Text {
   "Crossings: {chosen.with_commas()} as drawn, and {unchanged.with_commas()} in the catalog's order."
 }
 
-pub fn draw(title: Str, stock: Catalog) -> Text {
-  geometry = Plot(stock)
+pub fn draw(title: Str, facts: Study) -> Text {
+  stock = facts.stock
+  geometry = facts.geometry
   count = geometry.axes.size
   width = layout.chart_width(count)
   height = layout.chart_bottom + margin
@@ -51,7 +27,7 @@ pub fn draw(title: Str, stock: Catalog) -> Text {
     {style}<rect class="paper" width="{width}" height="{height}"/>
     <text class="title" x="{margin}" y="50">{title}</text>
     <text class="summary" x="{margin}" y="76">{stock.parts.size.with_noun("part", "parts")}</text>
-    {draw_lines(stock, geometry)}{List.filled_by(count, position => axes.draw(stock, geometry, position))}
+    {lines.draw(facts)}{List.filled_by(count, position => axes.draw(stock, geometry, position))}
     <text class="footer" x="{margin}" y="{height - 20}">{describe_crossings(geometry)}</text>
     </svg>
 

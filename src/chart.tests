@@ -1,17 +1,22 @@
-import ./picture { lines, texts }
+import ./brief { Request }
+import ./catalog
+import ./picture { texts }
 
-fn drawn(csv: Str) -> Text { draw("Parts", catalog.parse(csv)) }
+fn drawn(csv: Str, request: Request = Request {}) -> Text {
+  stock = catalog.parse(csv)
+  draw("Parts", Study(stock, brief.parse(stock, request)))
+}
 
 test "each attribute is an axis, and each part is a line across them" {
   svg = drawn("Part,Load (kN),Material\na,10,brass\nb,20,steel\nc,,brass\n")
   expect texts(svg, "heading") == ["Load", "Material"]
-  expect lines(svg).map(line => (line.title, line.ys))
+  expect picture.lines(svg).map(line => (line.title, line.ys))
     == [("a", [650.0, 535.0]), ("b", [190.0, 305.0]), ("c", [696.0, 535.0])]
   expect texts(svg, "note halo") == ["no value"]
 }
 
 test "one part with one attribute can be drawn" {
-  expect lines(drawn("Part,Load\na,{each("1", "", "steel")}\n")).size == 1
+  expect picture.lines(drawn("Part,Load\na,{each("1", "", "steel")}\n")).size == 1
 }
 
 test "labels that would overlap are left out" {
@@ -22,7 +27,7 @@ test "labels that would overlap are left out" {
 test "a name can't add markup" {
   svg = drawn("Part,<b>\n<script>&,<i>\n")
   expect not svg.contains(each("<script>", "<b>", "<i>"))
-  expect lines(svg)[0].title == "<script>&"
+  expect picture.lines(svg)[0].title == "<script>&"
 }
 
 // With few values, there are many ties and gaps. 0 is a missing value.
@@ -67,6 +72,6 @@ test "the chart reports the crossings that it shows, and the catalog's order has
 test "a flipped axis says so, and its ticks are flipped with it" {
   svg = drawn("Part,Load,Speed (rpm)\na,1,20\nb,2,10\n")
   expect texts(svg, "note") == ["", "rpm · flipped"]
-  expect lines(svg).map(line => line.ys) == [[650.0, 650.0], [190.0, 190.0]]
+  expect picture.lines(svg).map(line => line.ys) == [[650.0, 650.0], [190.0, 190.0]]
   expect svg.contains(`y="194.000">10</text>`)
 }

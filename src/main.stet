@@ -2,17 +2,31 @@
 import cli
 import io
 import system
+import ./brief
 import ./catalog { BadInput }
 import ./chart
+import ./study { Study }
 
-// Draws a catalog of parts as a parallel coordinates chart, in SVG.
+// Draws a catalog of parts as a parallel coordinates chart in SVG, and highlights the suitable
+// parts that no other beats outright.
 data Options {
-  file: cli.File?,                         // the catalog as CSV, or else standard input
+  file: cli.File?,  // the catalog as CSV, or else standard input
+  need: List<Text>,  // such as 'load>=20', 'bore=25..40' or 'material=steel|ceramic'
+  high: List<Text>,  // a column in which more is better
+  low: List<Text>,  // a column in which less is better
+  rank: List<Text>,  // words from best to worst, as in 'material=ceramic>steel'
   title: Text = "Parts on parallel axes",  // the chart's title
-  out: cli.File?,                          // where to save the SVG, or else standard output
+  out: cli.File?,  // where to save the SVG, or else standard output
 }
 
-Options is cli.Cli { file as "CATALOG", out as "-o --out FILE" }
+Options is cli.Cli {
+  file as "CATALOG",
+  need as "--need REQUIREMENT",
+  high as "--high COLUMN",
+  low as "--low COLUMN",
+  rank as "--rank RANKING",
+  out as "-o --out FILE"
+}
 
 fn read_text(file: cli.File?) -> Text {
   bytes = io.reader_or_stdin(file?.path()).read_all() catch e { fail BadInput { message: "{e}" } }
@@ -27,7 +41,19 @@ fn run(options: Options) {
   }
 
   stock = catalog.parse(read_text(options.file))
-  svg = chart.draw(options.title, stock)
+  request = brief.Request {
+    need: options.need,
+    high: options.high,
+    low: options.low,
+    rank: options.rank,
+  }
+
+  asked = brief.parse(stock, request)
+  for warning in asked.warnings(stock) {
+    Log.line("axes: warning: {system.unquoted_line(warning)}")
+  }
+
+  svg = chart.draw(options.title, Study(stock, asked))
   io.save_or_print(options.out?.path(), add => add(svg))
 }
 

@@ -49,3 +49,48 @@ test "the chart can be saved, but not over the catalog" with scenarios {
     }
   })
 }
+
+const question = "in.csv --need load>=15 --need price<=100 --high load --low price"
+
+fn styles(arguments: Str) -> List<Text> {
+  lines(run_command(arguments).stdout).map(line => "{line.class}: {line.title}")
+}
+
+test "each part's line shows its verdict" with scenarios {
+  with_tool(() => {
+    expect styles("{question} --rank material=ceramic>steel") == [
+      "unsuitable: toy",
+      "near-miss: light fails Load ≥ 15 kN, with 10 kN",
+      "near-miss: unpriced fails Price ≤ 100, with no value",
+      "beaten: dear",
+      "finalist color0: heavy",
+      "finalist color1: glass",
+    ]
+    expect styles(question).has("beaten: glass")
+  })
+}
+
+test "asking for something twice changes nothing" with scenarios {
+  with_tool(() => {
+    expect run_command("{question} --need LOAD>=15.0 --low Price") == run_command(question)
+  })
+}
+
+test "a mistake in an option is refused, and the message names it" with scenarios {
+  with_tool(() => {
+    expect run_command("in.csv --need load>=x") == refused("--need 'load>=x': \"x\" isn't a number")
+    expect run_command("in.csv --high mass") == refused(
+      "--high 'mass': no column is called \"mass\". The catalog has Load (kN), Material, Price"
+    )
+    expect run_command("in.csv --high load --low load")
+      == refused("the preferences for Load disagree")
+  })
+}
+
+test "a word that no part has gets a warning" with scenarios {
+  with_tool(() => {
+    run = run_command("in.csv {each("--need material!=plastc", "--rank material=steel>plastc")}")
+    expect run.exit_code == 0
+    expect run.stderr == "axes: warning: no part has \"plastc\" as its Material\n"
+  })
+}

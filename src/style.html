@@ -11,6 +11,19 @@ text { font: 12px Helvetica, Arial, sans-serif; fill: #1f2933; }
 .rule { stroke: #323f4b; }
 .slot { fill: #fff; stroke: #616e7c; }
 polyline { fill: none; stroke-linejoin: round; stroke-linecap: round; }
-polyline.part { stroke: #486581; stroke-opacity: 0.4; }
-polyline.part:hover { stroke: #000; stroke-opacity: 1; stroke-width: 3px; }
+.unsuitable { stroke: #9aa5b1; stroke-opacity: 0.2; stroke-width: 0.8px; }
+.near-miss { stroke: #e08a1e; stroke-opacity: 0.42; stroke-width: 0.9px; stroke-dasharray: 4 3; }
+.beaten { stroke: #486581; stroke-opacity: 0.5; stroke-width: 1.1px; }
+.finalist { stroke: currentColor; stroke-width: 2.6px; }
+polyline:hover { stroke-opacity: 1; stroke-width: 4px; }
+.color0 { color: #1558d6; }
+.color1 { color: #d1204b; }
+.color2 { color: #0b8a5c; }
+.color3 { color: #7b2fc4; }
+.color4 { color: #0a95b5; }
+.color5 { color: #d63fb0; }
+.color6 { color: #5f8a00; }
+.color7 { color: #16275e; }
+.color8 { color: #8a4a21; }
+.color9 { color: #6b6fe8; }
 </style>

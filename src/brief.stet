@@ -1,0 +1,86 @@
+// All that a buyer asks for: what a part has to meet, and what makes one better than another.
+import ./catalog { BadInput, Catalog }
+import ./preference { Preference }
+import ./requirement { Requirement }
+
+// The values of the command's options, as they were typed.
+pub data Request {
+  need: List<Text> = [],
+  high: List<Text> = [],
+  low: List<Text> = [],
+  rank: List<Text> = [],
+}
+
+pub data Brief { needs: List<Requirement>, counts: List<Preference> }
+
+fn blame(option: Str, text: Str, problem: BadInput) -> BadInput {
+  BadInput { message: "--{option} '{text}': {problem.message}" }
+}
+
+fn parse_counts(stock: Catalog, request: Request) -> List<Preference> {
+  var counts = List<Preference>()
+  for text in request.high {
+    count = preference.parse_direction(stock, text, :higher) catch e { fail blame("high", text, e) }
+    counts.push_unique(count)
+  }
+
+  for text in request.low {
+    count = preference.parse_direction(stock, text, :lower) catch e { fail blame("low", text, e) }
+    counts.push_unique(count)
+  }
+
+  for text in request.rank {
+    count = preference.parse_ranking(stock, text) catch e { fail blame("rank", text, e) }
+    counts.push_unique(count)
+  }
+
+  for column, attribute in stock.attributes {
+    if counts.count(count => count.column == column) > 1 {
+      fail BadInput { message: "the preferences for {attribute.name} disagree" }
+    }
+  }
+
+  counts
+}
+
+// A requirement that's given twice counts once, or no part could be a near miss by failing it.
+pub fn parse(stock: Catalog, request: Request) -> Brief {
+  var needs = List<Requirement>()
+  for text in request.need {
+    need = requirement.parse(stock, text) catch e { fail blame("need", text, e) }
+    needs.push_unique(need)
+  }
+
+  Brief { needs, counts: parse_counts(stock, request) }
+}
+
+pub fn Brief.preference_for(self, column: Size) -> Preference? {
+  @counts.first_where(count => count.column == column)
+}
+
+fn Brief.words_for(self, column: Size) -> Set<Text> {
+  var words = Set<Text>()
+  for need in @needs {
+    if need.column == column and need.condition is :one_of(values) | :none_of(values) {
+      for value in values {
+        if value is :word(word) { _ = words.add(word) }
+      }
+    }
+  }
+
+  if @preference_for(column)?.better is some(:ranked(ranking)) { words.extend(ranking) }
+  words
+}
+
+// A word that no part has is allowed, but it may be a typo, and "material!=plastc" bars nothing.
+pub fn Brief.warnings(self, stock: Catalog) -> List<Text> {
+  var warnings = List<Text>()
+  for column, attribute in stock.attributes {
+    for word in @words_for(column) {
+      if stock.values(column).has(:word(word)) { continue }
+      warnings.push("no part has \"{word}\" as its {attribute.name}")
+    }
+  }
+
+  warnings
+}

@@ -1,10 +1,12 @@
-// Draws the axes, with their headings and ticks.
+// Draws the axes, with their headings, ticks and marks.
 import markup
 import unicode
-import ./catalog { Catalog, Value }
+import ./catalog { Value }
 import ./layout { axis_foot, axis_top, y_at }
-import ./plot { Plot }
+import ./marks
+import ./preference { Better }
 import ./scale { Scale }
+import ./study { Study }
 
 // Ticks any closer than this would have labels that overlap.
 const min_tick_gap = 15_000
@@ -22,7 +24,7 @@ fn draw_ticks(x: Int, axis_scale: Scale, flipped: Bool) -> List<Html> {
     y = y_at(height)
     ticks.push("""
       <line class="rule" x1="{x - 5}" y1="{y}" x2="{x}" y2="{y}"/>
-      <text class="tick halo" x="{x - 8}" y="{y + 4}">{tick_label(value)}</text>
+      <text class="tick halo" x="{x - 10}" y="{y + 4}">{tick_label(value)}</text>
 
       """)
   }
@@ -47,20 +49,33 @@ fn subheading(unit: Str, axis_scale: Scale, flipped: Bool) -> Text {
   notes.join(" · ")
 }
 
-pub fn draw(stock: Catalog, geometry: Plot, position: Size) -> Html {
-  axis = geometry.axes[position]
-  attribute = stock.attributes[axis.column]
-  axis_scale = geometry.scales[axis.column]
-  x = layout.axis_x(position, geometry.axes.size)
+// Points to the better end of an axis. Upright, it has its highest number or best word on top.
+fn arrow(better: Better?, flipped: Bool) -> Str {
+  match better {
+    none => ""
+    some(:higher) | some(:ranked(_)) => if flipped { " ↓" } else { " ↑" }
+    some(:lower) => if flipped { " ↑" } else { " ↓" }
+  }
+}
+
+pub fn draw(facts: Study, position: Size) -> Html {
+  axis = facts.geometry.axes[position]
+  attribute = facts.stock.attributes[axis.column]
+  axis_scale = facts.geometry.scales[axis.column]
+  x = layout.axis_x(position, facts.geometry.axes.size)
+  better = facts.asked.preference_for(axis.column)?.better
+  heading = unicode.truncate(attribute.name, 17) + arrow(better, axis.flipped)
   notes = subheading(attribute.unit, axis_scale, axis.flipped)
-  has_gaps = stock.values(axis.column).has(:missing)
+  needs = facts.asked.needs_for(axis.column).map(need => need.condition.describe()).join(", ")
+  has_gaps = facts.stock.values(axis.column).has(:missing)
   slot: Html = if has_gaps { draw_missing_slot(x) } else { "" }
   """
     <g class="axis"><title>{attribute.heading}</title>
-    <text class="heading" x="{x}" y="{axis_top - 50}">{unicode.truncate(attribute.name, 18)}</text>
+    <text class="heading" x="{x}" y="{axis_top - 50}">{heading}</text>
     <text class="note" x="{x}" y="{axis_top - 34}">{unicode.truncate(notes, 26)}</text>
-    <line class="rule" x1="{x}" y1="{axis_top}" x2="{x}" y2="{axis_foot}"/>
-    {draw_ticks(x, axis_scale, axis.flipped)}{slot}</g>
+    <text class="need" x="{x}" y="{axis_top - 17}">{unicode.truncate(needs, 24)}</text>
+    {marks.draw_bands(facts, position)}<line class="rule" x1="{x}" y1="{axis_top}" x2="{x}" y2="{axis_foot}"/>
+    {slot}{marks.draw_crosses(facts, position)}{draw_ticks(x, axis_scale, axis.flipped)}</g>
 
     """
 }

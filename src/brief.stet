@@ -54,14 +54,18 @@ pub fn parse(stock: Catalog, request: Request) -> Brief {
   Brief { needs, counts: parse_counts(stock, request) }
 }
 
+pub fn Brief.needs_for(self, column: Size) -> List<Requirement> {
+  @needs.filter(need => need.column == column)
+}
+
 pub fn Brief.preference_for(self, column: Size) -> Preference? {
   @counts.first_where(count => count.column == column)
 }
 
 fn Brief.words_for(self, column: Size) -> Set<Text> {
   var words = Set<Text>()
-  for need in @needs {
-    if need.column == column and need.condition is :one_of(values) | :none_of(values) {
+  for need in @needs_for(column) {
+    if need.condition is :one_of(values) | :none_of(values) {
       for value in values {
         if value is :word(word) { _ = words.add(word) }
       }

@@ -27,7 +27,7 @@ pub fn draw(title: Str, facts: Study) -> Text {
     {style}<rect class="paper" width="{width}" height="{height}"/>
     <text class="title" x="{margin}" y="50">{title}</text>
     <text class="summary" x="{margin}" y="76">{stock.parts.size.with_noun("part", "parts")}</text>
-    {lines.draw(facts)}{List.filled_by(count, position => axes.draw(stock, geometry, position))}
+    {lines.draw(facts)}{List.filled_by(count, position => axes.draw(facts, position))}
     <text class="footer" x="{margin}" y="{height - 20}">{describe_crossings(geometry)}</text>
     </svg>
 

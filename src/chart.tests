@@ -75,3 +75,29 @@ test "a flipped axis says so, and its ticks are flipped with it" {
   expect picture.lines(svg).map(line => line.ys) == [[650.0, 650.0], [190.0, 190.0]]
   expect svg.contains(`y="194.000">10</text>`)
 }
+
+test "an arrow points to the better end, even on a flipped axis" {
+  csv = "Part,Load,Speed,Price\na,1,20,5\nb,2,10,6\n"
+  svg = drawn(csv, Request { high: ["load", "speed"], low: ["price"] })
+  expect texts(svg, "heading") == ["Load ↑", "Speed ↓", "Price ↓"]
+}
+
+test "ranked words go up their axis from worst to best" {
+  svg = drawn("Part,Material\na,brass\nb,steel\nc,wood\n", Request {
+    rank: ["material=brass>wood"],
+  })
+
+  expect texts(svg, "heading") == ["Material ↑"]
+  expect texts(svg, "tick halo") == ["steel", "wood", "brass"]
+}
+
+test "an axis shows its requirements, and a cross where a near miss fails" {
+  csv = "Part,Load,Speed\nfails both,1,1\nfails load,2,9\nfine,5,9\n"
+  svg = drawn(csv, Request { need: ["load>3", "load<9", "speed>=2"] })
+  expect texts(svg, "need") == ["> 3, < 9", "≥ 2"]
+  axes_drawn = picture.between(svg, `<g class="axis">`, "</g>")
+  expect axes_drawn.map(axis => picture.between(axis, `class="cross" d="`, " "))
+    == [["M127,532.000"], []]
+  expect picture.between(axes_drawn[0], `class="band" `, " rx")
+    == [`x="123" y="182.000" width="14" height="16.000"`]
+}

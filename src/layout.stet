@@ -11,7 +11,7 @@ pub const axis_foot = axis_top + scale.top / 1000
 pub const chart_bottom = axis_foot - scale.missing_height / 1000 + 20
 
 // Lines run on for this far past the outer axes, so that they show even if there's only one axis.
-pub const overhang = 12
+pub const overhang = 6
 
 const first_axis_x = 130
 const min_axis_gap = 160

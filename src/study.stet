@@ -9,7 +9,7 @@ pub data Study { stock: Catalog, asked: Brief, verdicts: List<Verdict>, geometry
 
 pub fn Study.new(take stock: Catalog, take asked: Brief) -> Study {
   verdicts = verdict.judge(stock.parts, asked.needs, asked.counts)
-  geometry = Plot(stock)
+  geometry = Plot(stock, asked)
   Study { stock, asked, verdicts, geometry }
 }
 

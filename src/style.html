@@ -9,6 +9,9 @@ text { font: 12px Helvetica, Arial, sans-serif; fill: #1f2933; }
 .tick { font-size: 11px; text-anchor: end; }
 .footer { fill: #616e7c; }
 .rule { stroke: #323f4b; }
+.need { font-weight: bold; fill: #18794e; text-anchor: middle; }
+.band { fill: #30a46c; fill-opacity: 0.2; stroke: #18794e; stroke-opacity: 0.6; }
+.cross { fill: none; stroke: #c2570c; stroke-width: 1.3px; }
 .slot { fill: #fff; stroke: #616e7c; }
 polyline { fill: none; stroke-linejoin: round; stroke-linecap: round; }
 .unsuitable { stroke: #9aa5b1; stroke-opacity: 0.2; stroke-width: 0.8px; }

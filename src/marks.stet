@@ -1,0 +1,72 @@
+// Marks the buyer's requirements on the axes: what passes them, and where each near miss fails.
+import markup
+import ./layout { y_at }
+import ./study { Study }
+
+// A stretch of an axis, between two heights.
+data Band { low: Int, high: Int }
+
+// How far a band reaches past its last value, so that a band of one value can be seen.
+const band_padding = 8_000
+
+// Returns a band around each run of values that pass. It stops halfway to a value that doesn't.
+fn bands(passing: [Int], failing: [Int]) -> List<Band> {
+  var found = List<Band>()
+  limits = failing.sorted()
+  for run in passing.sorted().chunks_by(height => limits.partition_point(limit => limit < height)) {
+    (first, last) = (run[0], run[run.size - 1])
+    var band = Band { low: first - band_padding, high: last + band_padding }
+    next = limits.partition_point(limit => limit < first)
+    if limits.get(next - 1) is some(below) { band.low = max(band.low, (below + first) / 2) }
+    if limits.get(next) is some(above) { band.high = min(band.high, (last + above) / 2) }
+    found.push(band)
+  }
+
+  found
+}
+
+pub fn draw_bands(facts: Study, position: Size) -> List<Html> {
+  needs = facts.asked.needs_for(facts.geometry.axes[position].column)
+  if needs.is_empty() { return [] }
+
+  var passing = Set<Int>(), failing = Set<Int>()
+  for part, height in facts.geometry.heights(position) {
+    passes = needs.all(need => need.is_met_by(facts.stock.parts[part]))
+    _ = if passes { passing.add(height) } else { failing.add(height) }
+  }
+
+  x = layout.axis_x(position, facts.geometry.axes.size)
+  var drawn = List<Html>()
+  for band in bands(passing.keys(), failing.keys()) {
+    y = y_at(band.high)
+    drawn.push("""
+      <rect class="band" x="{x - 7}" y="{y}" width="14" height="{y_at(band.low) - y}" rx="3"/>
+
+      """)
+  }
+
+  drawn
+}
+
+pub fn cross_at(x: Int, y: layout.Pixels) -> Html {
+  "<path class=\"cross\" d=\"M{x - 3},{y - 3} l6,6 m0,-6 l-6,6\"/>\n"
+}
+
+pub fn draw_crosses(facts: Study, position: Size) -> List<Html> {
+  column = facts.geometry.axes[position].column
+  x = layout.axis_x(position, facts.geometry.axes.size)
+  var drawn = List<Html>()
+  for part, height in facts.geometry.heights(position) {
+    if facts.verdicts[part] is :near_miss(need) and facts.asked.needs[need].column == column {
+      drawn.push(cross_at(x, y_at(height)))
+    }
+  }
+
+  drawn
+}
+
+expect bands([], [0]) == []
+expect bands([100_000, 0], []) == [Band { low: -8_000, high: 108_000 }]
+
+expect bands([0, 50_000, 100_000], [52_000, 104_000])
+  == [Band { low: -8_000, high: 51_000 }, Band { low: 92_000, high: 102_000 }]

@@ -119,6 +119,10 @@ pub fn Value.label(self) -> Text {
   }
 }
 
+pub fn Cell.label(self) -> Text {
+  if @value is :missing { @value.label() } else { @text }
+}
+
 pub fn Attribute.with_unit(self, amount: Str) -> Text {
   if @unit.is_empty() { amount } else { "{amount} {@unit}" }
 }

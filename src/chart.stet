@@ -2,7 +2,8 @@
 import markup
 import ./arrangement { count_crossings, original }
 import ./axes
-import ./layout { margin }
+import ./finalists
+import ./layout { Section, margin }
 import ./lines
 import ./plot { Plot }
 import ./study { Study }
@@ -15,20 +16,33 @@ fn describe_crossings(geometry: Plot) -> Text {
   "Crossings: {chosen.with_commas()} as drawn, and {unchanged.with_commas()} in the catalog's order."
 }
 
+// Puts each section under the one before, starting below the axes.
+fn stack(sections: [Section]) -> Section {
+  var all = Section { height: layout.chart_bottom }
+  for section in sections {
+    all.rows.push("<g transform=\"translate(0,{all.height})\">\n{section.rows}</g>\n")
+    all.right = max(all.right, section.right)
+    all.height += section.height
+  }
+
+  all
+}
+
 pub fn draw(title: Str, facts: Study) -> Text {
-  stock = facts.stock
-  geometry = facts.geometry
-  count = geometry.axes.size
-  width = layout.chart_width(count)
-  height = layout.chart_bottom + margin
+  count = facts.geometry.axes.size
+  below = stack([finalists.draw_table(facts)])
+  width = max(layout.chart_width(count), below.right + margin)
+  height = below.height + 56
+  density = if finalists.is_crowded(facts) { "crowded" } else { "sparse" }
   picture: Html = """
-    <svg xmlns="http://www.w3.org/2000/svg" width="{width}" height="{height}" viewBox="0 0 {width} {height}">
+    <svg xmlns="http://www.w3.org/2000/svg" width="{width}" height="{height}" viewBox="0 0 {width} {height}" class="{density}">
     <title>{title}</title>
     {style}<rect class="paper" width="{width}" height="{height}"/>
     <text class="title" x="{margin}" y="50">{title}</text>
-    <text class="summary" x="{margin}" y="76">{stock.parts.size.with_noun("part", "parts")}</text>
+    <text class="summary" x="{margin}" y="76">{facts.stock.parts.size.with_noun("part", "parts")}</text>
     {lines.draw(facts)}{List.filled_by(count, position => axes.draw(facts, position))}
-    <text class="footer" x="{margin}" y="{height - 20}">{describe_crossings(geometry)}</text>
+    {finalists.draw_labels(facts)}{below.rows}
+    <text class="footer" x="{margin}" y="{height - 20}">{describe_crossings(facts.geometry)}</text>
     </svg>
 
     """

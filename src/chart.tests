@@ -101,3 +101,25 @@ test "an axis shows its requirements, and a cross where a near miss fails" {
   expect picture.between(axes_drawn[0], `class="band" `, " rx")
     == [`x="123" y="182.000" width="14" height="16.000"`]
 }
+
+test "the finalists are named beside their lines, and listed best first with their values" {
+  csv = "Part,Load (kN),Price\ncheap,1,2.50\nbeaten,1,3\nstrong,9,\n"
+  svg = drawn(csv, Request { high: ["load"], low: ["price"] })
+  expect texts(svg, "label").sorted() == ["cheap", "strong"]
+  expect texts(svg, "column") == ["Part", "Load (kN)", "Price"]
+  expect texts(svg, "name") == ["strong", "cheap"]
+  expect texts(svg, "cell") == ["9", "no value", "1", "2.50"]
+}
+
+test "the table names every finalist in full, however many there are" {
+  names = List.filled_by(each(26, 27, 300), i => "a bearing with a rather long name, number {i}")
+  svg = drawn("Part,Load\n" + names.map(name => "\"{name}\",1\n").join(""))
+  expect texts(svg, "name") == names
+  expect texts(svg, "label").size == if names.size == 26 { 26 } else { 0 }
+}
+
+test "the chart says so when nothing is suitable" {
+  svg = drawn("Part,Load\na,1\n", Request { need: ["load>1"] })
+  expect texts(svg, "remark").has("No part meets every requirement.")
+  expect texts(svg, "name") == []
+}

@@ -1,5 +1,7 @@
 // Measurements of the picture, in pixels from its top left corner.
+import markup
 import unicode
+import unicode/wrapping
 import ./scale
 
 pub type Pixels = Decimal(3)
@@ -32,4 +34,31 @@ pub fn axis_x(position: Size, axis_count: Size) -> Int {
 
 pub fn chart_width(axis_count: Size) -> Int {
   max(min_width, axis_x(axis_count - 1, axis_count) + room_on_right)
+}
+
+pub const row_height = 20
+
+// A block of rows below the chart. Its coordinates count down from its own top.
+pub data Section { rows: List<Html> = [], right: Int = 0, height: Int = 0 }
+
+pub fn Section.titled(title: Str) -> Section {
+  Section { rows: ["<text class=\"section\" x=\"{margin}\" y=\"36\">{title}</text>\n"], height: 44 }
+}
+
+// `right` is how far across the picture the row reaches.
+pub fn Section.add_row(edit self, take row: Html, right: Int) {
+  @rows.push(row)
+  @right = max(@right, right)
+  @height += row_height
+}
+
+pub fn Section.add_remark(edit self, text: Str) {
+  for line in wrapping.at_spaces(
+    text,
+    F64(min_width - 2 * margin),
+    words => F64(text_width(words)),
+  ) {
+    row: Html = "<text class=\"remark\" x=\"{margin}\" y=\"{@height + 14}\">{line}</text>\n"
+    @add_row(row, right: margin + text_width(line))
+  }
 }

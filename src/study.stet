@@ -37,9 +37,5 @@ pub fn Study.finalists(self) -> List<Size> {
 pub fn Study.failing_value(self, part: Size, need: Size) -> Text {
   column = @asked.needs[need].column
   cell = @stock.parts[part].cells[column]
-  if cell.value is :missing {
-    cell.value.label()
-  } else {
-    @stock.attributes[column].with_unit(cell.text)
-  }
+  if cell.value is :missing { cell.label() } else { @stock.attributes[column].with_unit(cell.text) }
 }

@@ -13,6 +13,13 @@ text { font: 12px Helvetica, Arial, sans-serif; fill: #1f2933; }
 .band { fill: #30a46c; fill-opacity: 0.2; stroke: #18794e; stroke-opacity: 0.6; }
 .cross { fill: none; stroke: #c2570c; stroke-width: 1.3px; }
 .slot { fill: #fff; stroke: #616e7c; }
+.section { font-size: 17px; font-weight: bold; }
+.remark, .column { fill: #52606d; }
+.label, .name { font-weight: bold; }
+.stripe { fill: #f3f5f8; }
+.badge { fill: currentColor; }
+.number { font-size: 10px; font-weight: bold; fill: #fff; text-anchor: middle; }
+.leader { fill: none; stroke: currentColor; }
 polyline { fill: none; stroke-linejoin: round; stroke-linecap: round; }
 .unsuitable { stroke: #9aa5b1; stroke-opacity: 0.2; stroke-width: 0.8px; }
 .near-miss { stroke: #e08a1e; stroke-opacity: 0.42; stroke-width: 0.9px; stroke-dasharray: 4 3; }
@@ -29,4 +36,6 @@ polyline:hover { stroke-opacity: 1; stroke-width: 4px; }
 .color7 { color: #16275e; }
 .color8 { color: #8a4a21; }
 .color9 { color: #6b6fe8; }
+.crowded .finalist, .crowded .badge { color: #1558d6; }
+.crowded .finalist:not(:hover) { stroke-width: 1.2px; stroke-opacity: 0.5; }
 </style>

@@ -1,0 +1,112 @@
+// Names the finalists: beside their lines, and in a table below the chart.
+import markup
+import unicode
+import ./layout { Pixels, Section, margin, overhang, row_height, text_width, y_at }
+import ./lines { color_class }
+import ./scale
+import ./study { Study }
+
+const label_gap = 20_000
+const max_labels = (scale.top - scale.missing_height) / label_gap + 1
+
+// With this many, the labels wouldn't fit beside the chart, and only the table names them.
+pub fn is_crowded(facts: Study) -> Bool { facts.finalists().size > max_labels }
+
+// Moves rising heights apart, so that labels don't overlap and each cluster stays centered.
+fn spread(heights: [Int]) -> List<Int> {
+  require heights.size <= max_labels
+
+  var raised = copy heights, lowered = copy heights
+  for i in 1..heights.size { raised[i] = max(raised[i], raised[i - 1] + label_gap) }
+  for i in reverse 1..heights.size { lowered[i - 1] = min(lowered[i - 1], lowered[i] - label_gap) }
+  List.filled_by(heights.size, i => {
+    lowest = scale.missing_height + i * label_gap
+    highest = scale.top - (heights.size - 1 - i) * label_gap
+    (raised[i] + lowered[i]).floor_div(2).clamp(lowest, highest)
+  })
+}
+
+fn badge(place: Size, x: Int, y: Pixels) -> Html {
+  """
+    <g class="{color_class(place)}"><rect class="badge" x="{x}" y="{y - 8}" width="26" height="16" rx="8"/>
+    <text class="number" x="{x + 13}" y="{y + 4}">{place + 1}</text></g>
+
+    """
+}
+
+pub fn draw_labels(facts: Study) -> List<Html> {
+  if is_crowded(facts) { return [] }
+
+  last = facts.geometry.axes.size - 1
+  x = layout.axis_x(last, last + 1) + overhang
+  parts = facts.finalists()
+  ends = parts.map(part => facts.geometry.heights(last)[part])
+  places = List.filled_by(parts.size, place => place).sorted_by(place => (ends[place], -place))
+  var drawn = List<Html>()
+  for i, height in spread(places.map(place => ends[place])) {
+    place = places[i]
+    (from, y) = (y_at(ends[place]), y_at(height))
+    name = unicode.truncate(facts.stock.parts[parts[place]].name, 20)
+    drawn.push("""
+      <path class="leader {color_class(place)}" d="M{x},{from} C{x + 28},{from} {x + 20},{y} {x + 48},{y}"/>
+      {badge(place, x + 48, y)}<text class="label" x="{x + 80}" y="{y + 4}">{name}</text>
+
+      """)
+  }
+
+  drawn
+}
+
+// Returns the table's headings, and then a row for each finalist.
+fn table_rows(facts: Study) -> List<List<Text>> {
+  var rows: List<List<Text>> = [
+    ["Part"] + facts.stock.attributes.map(attribute => attribute.heading),
+  ]
+  for index in facts.finalists() {
+    part = facts.stock.parts[index]
+    rows.push([part.name] + part.cells.map(cell => cell.label()))
+  }
+
+  rows
+}
+
+pub fn draw_table(facts: Study) -> Section {
+  var section = Section.titled("Finalists")
+  rows = table_rows(facts)
+  if rows.size == 1 {
+    section.add_remark("No part meets every requirement.")
+    return section
+  }
+
+  // Numbers line up on the right, and names and words on the left.
+  var x = margin + 36, anchors = List<(Int, Text)>()
+  for column in 0..rows[0].size {
+    width = rows.map(row => text_width(row[column])).max() else panic("there's a row of headings")
+    is_numeric = column > 0 and facts.stock.has_numbers(column - 1)
+    anchors.push(if is_numeric { (x + width, "end") } else { (x, "start") })
+    x += width + 32
+  }
+
+  for index, row in rows {
+    y = section.height + row_height / 2
+    var drawn = List<Html>()
+    if index % 2 == 1 {
+      drawn.push(
+        "<rect class=\"stripe\" x=\"{margin - 6}\" y=\"{section.height}\" width=\"{x - margin - 16}\" height=\"{row_height}\"/>"
+      )
+    }
+
+    if index > 0 { drawn.push(badge(index - 1, margin, Pixels(y))) }
+    for column, text in row {
+      class = if index == 0 { "column" } else if column == 0 { "name" } else { "cell" }
+      (cell_x, anchor) = anchors[column]
+      drawn.push(
+        "<text class=\"{class}\" x=\"{cell_x}\" y=\"{y + 4}\" text-anchor=\"{anchor}\">{text}</text>"
+      )
+    }
+
+    section.add_row("{drawn}\n", right: x)
+  }
+
+  section
+}

@@ -5,6 +5,7 @@ import ./axes
 import ./finalists
 import ./layout { Section, margin }
 import ./lines
+import ./near_misses
 import ./plot { Plot }
 import ./study { Study }
 
@@ -30,7 +31,7 @@ fn stack(sections: [Section]) -> Section {
 
 pub fn draw(title: Str, facts: Study) -> Text {
   count = facts.geometry.axes.size
-  below = stack([finalists.draw_table(facts)])
+  below = stack([finalists.draw_table(facts), near_misses.draw(facts)])
   width = max(layout.chart_width(count), below.right + margin)
   height = below.height + 56
   density = if finalists.is_crowded(facts) { "crowded" } else { "sparse" }

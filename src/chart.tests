@@ -123,3 +123,59 @@ test "the chart says so when nothing is suitable" {
   expect texts(svg, "remark").has("No part meets every requirement.")
   expect texts(svg, "name") == []
 }
+
+test "near misses are listed under the requirement that they fail, closest first" {
+  csv = """
+    Part,Bore (mm),Material
+    unknown,,steel
+    far,5,steel
+    soft,25,plastic
+    hopeless,5,plastic
+    close,31,steel
+    fine,25,steel
+    """
+  (need, heading) = each(("bore=20..30", "20 to 30"), ("bore=25|30", "25 or 30"))
+  svg = drawn(csv, Request { need: [need, "material!=plastic"] })
+  expect texts(svg, "failed") == ["Fails Bore {heading} mm", "Fails Material not plastic"]
+  expect texts(svg, "miss") == ["close", "far", "unknown", "soft"]
+  expect texts(svg, "shortfall") == ["31 mm", "5 mm", "no value", "plastic"]
+}
+
+// Returns the names in the list of near misses that come under one heading.
+fn listed_under(svg: Str, heading: Str) -> List<Text> {
+  rest = svg.cut_text(">{heading}</text>").1 else return []
+  texts(rest.cut_text(`class="failed"`).0, "miss").sorted()
+}
+
+fn names_where(rows: Rows, matches: fn([Sample; 4]) -> Bool) -> List<Text> {
+  var names = List<Text>()
+  for index, row in rows {
+    if matches(row) { names.push("p{index}") }
+  }
+
+  names.sorted()
+}
+
+test "the picture names the parts that the rules call for, and no others" (rows: Rows) {
+  svg = drawn(sample_csv(rows), Request { need: ["A>=2", "B<=4"], high: ["C", "D"] })
+  suitable = rows.filter(row => row[0] >= 2 and 1 <= row[1] <= 4)
+  best = names_where(
+    rows,
+    row => suitable.has(row)
+      and not suitable.any(
+        rival => rival[2] >= row[2] and rival[3] >= row[3] and rival[2] + rival[3] > row[2] + row[3]
+      ),
+  )
+  drawn_lines = picture.lines(svg)
+  expect drawn_lines.size == rows.size
+  expect drawn_lines
+      .filter(line => line.class.starts_with("finalist"))
+      .map(line => line.title)
+      .sorted()
+    == best
+  expect texts(svg, "name").sorted() == best
+  expect listed_under(svg, "Fails A ≥ 2")
+    == names_where(rows, row => row[0] < 2 and 1 <= row[1] <= 4)
+  expect listed_under(svg, "Fails B ≤ 4")
+    == names_where(rows, row => row[0] >= 2 and row[1] is 0 | 5)
+}

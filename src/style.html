@@ -20,6 +20,8 @@ text { font: 12px Helvetica, Arial, sans-serif; fill: #1f2933; }
 .badge { fill: currentColor; }
 .number { font-size: 10px; font-weight: bold; fill: #fff; text-anchor: middle; }
 .leader { fill: none; stroke: currentColor; }
+.failed { font-weight: bold; fill: #a8480a; }
+.shortfall { fill: #a8480a; }
 polyline { fill: none; stroke-linejoin: round; stroke-linecap: round; }
 .unsuitable { stroke: #9aa5b1; stroke-opacity: 0.2; stroke-width: 0.8px; }
 .near-miss { stroke: #e08a1e; stroke-opacity: 0.42; stroke-width: 0.9px; stroke-dasharray: 4 3; }

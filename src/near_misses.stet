@@ -1,0 +1,83 @@
+// Lists the near misses under the one requirement that each of them fails.
+import markup
+import ./catalog { Value }
+import ./layout { Pixels, Section, margin, text_width }
+import ./marks
+import ./requirement { Condition }
+import ./study { Study }
+
+// How far a failing value is from passing. Words are all equally far, and a missing value is
+// further.
+fn shortfall(condition: Condition, value: Value) -> F64 {
+  match (condition, value) {
+    (_, :missing) => F64.infinity()
+    (_, :word(_)) | (:none_of(_), _) => 0.0
+    (:at_least(limit) | :above(limit) | :at_most(limit) | :below(limit), :number(x)) =>
+      (x - limit).abs()
+    (:between(low, high), :number(x)) => max(low - x, x - high)
+    (:one_of(allowed), :number(x)) => {
+      var least = F64.infinity()
+      for choice in allowed {
+        if choice is :number(wanted) { least = min(least, (x - wanted).abs()) }
+      }
+
+      least
+    }
+  }
+}
+
+data Entry { name: Text, value: Text }
+
+// Returns the parts that fail only this requirement, closest first.
+fn entries(facts: Study, need: Size) -> List<Entry> {
+  failed = facts.asked.needs[need]
+  parts = facts.stock.parts
+  facts
+    .parts_where(judged => judged == :near_miss(need))
+    .sorted_by(part => shortfall(failed.condition, parts[part].cells[failed.column].value))
+    .map(part => Entry { name: parts[part].name, value: facts.failing_value(part, need) })
+}
+
+fn add_heading(edit section: Section, text: Str) {
+  section.height += 6
+  y = section.height + 10
+  row: Html = """
+    {marks.cross_at(margin + 4, Pixels(y))}<text class="failed" x="{margin + 14}" y="{y + 4}">{text}</text>
+
+    """
+  section.add_row(row, right: margin + 14 + text_width(text))
+}
+
+// Fills rows from left to right, with as many entries in each as fit across the page.
+fn add_grid(edit section: Section, group: [Entry], name_width: Int, value_width: Int) {
+  pitch = name_width + value_width + 24
+  for row in group.chunks(max(1, (layout.min_width - 2 * margin) / pitch)) {
+    y = section.height + 14
+    var drawn = List<Html>()
+    for index, entry in row {
+      x = margin + 14 + index * pitch
+      drawn.push("""
+        <text class="miss" x="{x}" y="{y}">{entry.name}</text><text class="shortfall" x="{x + name_width + 4}" y="{y}">{entry.value}</text>
+
+        """)
+    }
+
+    section.add_row("{drawn}", right: margin + row.size * pitch - 10)
+  }
+}
+
+pub fn draw(facts: Study) -> Section {
+  groups = List.filled_by(facts.asked.needs.size, need => entries(facts, need))
+  all = groups.flat_map(group => group)
+  name_width = all.map(entry => text_width(entry.name)).max() else return Section {}
+  value_width = all.map(entry => text_width(entry.value)).max() else return Section {}
+  var section = Section.titled("Near misses")
+  section.add_remark("Each fails just one requirement. The closest come first.")
+  for need, group in groups {
+    if group.is_empty() { continue }
+    add_heading(edit section, "Fails {facts.asked.needs[need].describe(facts.stock)}")
+    add_grid(edit section, group, name_width, value_width)
+  }
+
+  section
+}

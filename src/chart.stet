@@ -4,6 +4,7 @@ import ./arrangement { count_crossings, original }
 import ./axes
 import ./finalists
 import ./layout { Section, margin }
+import ./legend
 import ./lines
 import ./near_misses
 import ./plot { Plot }
@@ -40,7 +41,7 @@ pub fn draw(title: Str, facts: Study) -> Text {
     <title>{title}</title>
     {style}<rect class="paper" width="{width}" height="{height}"/>
     <text class="title" x="{margin}" y="50">{title}</text>
-    <text class="summary" x="{margin}" y="76">{facts.stock.parts.size.with_noun("part", "parts")}</text>
+    {legend.draw(facts)}
     {lines.draw(facts)}{List.filled_by(count, position => axes.draw(facts, position))}
     {finalists.draw_labels(facts)}{below.rows}
     <text class="footer" x="{margin}" y="{height - 20}">{describe_crossings(facts.geometry)}</text>

@@ -179,3 +179,13 @@ test "the picture names the parts that the rules call for, and no others" (rows:
   expect listed_under(svg, "Fails B ≤ 4")
     == names_where(rows, row => row[0] >= 2 and row[1] is 0 | 5)
 }
+
+test "the picture says what was asked for, and counts each kind of part" {
+  csv = "Part,Load (kN),Material\na,5,steel\nb,4,steel\nc,3,steel\nd,1,steel\n"
+  svg = drawn(csv, Request { need: ["load>2"], high: ["load"], rank: ["material=steel"] })
+  expect texts(svg, "key")[..4]
+    == ["1 finalist", "2 suitable but beaten", "1 near miss", "0 failing two or more"]
+  expect texts(svg, "remark")[..2]
+    == ["Required: Load > 2 kN", "Compared on: high Load · Material steel"]
+  expect texts(drawn(csv), "remark") == ["No preference was given, so no part beats another."]
+}

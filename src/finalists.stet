@@ -70,8 +70,23 @@ fn table_rows(facts: Study) -> List<List<Text>> {
   rows
 }
 
+// Says what was asked for, so that the picture makes sense without its command line.
+fn add_brief(edit section: Section, facts: Study) {
+  needs = facts.asked.needs.map(need => need.describe(facts.stock))
+  if not needs.is_empty() { section.add_remark("Required: {needs.join(" · ")}") }
+  counts = facts.asked.counts.map(count => count.describe(facts.stock))
+  if counts.is_empty() {
+    section.add_remark("No preference was given, so no part beats another.")
+  } else {
+    section.add_remark("Compared on: {counts.join(" · ")}")
+  }
+
+  section.height += 6
+}
+
 pub fn draw_table(facts: Study) -> Section {
   var section = Section.titled("Finalists")
+  add_brief(edit section, facts)
   rows = table_rows(facts)
   if rows.size == 1 {
     section.add_remark("No part meets every requirement.")

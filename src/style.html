@@ -3,7 +3,6 @@ text { font: 12px Helvetica, Arial, sans-serif; fill: #1f2933; }
 .paper { fill: #fff; }
 .halo { paint-order: stroke; stroke: #fff; stroke-width: 3px; stroke-linejoin: round; }
 .title { font-size: 24px; font-weight: bold; }
-.summary { font-size: 14px; fill: #52606d; }
 .heading { font-size: 14px; font-weight: bold; text-anchor: middle; }
 .note { font-size: 11px; fill: #616e7c; text-anchor: middle; }
 .tick { font-size: 11px; text-anchor: end; }
@@ -14,7 +13,7 @@ text { font: 12px Helvetica, Arial, sans-serif; fill: #1f2933; }
 .cross { fill: none; stroke: #c2570c; stroke-width: 1.3px; }
 .slot { fill: #fff; stroke: #616e7c; }
 .section { font-size: 17px; font-weight: bold; }
-.remark, .column { fill: #52606d; }
+.remark, .column, .key { fill: #52606d; }
 .label, .name { font-weight: bold; }
 .stripe { fill: #f3f5f8; }
 .badge { fill: currentColor; }
@@ -27,6 +26,7 @@ polyline { fill: none; stroke-linejoin: round; stroke-linecap: round; }
 .near-miss { stroke: #e08a1e; stroke-opacity: 0.42; stroke-width: 0.9px; stroke-dasharray: 4 3; }
 .beaten { stroke: #486581; stroke-opacity: 0.5; stroke-width: 1.1px; }
 .finalist { stroke: currentColor; stroke-width: 2.6px; }
+.sample { stroke-opacity: 0.8; }
 polyline:hover { stroke-opacity: 1; stroke-width: 4px; }
 .color0 { color: #1558d6; }
 .color1 { color: #d1204b; }

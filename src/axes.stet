@@ -49,13 +49,16 @@ fn subheading(unit: Str, axis_scale: Scale, flipped: Bool) -> Text {
   notes.join(" · ")
 }
 
-// Points to the better end of an axis. Upright, it has its highest number or best word on top.
-fn arrow(better: Better?, flipped: Bool) -> Str {
-  match better {
-    none => ""
-    some(:higher) | some(:ranked(_)) => if flipped { " ↓" } else { " ↑" }
-    some(:lower) => if flipped { " ↑" } else { " ↓" }
+// Labels the better end of an axis. Upright, it has its highest number or best word on top.
+fn draw_better_end(x: Int, better: Better?, flipped: Bool) -> Html {
+  is_on_top = match better {
+    none => return ""
+    some(:higher) | some(:ranked(_)) => not flipped
+    some(:lower) => flipped
   }
+
+  (y, text) = if is_on_top { (axis_top + 4, "▲ better") } else { (axis_foot + 4, "▼ better") }
+  "<text class=\"better halo\" x=\"{x + 12}\" y=\"{y}\">{text}</text>\n"
 }
 
 pub fn draw(facts: Study, position: Size) -> Html {
@@ -64,7 +67,7 @@ pub fn draw(facts: Study, position: Size) -> Html {
   axis_scale = facts.geometry.scales[axis.column]
   x = layout.axis_x(position, facts.geometry.axes.size)
   better = facts.asked.preference_for(axis.column)?.better
-  heading = unicode.truncate(attribute.name, 17) + arrow(better, axis.flipped)
+  heading = unicode.truncate(attribute.name, 18)
   notes = subheading(attribute.unit, axis_scale, axis.flipped)
   needs = facts.asked.needs_for(axis.column).map(need => need.condition.describe()).join(", ")
   has_gaps = facts.stock.values(axis.column).has(:missing)
@@ -75,7 +78,7 @@ pub fn draw(facts: Study, position: Size) -> Html {
     <text class="note" x="{x}" y="{axis_top - 34}">{unicode.truncate(notes, 26)}</text>
     <text class="need" x="{x}" y="{axis_top - 17}">{unicode.truncate(needs, 24)}</text>
     {marks.draw_bands(facts, position)}<line class="rule" x1="{x}" y1="{axis_top}" x2="{x}" y2="{axis_foot}"/>
-    {slot}{marks.draw_crosses(facts, position)}{draw_ticks(x, axis_scale, axis.flipped)}</g>
+    {draw_better_end(x, better, axis.flipped)}{slot}{marks.draw_crosses(facts, position)}{draw_ticks(x, axis_scale, axis.flipped)}</g>
 
     """
 }

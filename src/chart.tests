@@ -76,10 +76,11 @@ test "a flipped axis says so, and its ticks are flipped with it" {
   expect svg.contains(`y="194.000">10</text>`)
 }
 
-test "an arrow points to the better end, even on a flipped axis" {
+test "the better end is labeled, even on a flipped axis" {
   csv = "Part,Load,Speed,Price\na,1,20,5\nb,2,10,6\n"
   svg = drawn(csv, Request { high: ["load", "speed"], low: ["price"] })
-  expect texts(svg, "heading") == ["Load ↑", "Speed ↓", "Price ↓"]
+  expect texts(svg, "heading") == ["Load", "Speed", "Price"]
+  expect texts(svg, "better halo") == ["▲ better", "▼ better", "▼ better"]
 }
 
 test "ranked words go up their axis from worst to best" {
@@ -87,7 +88,7 @@ test "ranked words go up their axis from worst to best" {
     rank: ["material=brass>wood"],
   })
 
-  expect texts(svg, "heading") == ["Material ↑"]
+  expect texts(svg, "better halo") == ["▲ better"]
   expect texts(svg, "tick halo") == ["steel", "wood", "brass"]
 }
 

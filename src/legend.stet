@@ -29,17 +29,15 @@ pub fn draw(facts: Study) -> List<Html> {
     drawn.push(
       "<line class=\"{class} sample\" x1=\"{x}\" y1=\"{y}\" x2=\"{x + 25}\" y2=\"{y}\"/>{caption(x + 32, text)}"
     )
-    x += text_width(text) + 42
+    x += text_width(text) + 52
   }
 
   if not facts.asked.needs.is_empty() {
     drawn.push("""
       <rect class="band" x="{x}" y="{y - 7}" width="14" height="14" rx="3"/>{caption(x + 21, "values that pass")}
-      {marks.cross_at(x + 136, Pixels(y))}{caption(x + 146, "where a near miss fails")}
+      {marks.cross_at(x + 146, Pixels(y))}{caption(x + 156, "where a near miss fails")}
       """)
-    x += 294
   }
 
-  if not facts.asked.counts.is_empty() { drawn.push(caption(x, "↑↓ the better way")) }
   drawn
 }

@@ -7,6 +7,7 @@ text { font: 12px Helvetica, Arial, sans-serif; fill: #1f2933; }
 .note { font-size: 11px; fill: #616e7c; text-anchor: middle; }
 .tick { font-size: 11px; text-anchor: end; }
 .footer { fill: #616e7c; }
+.better { font-size: 11px; font-weight: bold; fill: #52606d; }
 .rule { stroke: #323f4b; }
 .need { font-weight: bold; fill: #18794e; text-anchor: middle; }
 .band { fill: #30a46c; fill-opacity: 0.2; stroke: #18794e; stroke-opacity: 0.6; }

@@ -33,7 +33,8 @@ fn stack(sections: [Section]) -> Section {
 pub fn draw(title: Str, facts: Study) -> Text {
   count = facts.geometry.axes.size
   below = stack([finalists.draw_table(facts), near_misses.draw(facts)])
-  width = max(layout.chart_width(count), below.right + margin)
+  title_right = margin + 2 * layout.text_width(title)
+  width = max(layout.chart_width(count), max(title_right, below.right) + margin)
   height = below.height + 56
   density = if finalists.is_crowded(facts) { "crowded" } else { "sparse" }
   picture: Html = """

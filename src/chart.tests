@@ -190,3 +190,9 @@ test "the picture says what was asked for, and counts each kind of part" {
     == ["Required: Load > 2 kN", "Compared on: high Load · Material steel"]
   expect texts(drawn(csv), "remark") == ["No preference was given, so no part beats another."]
 }
+
+test "the picture widens to fit a long name" {
+  name = "NU".repeat(100)
+  svg = drawn("Part,Load\n{name},1\n", Request { need: [each("load>0", "load>1")] })
+  expect picture.between(svg, `width="`, `"`)[0].to_int() is some(width) and width > 1800
+}

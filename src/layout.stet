@@ -17,12 +17,19 @@ pub const overhang = 6
 
 const first_axis_x = 130
 const min_axis_gap = 160
-const room_on_right = 240
+const room_on_right = 270
 
-// A generous guess, since the viewer picks the font.
-pub const character_width = 7
+fn character_width(c: Char) -> Int {
+  match c {
+    'M' | 'W' | 'm' | 'w' => 11
+    'A'..='Z' => 9
+    ' ' | '-' | '.' | ',' => 4
+    else => 7 * unicode.char_width(c)
+  }
+}
 
-pub fn text_width(text: Str) -> Int { unicode.display_width(text) * character_width }
+// A generous guess for 12-pixel text, since the viewer picks the font.
+pub fn text_width(text: Str) -> Int { text.char_list().sum(character_width) }
 
 pub fn y_at(height: Int) -> Pixels { Pixels(axis_foot) - Pixels.units(height) }
 

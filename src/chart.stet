@@ -43,8 +43,9 @@ pub fn draw(title: Str, facts: Study) -> Text {
     {style}<rect class="paper" width="{width}" height="{height}"/>
     <text class="title" x="{margin}" y="50">{title}</text>
     {legend.draw(facts)}
-    {lines.draw(facts)}{List.filled_by(count, position => axes.draw(facts, position))}
-    {finalists.draw_labels(facts)}{below.rows}
+    {lines.draw(facts)}{finalists.draw_labels(facts)}
+    {List.filled_by(count, position => axes.draw(facts, position))}
+    {below.rows}
     <text class="footer" x="{margin}" y="{height - 20}">{describe_crossings(facts.geometry)}</text>
     </svg>
 

@@ -46,10 +46,10 @@ pub fn draw_labels(facts: Study) -> List<Html> {
   for i, height in spread(places.map(place => ends[place])) {
     place = places[i]
     (from, y) = (y_at(ends[place]), y_at(height))
-    name = unicode.truncate(facts.stock.parts[parts[place]].name, 20)
+    name = unicode.truncate(facts.stock.parts[parts[place]].name, 18)
     drawn.push("""
-      <path class="leader {color_class(place)}" d="M{x},{from} C{x + 28},{from} {x + 20},{y} {x + 48},{y}"/>
-      {badge(place, x + 48, y)}<text class="label" x="{x + 80}" y="{y + 4}">{name}</text>
+      <path class="leader {color_class(place)}" d="M{x},{from} C{x + 36},{from} {x + 26},{y} {x + 62},{y}"/>
+      {badge(place, x + 62, y)}<text class="label" x="{x + 94}" y="{y + 4}">{name}</text>
 
       """)
   }

@@ -126,7 +126,7 @@ pub fn Condition.describe(self) -> Text {
     :below(limit) => "< {limit}"
     :between(low, high) => "{low} to {high}"
     :one_of(allowed) => allowed.map(value => value.label()).join(" or ")
-    :none_of(barred) => "not " + barred.map(value => value.label()).join(" or ")
+    :none_of(barred) => barred.map(value => "not {value.label()}").join(" and ")
   }
 }
 

@@ -49,6 +49,7 @@ expect described("load<=2.5") == "Load ≤ 2.5 kN" and described("load<2.5") == 
 expect described("load=10..20") == "Load 10 to 20 kN"
 expect described("material=steel|ceramic") == "Material steel or ceramic"
 expect described("material!=plastic") == "Material not plastic"
+expect described("material!=plastic|steel") == "Material not plastic and not steel"
 
 test "any text is either understood or refused" (text: Text) {
   _ = matching(each("", "load", "load=", "material!=") + text)

@@ -196,3 +196,13 @@ test "the picture widens to fit a long name" {
   svg = drawn("Part,Load\n{name},1\n", Request { need: [each("load>0", "load>1")] })
   expect picture.between(svg, `width="`, `"`)[0].to_int() is some(width) and width > 1800
 }
+
+// Changes one byte of a valid catalog, or cuts it off there.
+test "a damaged catalog is either drawn or refused" (position: u16, new_byte: u8?) {
+  var input = copy "Part,Load (kN),Kind\n\"a, b\",1e2,x\r\nc,,y\nd,-0.5,n/a\n".bytes
+  index = Int(position) % input.size
+  if new_byte is some(byte) { input[index] = byte } else { input.truncate(index) }
+  request = Request { need: ["load>0", "kind!=y"], low: ["load"], rank: ["kind=y>x"] }
+  svg = drawn(input.utf8_lossy(), request) catch _ { return }
+  expect svg.ends_with("</svg>\n")
+}

@@ -1,0 +1,75 @@
+#!/usr/bin/env python3
+"""Runs the built program on large catalogs, reads its SVG as XML, and checks it against the data."""
+import os
+import random
+import subprocess
+import xml.etree.ElementTree as ElementTree
+
+SVG = "{http://www.w3.org/2000/svg}"
+
+
+def make_catalog(part_count, column_count):
+    rng = random.Random(part_count)
+    slopes = [rng.uniform(-1, 1) for _ in range(column_count)]
+    parts = {}
+    for index in range(part_count):
+        size = rng.gauss(0, 1)
+        values = [round(50 + 10 * (size * slope + rng.gauss(0, 0.4)), 1) for slope in slopes]
+        parts[f"<p&{index}>"] = [None if rng.random() < 0.02 else value for value in values]
+    return parts
+
+
+def failures(values):
+    return (values[0] is None or values[0] < 48) + (values[1] is None or values[1] == 50)
+
+
+def merits(values):
+    return [-999 if values[i] is None else sign * values[i] for i, sign in [(2, 1), (3, -1), (4, 1)]]
+
+
+def finalists(parts):
+    suitable = {name: merits(values) for name, values in parts.items() if failures(values) == 0}
+    return [
+        name
+        for name, own in suitable.items()
+        if not any(rival != own and all(r >= o for r, o in zip(rival, own)) for rival in suitable.values())
+    ]
+
+
+def crossings(lines):
+    columns = list(zip(*lines))
+    total = 0
+    for left, right in zip(columns, columns[1:]):
+        ends = [end for _, end in sorted(zip(left, right))]
+        total += sum(earlier > end for i, end in enumerate(ends) for earlier in ends[:i])
+    return total
+
+
+def check(part_count, column_count):
+    parts = make_catalog(part_count, column_count)
+    headings = [f"c{i}" for i in range(column_count)]
+    rows = [["Part"] + headings]
+    rows += [[name] + ["" if v is None else str(v) for v in values] for name, values in parts.items()]
+    options = "--need c0>=48 --need c1!=50 --high c2 --low c3 --high c4".split()
+    csv = "".join(",".join(row) + "\n" for row in rows).encode()
+    output = subprocess.check_output([os.environ["PROGRAM"]] + options, input=csv, timeout=60)
+    svg = ElementTree.fromstring(output)
+
+    def texts(kind):
+        return sorted(text.text for text in svg.iter(SVG + "text") if text.get("class") == kind)
+
+    assert texts("heading") == sorted(headings)
+    assert texts("name") == sorted(finalists(parts))
+    assert texts("miss") == sorted(name for name, values in parts.items() if failures(values) == 1)
+
+    # A line's first and last points only overhang the outer axes.
+    points = [line.get("points").split()[1:-1] for line in svg.iter(SVG + "polyline")]
+    assert len(points) == part_count
+    drawn = crossings([[float(point.split(",")[1]) for point in line] for line in points])
+    original = crossings([[-999 if v is None else v for v in values] for values in parts.values()])
+    assert drawn < original
+    assert texts("footer") == [f"Crossings: {drawn:,} as drawn, and {original:,} in the catalog's order."]
+
+
+check(2000, 16)  # The widest catalog that gets the exact search.
+check(500, 60)

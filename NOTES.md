@@ -17,3 +17,25 @@
 5. A near miss fails exactly one requirement, and that's the one that the chart shows.
 6. The chart never has more crossings than the catalog's own column order would.
 7. Every attribute is drawn as exactly one axis, and every part as exactly one line.
+
+## Other rules that a user would notice
+- A column is named by its exact heading, or else in any case, with or without its unit.
+- Words match exactly, since H7 and h7 are different fits. A word that no part has gets a warning.
+- One cell that isn't a number makes its column one of words, so there 20 and 20.0 differ. A limit,
+  `--high` or `--low` on such a column is refused, and the message names that cell.
+- Numbers are compared to about 15 significant digits.
+- A catalog with no parts, a part with no name, and a blank or repeated heading are refused. Empty
+  rows are skipped, and two parts may have the same name.
+- A requirement that's given twice counts once. Two different ones on a column count as two, so a
+  part with no value there isn't a near miss.
+- Two preferences for one column are refused, unless they're the same.
+- Parts that tie on every compared column are all finalists, or all beaten.
+- Finalists are numbered from the best on the first `--high`, or else `--low`, or else `--rank`. If
+  there are more than 26, they share one color and only the table names them.
+- Crossings are counted as drawn, to a thousandth of a pixel. That includes faded lines and those
+  that go to a missing value, but not lines that only meet on an axis.
+- The catalog's order stays unless another has fewer crossings. The exact search breaks other ties
+  by the fewest flips.
+- An axis is logarithmic if its values are positive and the largest is at least 30 times the least.
+- Words go up an upright axis from worst to best if they're ranked, and otherwise in Unicode order.
+- `-o` won't overwrite the catalog that the command names.

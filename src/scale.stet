@@ -14,7 +14,7 @@ pub type Scale = linear(Span) | logarithmic(Span) | words(List<Text>)
 const logarithmic_ratio = 30.0
 const max_round_ticks = 7
 
-// Returns the scale that holds a column's values. Words go up the axis in alphabetical order.
+// Returns the scale that holds a column's values. Words go up the axis in sorted order.
 pub fn fit(values: [Value]) -> Scale {
   var numbers = List<Number>(), words = Set<Text>()
   for value in values {

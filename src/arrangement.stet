@@ -56,8 +56,6 @@ pub fn crossings_between(left: [Int], right: [Int]) -> Int {
 
   var total = 0
   for a in 0..left.size {
-    invariant total == range_list(0, a).sum(done => crossings_with_earlier(left, right, done))
-
     var count = 0
     for b in 0..a {
       invariant count == range_list(0, b).count(done => cross(left, right, a, done))

@@ -25,7 +25,7 @@ text { font: 12px Helvetica, Arial, sans-serif; fill: #1f2933; }
 polyline { fill: none; stroke-linejoin: round; stroke-linecap: round; }
 .unsuitable { stroke: #9aa5b1; stroke-opacity: 0.2; stroke-width: 0.8px; }
 .near-miss { stroke: #e08a1e; stroke-opacity: 0.42; stroke-width: 0.9px; stroke-dasharray: 4 3; }
-.beaten { stroke: #486581; stroke-opacity: 0.5; stroke-width: 1.1px; }
+.beaten { stroke: #7692b0; stroke-opacity: 0.5; stroke-width: 1px; }
 .finalist { stroke: currentColor; stroke-width: 2.6px; }
 .sample { stroke-opacity: 0.8; }
 polyline:hover { stroke-opacity: 1; stroke-width: 4px; }

@@ -26,8 +26,8 @@
 - Numbers are compared to about 15 significant digits.
 - A catalog with no parts, a part with no name, and a blank or repeated heading are refused. Empty
   rows are skipped, and two parts may have the same name.
-- A requirement that's given twice counts once. Two different ones on a column count as two, so a
-  part with no value there isn't a near miss.
+- A requirement that's given twice counts once, even with its values in another order. Two different
+  ones on a column count as two, so a part with no value there isn't a near miss.
 - Two preferences for one column are refused, unless they're the same.
 - Parts that tie on every compared column are all finalists, or all beaten.
 - Finalists are numbered from the best on the first `--high`, or else `--low`, or else `--rank`. If

@@ -48,7 +48,7 @@ pub fn parse(stock: Catalog, request: Request) -> Brief {
   var needs = List<Requirement>()
   for text in request.need {
     need = requirement.parse(stock, text) catch e { fail blame("need", text, e) }
-    needs.push_unique(need)
+    if not needs.any(earlier => need.repeats(earlier)) { needs.push(need) }
   }
 
   Brief { needs, counts: parse_counts(stock, request) }

@@ -76,6 +76,15 @@ test "asking for something twice changes nothing" with scenarios {
   })
 }
 
+test "a requirement isn't made new by listing its values differently" with scenarios {
+  with_tool(() => {
+    (first, again) =
+      each(("material=steel|ceramic", "material=ceramic|steel"), ("load!=1|10", "load!=10|1|1"))
+    expect run_command("in.csv --need {first} --need {again}")
+      == run_command("in.csv --need {first}")
+  })
+}
+
 test "a mistake in an option is refused, and the message names it" with scenarios {
   with_tool(() => {
     expect run_command("in.csv --need load>=x") == refused("--need 'load>=x': \"x\" isn't a number")

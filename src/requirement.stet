@@ -44,6 +44,21 @@ pub fn Requirement.is_met_by(self, part: Part) -> Bool {
   }
 }
 
+// Says whether the two are one requirement, though they may list its values in different orders.
+pub fn Requirement.repeats(self, earlier: Requirement) -> Bool {
+  // Leaving out a repeat never lets another part through.
+  claim if result {
+    every part: Part { meets(part, self) == meets(part, earlier) }
+  }
+
+  if @column != earlier.column { return false }
+  match (@condition, earlier.condition) {
+    (:one_of(a), :one_of(b)) | (:none_of(a), :none_of(b)) =>
+      a.all(value => b.has(value)) and b.all(value => a.has(value))
+    else => @condition == earlier.condition
+  }
+}
+
 // An operator comes before any that it starts with.
 table Operator | symbol: Str {
   at_least     | ">="

@@ -1,0 +1,180 @@
+// Makes up catalogs and questions, and answers them by a plain model that shares no code with the
+// program. The model never reads a cell. It works on levels, where 0 is a missing value, and 1 to 5
+// are a column's values in rising order.
+import random
+import ./brief { Request }
+
+// `cells` is how the catalog writes the levels 1 to 5, and `typed` is how the buyer does.
+pub table Kind | cells: Str               | typed: Str {
+  whole        | "2 9 10 11 40"           | "2 9 10 11 40"
+  signed       | "-2.50 -.25 -0 0.30 1e1" | "-2.5 -0.25 0 0.3 10"
+  wide         | "0.02 0.5 3.0 15 6000"   | "0.02 0.5 3 15 6000"
+  words        | "H7 NA h7 r&d été"       | "H7 NA h7 r&d été"
+}
+
+pub fn Kind.cell(self, level: Int) -> Text {
+  if level == 0 { "no value" } else { @cells.split(' ').list()[level - 1] }
+}
+
+pub fn Kind.word(self, level: Int) -> Text { @typed.split(' ').list()[level - 1] }
+
+// `unit` is empty, or else starts with a space.
+pub data Column { name: Text, unit: Text, kind: Kind }
+
+pub fn Column.heading(self) -> Text {
+  if @unit.is_empty() { @name } else { "{@name} ({@unit.trim()})" }
+}
+
+// A requirement as it's typed and as the chart words it, with the levels that pass.
+pub data Need { column: Int, typed: Text, wording: Text, passing: List<Int> }
+
+pub type Way = high | low | rank(List<Int>)
+pub data Wish { column: Int, way: Way }
+
+// `wishes` has each --high, then each --low, and then each --rank.
+pub data Survey {
+  columns: List<Column>,
+  rows: List<List<Int>>,
+  needs: List<Need>,
+  wishes: List<Wish>,
+}
+
+const levels: List<Int> = [1, 2, 3, 4, 5]
+
+fn any_list_need(edit rng: random.Rng, column: Int, kind: Kind) -> Need {
+  is_barred = rng.chance(0.5)
+  listed = rng.sample(levels, if is_barred { rng.between(1, 2) } else { rng.between(1, 4) })
+  words = listed.map(level => kind.word(level))
+  Need {
+    column,
+    typed: "{if is_barred { "!=" } else { "=" }}{words.join("|")}",
+    wording: if is_barred { "not {words.join(" and not ")}" } else { words.join(" or ") },
+    passing: levels.filter(level => listed.has(level) != is_barred),
+  }
+}
+
+fn any_need(edit rng: random.Rng, column: Int, kind: Kind) -> Need {
+  if kind is :words or rng.chance(0.3) { return any_list_need(edit rng, column, kind) }
+
+  (low, high) = (rng.between(1, 3), rng.between(3, 5))
+  (from, to) = (kind.word(low), kind.word(high))
+  choices: List<(Text, Text, List<Int>)> = [
+    (">={from}", "≥ {from}", levels.filter(level => level >= low)),
+    (">{from}", "> {from}", levels.filter(level => level > low)),
+    ("<={to}", "≤ {to}", levels.filter(level => level <= high)),
+    ("<{to}", "< {to}", levels.filter(level => level < high)),
+    ("={from}..{to}", "{from} to {to}", levels.filter(level => low <= level <= high)),
+  ]
+  (typed, wording, passing) = choices[rng.below(choices.size)]
+  Need { column, typed, wording, passing }
+}
+
+fn any_wishes(edit rng: random.Rng, columns: [Column]) -> List<Wish> {
+  var wishes = List<Wish>()
+  for column, described in columns {
+    if rng.chance(0.25) { continue }
+    way: Way = if described.kind is :words {
+      :rank(rng.sample(levels, rng.between(1, 5)))
+    } else if rng.chance(0.5) {
+      :high
+    } else {
+      :low
+    }
+
+    wishes.push(Wish { column, way })
+  }
+
+  rng.shuffle(edit wishes)
+  wishes.sorted_by(wish => (wish.way is :rank(_), wish.way is :low))
+}
+
+// This draws from a seed, since with evenly drawn requirements hardly any part would be suitable.
+pub fn Survey.new(seed: u64) -> Survey {
+  var rng = random.new(seed)
+  var survey = Survey { columns: [], rows: [], needs: [], wishes: [] }
+  for name in rng.sample(["A", "B", "C", "D", "E"], rng.between(1, 5)) {
+    unit = if rng.chance(0.5) { " kN" } else { "" }
+    survey.columns.push(Column { name, unit, kind: Kind.all[rng.below(Kind.all.size)] })
+  }
+
+  for _ in 0..rng.between(1, 14) {
+    var row = List<Int>()
+    for _ in survey.columns {
+      row.push(if rng.chance(0.12) { 0 } else { rng.between(1, 5) })
+    }
+
+    survey.rows.push(row)
+  }
+
+  for _ in 0..rng.between(0, 4) {
+    column = rng.below(survey.columns.size)
+    need = any_need(edit rng, column, survey.columns[column].kind)
+    is_new = survey.needs.all(other => other.column != column or other.passing != need.passing)
+    if is_new { survey.needs.push(need) }
+  }
+
+  survey.wishes = any_wishes(edit rng, survey.columns)
+  survey
+}
+
+pub fn name_of(part: Int) -> Text { "p{part}" }
+
+pub fn Survey.csv(self) -> Text {
+  gaps = ["", "-", "?", "n/a"]
+  var csv = "Part,{@columns.map(column => column.heading()).join(",")}\n"
+  for part, row in @rows {
+    csv.add(name_of(part))
+    for column, level in row {
+      csv.add(if level == 0 { ",{gaps[part % 4]}" } else { ",{@columns[column].kind.cell(level)}" })
+    }
+
+    csv.add("\n")
+  }
+
+  csv
+}
+
+pub fn Survey.request(self) -> Request {
+  var request = Request { need: @needs.map(need => "{@columns[need.column].name}{need.typed}") }
+  for wish in @wishes {
+    Column { name, kind, .. } = @columns[wish.column]
+    match wish.way {
+      :high => request.high.push(name)
+      :low => request.low.push(name)
+      :rank(best) => request.rank.push("{name}={best.map(level => kind.word(level)).join(">")}")
+    }
+  }
+
+  request
+}
+
+pub fn Survey.parts(self) -> List<Int> { List.filled_by(@rows.size, part => Int(part)) }
+
+pub fn Survey.failures(self, part: Int) -> List<Need> {
+  @needs.filter(need => not need.passing.has(@rows[part][need.column]))
+}
+
+// More is better.
+pub fn Way.merit(self, level: Int) -> Int {
+  if level == 0 { return -99 }
+  match self {
+    :high => level
+    :low => -level
+    :rank(best) => -(best.find(level) else 9)
+  }
+}
+
+fn Survey.merit(self, part: Int, wish: Wish) -> Int { wish.way.merit(@rows[part][wish.column]) }
+
+fn Survey.beats(self, part: Int, rival: Int) -> Bool {
+  leads = @wishes.map(wish => @merit(part, wish) - @merit(rival, wish))
+  leads.all(lead => lead >= 0) and leads.sum() > 0
+}
+
+// Returns the finalists in the order that they should be numbered.
+pub fn Survey.finalists(self) -> List<Int> {
+  suitable = @parts().filter(part => @failures(part).is_empty())
+  unbeaten = suitable.filter(part => not suitable.any(rival => @beats(rival, part)))
+  first = @wishes.first() else return unbeaten
+  unbeaten.sorted_by(part => -@merit(part, first))
+}

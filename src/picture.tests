@@ -20,18 +20,22 @@ pub fn texts(svg: Str, class: Str) -> List<Text> {
     .map(element => unescape(element.cut('>').1 else ""))
 }
 
-// A part's line, with its y coordinate on each axis from left to right.
-pub data Line { class: Text, title: Text, ys: List<F64> }
+// A part's line, with its coordinates on each axis from left to right.
+pub data Line { class: Text, title: Text, xs: List<F64>, ys: List<F64> }
+
+fn x_of(point: Str) -> F64 { point.cut(',').0.to_float() else panic("a point is x,y") }
 
 fn y_of(point: Str) -> F64 { point.cut(',').1?.to_float() else panic("a point is x,y") }
 
 pub fn lines(svg: Str) -> List<Line> {
   between(svg, "<polyline ", "</polyline>").map(element => {
-    ys = between(element, "points=\"", "\"")[0].split(' ').map(y_of)
+    all_points = between(element, "points=\"", "\"")[0].split(' ').map(point => copy point)
+    points = all_points[1..all_points.size - 1]
     Line {
       class: between(element, "class=\"", "\"")[0],
       title: unescape(between(element, "<title>", "</title>")[0]),
-      ys: copy ys[1..ys.size - 1],
+      xs: points.map(point => x_of(point)),
+      ys: points.map(point => y_of(point)),
     }
   })
 }
@@ -48,4 +52,49 @@ pub fn crossings(svg: Str) -> Int {
   }
 
   count
+}
+
+fn number_of(element: Str, attribute: Str) -> F64 {
+  between(element, " {attribute}=\"", "\"")[0].to_float() else panic("{attribute} is a number")
+}
+
+// An axis, with the y coordinates of its marks. A band runs from its top to its bottom.
+pub data Axis {
+  heading: Text,
+  x: F64,
+  notes: Text,
+  better: List<Text>,
+  ticks: List<(Text, F64)>,
+  crosses: List<F64>,
+  bands: List<(F64, F64)>,
+}
+
+// Returns the axes from left to right.
+pub fn axes(svg: Str) -> List<Axis> {
+  between(svg, `<g class="axis">`, "</g>").map(group => {
+    rules = between(group, `<line class="rule"`, "/>")
+    labels = texts(group, "tick halo")
+    Axis {
+      heading: unescape(between(group, "<title>", "</title>")[0]),
+      x: number_of(rules[0], "x1"),
+      notes: texts(group, "note")[0],
+      better: texts(group, "better halo"),
+      ticks: List.filled_by(labels.size, i => (labels[i], number_of(rules[i + 1], "y1"))),
+      crosses: between(group, `class="cross" d="M`, " ").map(corner => y_of(corner) + 3.0),
+      bands: between(group, `<rect class="band"`, "/>")
+        .map(band => (number_of(band, "y"), number_of(band, "y") + number_of(band, "height"))),
+    }
+  })
+}
+
+// A finalist's name beside the chart, with the y coordinate at which its leader leaves the line.
+pub data Label { name: Text, number: Text, color: Text, y: F64 }
+
+pub fn labels(svg: Str) -> List<Label> {
+  between(svg, `<path class="leader `, `<path class="leader `).map(rest => Label {
+    name: texts(rest, "label")[0],
+    number: texts(rest, "number")[0],
+    color: rest.cut('"').0,
+    y: y_of(between(rest, ` d="M`, " ")[0]),
+  })
 }

@@ -18,6 +18,8 @@ pub fn Kind.cell(self, level: Int) -> Text {
 
 pub fn Kind.word(self, level: Int) -> Text { @typed.split(' ').list()[level - 1] }
 
+pub fn Kind.number(self, level: Int) -> F64 { @word(level).to_float() else panic("it's a word") }
+
 // `unit` is empty, or else starts with a space.
 pub data Column { name: Text, unit: Text, kind: Kind }
 
@@ -25,8 +27,9 @@ pub fn Column.heading(self) -> Text {
   if @unit.is_empty() { @name } else { "{@name} ({@unit.trim()})" }
 }
 
-// A requirement as it's typed and as the chart words it, with the levels that pass.
-pub data Need { column: Int, typed: Text, wording: Text, passing: List<Int> }
+// A requirement as it's typed and as the chart words it, with the levels that pass. A near
+// miss's distance is measured to the closest of `limits`, if there are any.
+pub data Need { column: Int, typed: Text, wording: Text, passing: List<Int>, limits: List<Int> }
 
 pub type Way = high | low | rank(List<Int>)
 pub data Wish { column: Int, way: Way }
@@ -50,6 +53,7 @@ fn any_list_need(edit rng: random.Rng, column: Int, kind: Kind) -> Need {
     typed: "{if is_barred { "!=" } else { "=" }}{words.join("|")}",
     wording: if is_barred { "not {words.join(" and not ")}" } else { words.join(" or ") },
     passing: levels.filter(level => listed.has(level) != is_barred),
+    limits: if is_barred or kind is :words { [] } else { listed },
   }
 }
 
@@ -58,15 +62,15 @@ fn any_need(edit rng: random.Rng, column: Int, kind: Kind) -> Need {
 
   (low, high) = (rng.between(1, 3), rng.between(3, 5))
   (from, to) = (kind.word(low), kind.word(high))
-  choices: List<(Text, Text, List<Int>)> = [
-    (">={from}", "≥ {from}", levels.filter(level => level >= low)),
-    (">{from}", "> {from}", levels.filter(level => level > low)),
-    ("<={to}", "≤ {to}", levels.filter(level => level <= high)),
-    ("<{to}", "< {to}", levels.filter(level => level < high)),
-    ("={from}..{to}", "{from} to {to}", levels.filter(level => low <= level <= high)),
+  choices: List<(Text, Text, List<Int>, List<Int>)> = [
+    (">={from}", "≥ {from}", levels.filter(level => level >= low), [low]),
+    (">{from}", "> {from}", levels.filter(level => level > low), [low]),
+    ("<={to}", "≤ {to}", levels.filter(level => level <= high), [high]),
+    ("<{to}", "< {to}", levels.filter(level => level < high), [high]),
+    ("={from}..{to}", "{from} to {to}", levels.filter(level => low <= level <= high), [low, high]),
   ]
-  (typed, wording, passing) = choices[rng.below(choices.size)]
-  Need { column, typed, wording, passing }
+  (typed, wording, passing, limits) = choices[rng.below(choices.size)]
+  Need { column, typed, wording, passing, limits }
 }
 
 fn any_wishes(edit rng: random.Rng, columns: [Column]) -> List<Wish> {
@@ -177,4 +181,58 @@ pub fn Survey.finalists(self) -> List<Int> {
   unbeaten = suitable.filter(part => not suitable.any(rival => @beats(rival, part)))
   first = @wishes.first() else return unbeaten
   unbeaten.sorted_by(part => -@merit(part, first))
+}
+
+pub fn Survey.way(self, column: Int) -> Way? {
+  @wishes.first_where(wish => wish.column == column)?.way
+}
+
+// Returns the levels that some part has, from the foot of an upright axis to its top.
+fn Survey.present(self, column: Int) -> List<Int> {
+  found = levels.filter(level => @rows.any(row => row[column] == level))
+  if @way(column) is some(way) and way is :rank(_) {
+    return found.sorted_by(level => way.merit(level))
+  }
+
+  found
+}
+
+pub fn Survey.is_logarithmic(self, column: Int) -> Bool {
+  kind = @columns[column].kind
+  if kind is :words { return false }
+  numbers = @present(column).map(level => kind.number(level))
+  numbers.all(x => x > 0.0) and numbers.any(x => x / numbers[0] >= 30.0)
+}
+
+// Returns how far up its upright axis a known value is, from 0 to 1.
+fn Survey.along(self, column: Int, level: Int) -> F64 {
+  (kind, found) = (@columns[column].kind, @present(column))
+  if kind is :words {
+    return (F64(found.find(level) else panic("a part has the word")) + 0.5) / F64(found.size)
+  }
+
+  if found.size == 1 { return 0.5 }
+  (x, low, high) = (kind.number(level), kind.number(found[0]), kind.number(found[found.size - 1]))
+  if @is_logarithmic(column) {
+    (x / low).log10() / (high / low).log10()
+  } else {
+    (x - low) / (high - low)
+  }
+}
+
+// An axis runs from y = 650 up to 190, and missing values meet at 696.
+pub fn Survey.y(self, column: Int, level: Int, flipped: Bool = false) -> F64 {
+  if level == 0 { return 696.0 }
+  along = @along(column, level)
+  650.0 - 460.0 * if flipped { 1.0 - along } else { along }
+}
+
+pub fn Survey.crossings_in_column_order(self) -> Int {
+  lines = @rows.map(row => List.filled_by(row.size, column => @y(column, row[column])))
+  var count = 0
+  for right in 1..@columns.size {
+    count += lines.sum(a => lines.count(b => a[right - 1] < b[right - 1] and a[right] > b[right]))
+  }
+
+  count
 }

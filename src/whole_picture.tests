@@ -90,6 +90,122 @@ test "each near miss is listed once, under the requirement that it fails" (seed:
   expect near_misses_in(drawn(asked)) == wanted.filter(group => not group.parts.is_empty())
 }
 
+test "the near misses of a limit are listed closest first, and those with no value last" (
+  seed: u64,
+) {
+  asked = Survey(seed)
+  listed = texts(drawn(asked), "miss")
+  for need in asked.needs {
+    if need.limits.is_empty() { continue }
+    kind = asked.columns[need.column].kind
+    gaps = listed
+      .filter_map(name => asked.parts().find_where(part => name_of(part) == name))
+      .filter(part => asked.failures(part) == [need])
+      .map(part => asked.rows[part][need.column])
+      .map(level => if level == 0 {
+        1e9
+      } else {
+        need.limits.map(limit => (kind.number(level) - kind.number(limit)).abs()).min()
+          else panic("there's a limit")
+      })
+
+    expect gaps.is_sorted()
+  }
+}
+
+fn Survey.column_of(self, axis: picture.Axis) -> Int {
+  @columns.find_where(column => column.heading() == axis.heading) else panic("an axis is a column")
+}
+
+fn line_of(lines: [picture.Line], part: Int) -> picture.Line {
+  lines.first_where(line => line.title.cut(' ').0 == name_of(part)) else panic("a part has a line")
+}
+
+fn is_near(y: F64, wanted: F64) -> Bool { (y - wanted).abs() <= 0.00051 }
+
+test "each column is one axis, and each line meets it at the part's value" (seed: u64) {
+  asked = Survey(seed)
+  svg = drawn(asked)
+  (axes, lines) = (picture.axes(svg), picture.lines(svg))
+  expect axes.map(axis => axis.heading).sorted() == asked.columns.map(it => it.heading()).sorted()
+  expect axes.map(axis => axis.x).is_sorted()
+    and lines.all(line => line.xs == axes.map(axis => axis.x))
+  for position, axis in axes {
+    (column, flipped) = (asked.column_of(axis), axis.notes.contains("flipped"))
+    expect axis.notes.contains("log") == asked.is_logarithmic(column)
+    for part, row in asked.rows {
+      expect is_near(line_of(lines, part).ys[position], asked.y(column, row[column], flipped))
+    }
+  }
+}
+
+test "the ticks and the better end agree with the lines" (seed: u64) {
+  asked = Survey(seed)
+  for axis in picture.axes(drawn(asked)) {
+    (column, flipped) = (asked.column_of(axis), axis.notes.contains("flipped"))
+    kind = asked.columns[column].kind
+    for (label, y) in axis.ticks {
+      level = [1, 2, 3, 4, 5].first_where(level => kind.word(level) == label) else continue
+      expect is_near(y, asked.y(column, level, flipped))
+    }
+
+    match asked.way(column) {
+      none => expect axis.better == []
+      some(way) =>
+        expect axis.better == [if (way is :low) == flipped { "▲ better" } else { "▼ better" }]
+    }
+  }
+}
+
+test "a band covers the values that pass, and a cross is where a near miss fails" (seed: u64) {
+  asked = Survey(seed)
+  svg = drawn(asked)
+  lines = picture.lines(svg)
+  for position, axis in picture.axes(svg) {
+    column = asked.column_of(axis)
+    needs = asked.needs.filter(need => need.column == column)
+    var crosses = List<F64>()
+    for part, row in asked.rows {
+      y = line_of(lines, part).ys[position]
+      passes = not needs.is_empty() and needs.all(need => need.passing.has(row[column]))
+      expect axis.bands.any(((top, bottom)) => top <= y <= bottom) == passes
+      if asked.failures(part) is [need] and need.column == column { crosses.push(y) }
+    }
+
+    expect axis.crosses.size == crosses.size
+    for i, y in axis.crosses.sorted() { expect is_near(y, crosses.sorted()[i]) }
+  }
+}
+
+test "each finalist's label leads to its own line, with its number and color" (seed: u64) {
+  asked = Survey(seed)
+  svg = drawn(asked)
+  labels = picture.labels(svg)
+  expect labels.size == asked.finalists().size
+  for place, part in asked.finalists() {
+    line = line_of(picture.lines(svg), part)
+    expect labels.has(picture.Label {
+      name: name_of(part),
+      number: "{place + 1}",
+      color: line.class.trim_prefix("finalist "),
+      y: line.ys[line.ys.size - 1],
+    })
+  }
+}
+
+test "the lines cross no more than in the catalog's order, which stays if they tie" (seed: u64) {
+  asked = Survey(seed)
+  svg = drawn(asked)
+  (shown, unchanged) = (picture.crossings(svg), asked.crossings_in_column_order())
+  expect shown <= unchanged
+  expect texts(svg, "footer")
+    == ["Crossings: {shown} as drawn, and {unchanged} in the catalog's order."]
+  if shown == unchanged {
+    expect picture.axes(svg).map(axis => (axis.heading, axis.notes.contains("flipped")))
+      == asked.columns.map(column => (column.heading(), false))
+  }
+}
+
 test "the surveys ask about every kind of thing, and have every kind of answer" {
   all = List.filled_by(200, seed => Survey(u64(seed)))
   for sign in ["≥ ", "> ", "≤ ", "< ", " to ", " or ", " and not "] {
@@ -102,4 +218,5 @@ test "the surveys ask about every kind of thing, and have every kind of answer" 
   expect contested.count(asked => asked.wishes.any(wish => wish.way is :high)) >= 20
   expect contested.count(asked => asked.wishes.any(wish => wish.way is :low)) >= 20
   expect contested.count(asked => asked.wishes.any(wish => wish.way is :rank(_))) >= 20
+  expect all.count(asked => asked.is_logarithmic(0)) >= 20
 }

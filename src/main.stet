@@ -34,6 +34,12 @@ fn read_text(file: cli.File?) -> Text {
 }
 
 fn run(options: Options) {
+  // What's drawn is the study of the whole catalog, for all that the buyer asked.
+  claim before chart.draw(_, facts) {
+    any catalog.parse(_) returned stock { identical(facts.stock, stock) }
+      and any brief.parse(_, _) returned asked { identical(facts.asked, asked) }
+  }
+
   if options.file is some(file) and options.out is some(out) {
     if io.is_same_file(file.path(), out.path()) {
       fail BadInput { message: "--out would overwrite the catalog" }

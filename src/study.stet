@@ -2,12 +2,46 @@
 import ./brief { Brief }
 import ./catalog { Catalog }
 import ./plot { Plot }
-import ./verdict { Verdict }
+import ./verdict { Verdict, fails_only, is_outdone, is_suitable }
 
-// `verdicts` has one for each part.
-pub data Study { stock: Catalog, asked: Brief, verdicts: List<Verdict>, geometry: Plot }
+// The part at this index meets every requirement, and no other part that does beats it.
+pub spec fn is_finalist(stock: Catalog, asked: Brief, index: Int) -> Bool {
+  part = stock.parts.get(index) else return false
+  is_suitable(part, asked.needs) and not is_outdone(part, stock.parts, asked.needs, asked.counts)
+}
+
+// The part at this index fails the requirement at that one, and no other.
+pub spec fn is_near_miss(stock: Catalog, asked: Brief, index: Int, need: Int) -> Bool {
+  part = stock.parts.get(index) else return false
+  fails_only(part, asked.needs, need)
+}
+
+// Only `new` can make one, so whatever draws a Study can rely on these claims.
+pub type Study {
+  pub readonly stock: Catalog,
+  pub readonly asked: Brief,
+  pub readonly verdicts: List<Verdict>,
+  pub readonly geometry: Plot,
+}
+  claim @verdicts.size == @stock.parts.size
+  claim every part, judged in @verdicts {
+    (judged is :finalist) == is_finalist(@stock, @asked, part)
+  }
+  claim every part, judged in @verdicts {
+    (judged is :finalist | :beaten) == is_suitable(@stock.parts[part], @asked.needs)
+  }
+  claim every part, judged in @verdicts {
+    if judged is :near_miss(need) { is_near_miss(@stock, @asked, part, need) }
+  }
+  claim every part, judged in @verdicts {
+    every need in 0..@asked.needs.size {
+      if is_near_miss(@stock, @asked, part, need) { judged is :near_miss(named) and named == need }
+    }
+  }
 
 pub fn Study.new(take stock: Catalog, take asked: Brief) -> Study {
+  claim identical(result.stock, old stock) and identical(result.asked, old asked)
+
   verdicts = verdict.judge(stock.parts, asked.needs, asked.counts)
   geometry = Plot(stock, asked)
   Study { stock, asked, verdicts, geometry }
@@ -15,6 +49,9 @@ pub fn Study.new(take stock: Catalog, take asked: Brief) -> Study {
 
 // Returns the indexes of the parts whose verdict passes a test, in the catalog's order.
 pub fn Study.parts_where(self, matches: fn(Verdict) -> Bool) -> List<Size> {
+  claim every part in result { part < @verdicts.size }
+  claim every part, judged in @verdicts { result.count_of(part) == Int(matches(judged)) }
+
   var found = List<Size>()
   for part, judged in @verdicts {
     if matches(judged) { found.push(part) }
@@ -25,6 +62,11 @@ pub fn Study.parts_where(self, matches: fn(Verdict) -> Bool) -> List<Size> {
 
 // Returns the finalists in the order that they're numbered: the best on the first count leads.
 pub fn Study.finalists(self) -> List<Size> {
+  claim every part in result { is_finalist(@stock, @asked, part) }
+  claim every part in 0..@stock.parts.size {
+    result.count_of(part) == Int(is_finalist(@stock, @asked, part))
+  }
+
   var found = @parts_where(judged => judged is :finalist)
   if @asked.counts.first() is some(count) {
     found.sort_with((a, b) => count.favors(@stock.parts[a], @stock.parts[b]))

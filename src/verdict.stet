@@ -9,15 +9,20 @@ pub type Verdict =
   | near_miss(need: Size)  // fails only the requirement with this index
   | unsuitable             // fails two or more
 
-spec fn is_suitable(part: Part, needs: [Requirement]) -> Bool {
+pub spec fn is_suitable(part: Part, needs: [Requirement]) -> Bool {
   every need in needs { meets(part, need) }
 }
 
-spec fn fails_only(part: Part, needs: [Requirement], failed: Int) -> Bool {
+pub spec fn fails_only(part: Part, needs: [Requirement], failed: Int) -> Bool {
   0 <= failed < needs.size and every index, need in needs { meets(part, need) == (index != failed) }
 }
 
-spec fn is_outdone(part: Part, parts: [Part], needs: [Requirement], counts: [Preference]) -> Bool {
+pub spec fn is_outdone(
+  part: Part,
+  parts: [Part],
+  needs: [Requirement],
+  counts: [Preference],
+) -> Bool {
   any rival in parts { is_suitable(rival, needs) and dominates(counts, rival, part) }
 }
 

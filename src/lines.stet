@@ -2,7 +2,8 @@
 import markup
 import ./layout { overhang, y_at }
 import ./plot { Plot }
-import ./study { Study }
+import ./study { Study, is_finalist, is_near_miss }
+import ./verdict { is_suitable }
 
 // This many classes in style.html give a finalist its color.
 const color_count = 10
@@ -30,31 +31,61 @@ fn tooltip(facts: Study, part: Size) -> Text {
   "{name} fails {facts.asked.needs[need].describe(facts.stock)}, with {facts.failing_value(part, need)}"
 }
 
-fn draw_line(facts: Study, part: Size, class: Str) -> Html {
+// A finalist's place in the list gives it its color.
+type Style = unsuitable | near_miss | beaten | finalist(place: Size)
+data Stroke { part: Size, style: Style }
+
+fn Style.class(self) -> Text {
+  match self {
+    :unsuitable => "unsuitable"
+    :near_miss => "near-miss"
+    :beaten => "beaten"
+    :finalist(place) => "finalist {color_class(place)}"
+  }
+}
+
+// Returns the lines to draw. The faintest come first, so that the finalists lie on top.
+fn strokes(facts: Study) -> List<Stroke> {
+  // Every part is exactly one line.
+  claim every part in 0..facts.stock.parts.size { result.count(stroke => stroke.part == part) == 1 }
+  claim every stroke in result { stroke.part < facts.stock.parts.size }
+
+  // Just the finalists are highlighted, and just the parts that fail a requirement are faded.
+  claim every stroke in result {
+    (stroke.style is :finalist(_)) == is_finalist(facts.stock, facts.asked, stroke.part)
+  }
+
+  claim every stroke in result {
+    (stroke.style is :finalist(_) | :beaten)
+      == is_suitable(facts.stock.parts[stroke.part], facts.asked.needs)
+  }
+
+  claim every stroke in result {
+    (stroke.style is :near_miss) == any need in 0..facts.asked.needs.size {
+      is_near_miss(facts.stock, facts.asked, stroke.part, need)
+    }
+  }
+
+  unsuitable = facts.parts_where(judged => judged is :unsuitable)
+  near_misses = facts.parts_where(judged => judged is :near_miss(_))
+  beaten = facts.parts_where(judged => judged is :beaten)
+  var found = unsuitable.map(part => Stroke { part, style: :unsuitable })
+    + near_misses.map(part => Stroke { part, style: :near_miss })
+    + beaten.map(part => Stroke { part, style: :beaten })
+  for place, part in facts.finalists() { found.push(Stroke { part, style: :finalist(place) }) }
+  found
+}
+
+fn draw_line(facts: Study, stroke: Stroke) -> Html {
   """
-    <polyline class="{class}" points="{points(facts.geometry, part)}"><title>{tooltip(facts, part)}</title></polyline>
+    <polyline class="{stroke.style.class()}" points="{points(facts.geometry, stroke.part)}"><title>{tooltip(facts, stroke.part)}</title></polyline>
 
     """
 }
 
-// The faintest lines come first, so that the finalists lie on top.
 pub fn draw(facts: Study) -> List<Html> {
-  var drawn = List<Html>()
-  for part in facts.parts_where(judged => judged is :unsuitable) {
-    drawn.push(draw_line(facts, part, "unsuitable"))
-  }
+  // No line is added, dropped or changed on its way into the picture.
+  claim identical(result, strokes(facts).map(stroke => draw_line(facts, stroke)))
 
-  for part in facts.parts_where(judged => judged is :near_miss(_)) {
-    drawn.push(draw_line(facts, part, "near-miss"))
-  }
-
-  for part in facts.parts_where(judged => judged is :beaten) {
-    drawn.push(draw_line(facts, part, "beaten"))
-  }
-
-  for place, part in facts.finalists() {
-    drawn.push(draw_line(facts, part, "finalist {color_class(place)}"))
-  }
-
-  drawn
+  strokes(facts).map(stroke => draw_line(facts, stroke))
 }

@@ -59,6 +59,12 @@ pub fn draw_labels(facts: Study) -> List<Html> {
 
 // Returns the table's headings, and then a row for each finalist.
 fn table_rows(facts: Study) -> List<List<Text>> {
+  // After the headings, each row starts with the full name of the finalist that has its number.
+  claim result.size == 1 + facts.finalists().size
+  claim every place, part in facts.finalists() {
+    result[1 + place].first() == facts.stock.parts[part].name
+  }
+
   var rows: List<List<Text>> = [
     ["Part"] + facts.stock.attributes.map(attribute => attribute.heading),
   ]

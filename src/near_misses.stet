@@ -4,7 +4,7 @@ import ./catalog { Value }
 import ./layout { Pixels, Section, margin, text_width }
 import ./marks
 import ./requirement { Condition }
-import ./study { Study }
+import ./study { Study, is_near_miss }
 
 // How far a failing value is from passing. Words are all equally far, and a missing value is
 // further.
@@ -26,16 +26,30 @@ fn shortfall(condition: Condition, value: Value) -> F64 {
   }
 }
 
-data Entry { name: Text, value: Text }
-
 // Returns the parts that fail only this requirement, closest first.
-fn entries(facts: Study, need: Size) -> List<Entry> {
+fn failing_only(facts: Study, need: Size) -> List<Size> {
+  claim every part in result { is_near_miss(facts.stock, facts.asked, part, need) }
+  claim every part in 0..facts.stock.parts.size {
+    result.count_of(part) == Int(is_near_miss(facts.stock, facts.asked, part, need))
+  }
+
   failed = facts.asked.needs[need]
   parts = facts.stock.parts
   facts
     .parts_where(judged => judged == :near_miss(need))
     .sorted_by(part => shortfall(failed.condition, parts[part].cells[failed.column].value))
-    .map(part => Entry { name: parts[part].name, value: facts.failing_value(part, need) })
+}
+
+data Entry { name: Text, value: Text }
+
+fn entries(facts: Study, need: Size) -> List<Entry> {
+  claim result.map(entry => entry.name)
+    == failing_only(facts, need).map(part => facts.stock.parts[part].name)
+
+  failing_only(facts, need).map(part => Entry {
+    name: facts.stock.parts[part].name,
+    value: facts.failing_value(part, need),
+  })
 }
 
 fn add_heading(edit section: Section, text: Str) {

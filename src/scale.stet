@@ -1,4 +1,6 @@
 // Where each value goes on its axis, and which values are labeled.
+part proofs/scale
+
 import ./catalog { Number, Value, parse_number }
 
 // A height counts thousandths of a pixel, up from the foot of an axis.
@@ -14,10 +16,36 @@ pub type Scale = linear(Span) | logarithmic(Span) | words(List<Text>)
 const logarithmic_ratio = 30.0
 const max_round_ticks = 7
 
+// The span runs from the least of the numbers to the greatest.
+pub spec fn Span.is_range_of(self, values: [Value]) -> Bool {
+  (any value in values { value is :number(x) and x == @low })
+    and (any value in values { value is :number(x) and x == @high })
+    and every value in values {
+      if value is :number(x) { @low <= x <= @high }
+    }
+}
+
 // Returns the scale that holds a column's values. Words go up the axis in sorted order.
 pub fn fit(values: [Value]) -> Scale {
+  claim if result is :linear(span) | :logarithmic(span) { span.is_range_of(values) }
+  claim if result is :words(listed) {
+    listed.size <= values.size and every i in 0..listed.size {
+      every j in 0..i { listed[j] < listed[i] }
+    }
+  }
+
   var numbers = List<Number>(), words = Set<Text>()
-  for value in values {
+  for at, value in values {
+    invariant every x in numbers {
+      any seen in values { seen is :number(y) and y == x }
+    }
+
+    invariant every seen in values[..at] {
+      if seen is :number(y) {
+        any x in numbers { x == y }
+      }
+    }
+
     match value {
       :number(number) => numbers.push(number)
       :word(word) => _ = words.add(word)
@@ -39,20 +67,52 @@ fn fraction(x: F64, low: F64, high: F64) -> F64 {
   (x / 2.0 - low / 2.0) / (high / 2.0 - low / 2.0)
 }
 
-// Returns the height of a value from the column that this scale was fitted to.
-pub fn Scale.height(self, value: Value, flipped: Bool) -> Int {
-  along = match (self, value) {
-    (_, :missing) => return missing_height
-    (:linear(span), :number(x)) => fraction(x, span.low, span.high)
-    (:logarithmic(span), :number(x)) => fraction(x.ln(), span.low.ln(), span.high.ln())
-    (:words(words), :word(word)) => {
-      position = words.find(word) else panic("a scale has all of its column's words")
-      (F64(position) + 0.5) / F64(words.size)
-    }
-    else => panic("a column has numbers or words, and not both")
+fn nearest_height(exact: F64) -> Int? { exact.round().to_int(0, top) }
+
+// The height is as far up the axis as `x` is from `low` to `high`, to the nearest whole number.
+// This says nothing of a span that's empty, or too wide for a float.
+pub spec fn is_in_proportion(height: Int, x: F64, low: F64, high: F64) -> Bool {
+  opaque
+  if not (low < high and (high - low).is_finite()) { return true }
+  0 <= height <= top and (F64(height) - (x - low) / (high - low) * F64(top)).abs() <= 0.501
+}
+
+fn number_height(x: F64, low: F64, high: F64) -> Int? {
+  claim if result is some(height) { is_in_proportion(height, x, low, high) }
+
+  if low <= high { nearest_height(fraction(x, low, high) * F64(top)) } else { none }
+}
+
+// Each word is in the middle of an equal share of the axis.
+fn word_height(position: Size, count: Size) -> Int? {
+  if position < count { top.mul_div(2 * position + 1, 2 * count, :half_up) } else { none }
+}
+
+// Returns a known value's height on an upright axis, or none if the scale has no place for it.
+pub fn Scale.place(self, value: Value) -> Int? {
+  claim if result is some(height) { 0 <= height <= top }
+  claim if result is some(height) and value is :number(x) {
+    self is :linear(span) | :logarithmic(span)
+      and is_in_proportion(height, @reading(x), @reading(span.low), @reading(span.high))
   }
 
-  height = (along * F64(top)).round().to_int(0, top) else panic("a scale spans its column's values")
+  match (self, value) {
+    (:linear(span), :number(x)) => number_height(x, span.low, span.high)
+    (:logarithmic(span), :number(x)) => number_height(x.ln(), span.low.ln(), span.high.ln())
+    (:words(words), :word(word)) => word_height(try words.find(word), words.size)
+    else => none
+  }
+}
+
+// What a numeric scale spaces evenly: a number, or else its logarithm.
+pub spec fn Scale.reading(self, x: F64) -> F64 {
+  if self is :logarithmic(_) { x.ln() } else { x }
+}
+
+// Returns the height of a value from the column that this scale was fitted to.
+pub fn Scale.height(self, value: Value, flipped: Bool) -> Int {
+  if value is :missing { return missing_height }
+  height = @place(value) else panic("a scale has a place for each of its column's values")
   if flipped { top - height } else { height }
 }
 

@@ -40,3 +40,12 @@ test "the largest, smallest and closest numbers fit on an axis" {
   ]
   check_scale([extremes[each(0..8)], extremes[each(0..8)]])
 }
+
+// The proof that a logarithmic axis is in order rests on this, and `ln` doesn't promise it.
+test "the logarithm never falls from one number to the next" (x: Number) {
+  start = each(x.abs(), 0.5, 0.7071067811865, 0.9999999999999, 1.414213562373, 2.718281828459)
+  if not (0.0 < start < 1e308) { return }
+  for step in u64(0)..1000 {
+    expect F64.from_bits(start.bits() + step).ln() <= F64.from_bits(start.bits() + step + 1).ln()
+  }
+}

@@ -33,7 +33,7 @@ spec fn crossing_pairs(left: [Int], right: [Int]) -> Int {
   range_list(0, left.size).sum(a => crossings_with_earlier(left, right, a))
 }
 
-spec fn spec_heights(columns: [Heights], axes: [Axis], position: Int) -> [Int] {
+pub spec fn spec_heights(columns: [Heights], axes: [Axis], position: Int) -> [Int] {
   axis = axes.get(position) else return []
   column = columns.get(axis.column) else return []
   if axis.flipped { column.flipped } else { column.upright }

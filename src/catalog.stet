@@ -129,6 +129,8 @@ pub fn Attribute.with_unit(self, amount: Str) -> Text {
 
 // Returns each part's value in one column.
 pub fn Catalog.values(self, column: Size) -> List<Value> {
+  claim identical(result, values_in(self, column))
+
   @parts.map(part => part.cells[column].value)
 }
 
@@ -174,4 +176,8 @@ pub fn Catalog.refuse_words(self, column: Size) {
 pub spec fn value_of(part: Part, column: Int) -> Value {
   cell = part.cells.get(column) else return :missing
   cell.value
+}
+
+pub spec fn values_in(stock: Catalog, column: Int) -> [Value] {
+  stock.parts.map(part => value_of(part, column))
 }

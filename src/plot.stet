@@ -1,7 +1,10 @@
 // The geometry of a chart: its axes from left to right, and where every line meets them.
-import ./arrangement { Axis, Heights, chart_crossings, original }
+part proofs/plot
+
+import ./arrangement { Axis, Heights, chart_crossings, original, spec_heights }
 import ./brief { Brief }
-import ./catalog { Catalog }
+import ./catalog { Catalog, Value, values_in }
+import ./faithful { ranking_for }
 import ./preference { place_in }
 import ./scale { Scale }
 import ./search
@@ -9,8 +12,30 @@ import ./search
 // `scales` and `columns` are in the catalog's order.
 pub data Plot { scales: List<Scale>, columns: List<Heights>, axes: List<Axis> }
 
+// Each column's heights are true to its values in the catalog.
+pub spec fn Plot.shows(self, stock: Catalog, asked: Brief) -> Bool {
+  @scales.size == stock.attributes.size
+    and @columns.size == stock.attributes.size
+    and every column, heights in @columns {
+      faithful.shows(heights, values_in(stock, column), @scales[column], ranking_for(asked, column))
+    }
+}
+
+pub spec fn Plot.has_each_axis_once(self, column_count: Size) -> Bool {
+  @axes.size == column_count and every column in 0..column_count {
+    any axis in @axes { axis.column == column }
+  }
+}
+
+// The lines cross no more often than they would in the catalog's order.
+pub spec fn Plot.is_no_more_tangled(self, column_count: Size) -> Bool {
+  chart_crossings(@columns, @axes) <= chart_crossings(@columns, original(column_count))
+}
+
 // Ranked words go up their axis from worst to best.
 fn scale_for(stock: Catalog, asked: Brief, column: Size) -> Scale {
+  claim suits(result, values_in(stock, column), ranking_for(asked, column))
+
   fitted = scale.fit(stock.values(column))
   if fitted is :words(words) and asked.preference_for(column)?.better is some(:ranked(ranking)) {
     return :words(words.sorted_by(word => -place_in(ranking, word)))
@@ -19,8 +44,10 @@ fn scale_for(stock: Catalog, asked: Brief, column: Size) -> Scale {
   fitted
 }
 
-fn measure(stock: Catalog, column: Size, column_scale: Scale) -> Heights {
-  values = stock.values(column)
+fn measure(values: [Value], column_scale: Scale) -> Heights {
+  claim faithful.has_each_value(result, values)
+  claim is_placed(result.upright, values, column_scale)
+
   Heights {
     upright: values.map(value => column_scale.height(value, flipped: false)),
     flipped: values.map(value => column_scale.height(value, flipped: true)),
@@ -28,21 +55,32 @@ fn measure(stock: Catalog, column: Size, column_scale: Scale) -> Heights {
 }
 
 pub fn Plot.new(stock: Catalog, asked: Brief) -> Plot {
-  claim chart_crossings(result.columns, result.axes)
-    <= chart_crossings(result.columns, original(stock.attributes.size))
-  claim result.axes.size == stock.attributes.size
-  claim every column in 0..stock.attributes.size {
-    any axis in result.axes { axis.column == column }
-  }
+  claim result.shows(stock, asked)
+  claim result.has_each_axis_once(stock.attributes.size)
+  claim result.is_no_more_tangled(stock.attributes.size)
 
   count = stock.attributes.size
   scales = List.filled_by(count, column => scale_for(stock, asked, column))
-  columns = List.filled_by(count, column => measure(stock, column, scales[column]))
+  columns = List.filled_by(count, column => measure(stock.values(column), scales[column]))
+  prove every column, heights in columns {
+    faithful.shows(heights, values_in(stock, column), scales[column], ranking_for(asked, column))
+  } by {
+    placing_is_faithful(
+      heights.upright,
+      values_in(stock, column),
+      scales[column],
+      ranking_for(asked, column),
+    )
+  }
+
   axes = arrangement.choose(columns, search.propose(columns))
   Plot { scales, columns, axes }
 }
 
 // Returns the height of every part's line on the axis at this position from the left.
 pub fn Plot.heights(self, position: Size) -> [Int] {
+  // What's drawn is what was counted.
+  claim result == spec_heights(@columns, @axes, position)
+
   arrangement.heights_on(@columns, @axes[position])
 }

@@ -6,7 +6,7 @@ import ./catalog { BadInput, Catalog, Part, Value, value_of }
 pub type Better = higher | lower | ranked(List<Text>)
 pub data Preference { column: Size, better: Better }
 
-spec fn ranks_above(ranking: [Text], a: Text, b: Text) -> Bool {
+pub spec fn ranks_above(ranking: [Text], a: Text, b: Text) -> Bool {
   any place in 0..ranking.size { ranking[place] == a and not ranking[..place + 1].has(b) }
 }
 

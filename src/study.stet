@@ -38,6 +38,9 @@ pub type Study {
       if is_near_miss(@stock, @asked, part, need) { judged is :near_miss(named) and named == need }
     }
   }
+  claim @geometry.shows(@stock, @asked)
+  claim @geometry.has_each_axis_once(@stock.attributes.size)
+  claim @geometry.is_no_more_tangled(@stock.attributes.size)
 
 pub fn Study.new(take stock: Catalog, take asked: Brief) -> Study {
   claim identical(result.stock, old stock) and identical(result.asked, old asked)

@@ -15,7 +15,19 @@ pub data Part { name: Text, cells: List<Cell> }
 // The heading "Load (kN)" has the name "Load" and the unit "kN".
 pub data Attribute { heading: Text, name: Text, unit: Text }
 
-pub data Catalog { attributes: List<Attribute>, parts: List<Part> }
+// Only `parse` can make one.
+pub type Catalog { pub readonly attributes: List<Attribute>, pub readonly parts: List<Part> }
+  claim every part in @parts { part.cells.size == @attributes.size }
+  claim every part in @parts {
+    every other in @parts { are_alike(part, other) }
+  }
+
+// In no column does one of them have a number and the other a word.
+pub spec fn are_alike(part: Part, other: Part) -> Bool {
+  every column in 0..part.cells.size {
+    not (value_of(part, column) is :number(_) and value_of(other, column) is :word(_))
+  }
+}
 
 // A mistake in the catalog or in what the buyer asked for, in words for the user.
 pub data BadInput { message: Text }

@@ -1,6 +1,8 @@
 // Sorts the parts into finalists, beaten parts, near misses and the rest.
-import ./catalog { Part, value_of }
-import ./preference { Preference, beats, dominates }
+part proofs/verdict
+
+import ./catalog { Catalog, Part, are_alike, value_of }
+import ./preference { Preference, beats, dominates, is_better_at }
 import ./requirement { Requirement, meets }
 
 pub type Verdict =

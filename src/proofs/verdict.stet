@@ -1,0 +1,98 @@
+// Proves that a buyer who only looks at the finalists misses nothing. That would be false if parts
+// could beat each other in a circle.
+part of verdict
+
+spec fn is_as_good(counts: [Preference], part: Part, rival: Part) -> Bool {
+  every count in counts { not is_better_at(count, rival, part) }
+}
+
+spec fn are_all_alike(parts: [Part]) -> Bool {
+  every part in parts {
+    every other in parts { are_alike(part, other) }
+  }
+}
+
+// If `a` is better than `c`, then `b` is worse than the one or better than the other.
+proof fn is_on_one_side(count: Preference, a: Part, b: Part, c: Part) {
+  require are_alike(a, b), are_alike(b, a), are_alike(b, c), are_alike(c, b)
+  claim if is_better_at(count, a, c) { is_better_at(count, a, b) or is_better_at(count, b, c) }
+}
+
+proof fn beating_carries_over(counts: [Preference], a: Part, b: Part, c: Part) {
+  require are_all_alike([a, b, c])
+  require is_as_good(counts, a, b), is_as_good(counts, b, c)
+  claim is_as_good(counts, a, c)
+  claim if dominates(counts, a, b) { dominates(counts, a, c) }
+
+  prove every count in counts { not is_better_at(count, c, a) } by {
+    is_on_one_side(count, c, b, a)
+  }
+
+  prove every count in counts {
+    if is_better_at(count, a, b) { is_better_at(count, a, c) }
+  } by {
+    is_on_one_side(count, a, c, b)
+  }
+}
+
+// Goes through the first `seen` parts, and moves to each suitable one that beats the best so far.
+spec fn best_from(
+  start: Int,
+  seen: Int,
+  parts: [Part],
+  needs: [Requirement],
+  counts: [Preference],
+) -> Int {
+  claim if 0 <= start < parts.size { 0 <= result < parts.size }
+
+  if not (0 < seen <= parts.size and 0 <= start < parts.size) { return start }
+  best = best_from(start, seen - 1, parts, needs, counts)
+  rival = parts[seen - 1]
+  if is_suitable(rival, needs) and dominates(counts, rival, parts[best]) { seen - 1 } else { best }
+}
+
+proof fn best_is_unbeaten(
+  start: Int,
+  seen: Int,
+  parts: [Part],
+  needs: [Requirement],
+  counts: [Preference],
+) {
+  require 0 <= start < parts.size, 0 <= seen <= parts.size
+  require are_all_alike(parts), is_suitable(parts[start], needs)
+
+  spec best = parts[best_from(start, seen, parts, needs, counts)]
+  claim is_suitable(best, needs) and is_as_good(counts, best, parts[start])
+  claim every i in 0..seen {
+    not (is_suitable(parts[i], needs) and dominates(counts, parts[i], best))
+  }
+
+  if seen == 0 { return }
+  best_is_unbeaten(start, seen - 1, parts, needs, counts)
+  (before, rival) = (parts[best_from(start, seen - 1, parts, needs, counts)], parts[seen - 1])
+  if is_suitable(rival, needs) and dominates(counts, rival, before) {
+    beating_carries_over(counts, rival, before, parts[start])
+    prove every i in 0..seen {
+      if dominates(counts, parts[i], rival) { dominates(counts, parts[i], before) }
+    } by {
+      beating_carries_over(counts, parts[i], rival, before)
+    }
+  }
+}
+
+// For each suitable part, some finalist is at least as good on every count.
+pub proof fn no_good_buy_is_missed(
+  stock: Catalog,
+  needs: [Requirement],
+  counts: [Preference],
+  index: Size,
+) {
+  require index < stock.parts.size, is_suitable(stock.parts[index], needs)
+  claim any best in stock.parts {
+    is_suitable(best, needs)
+      and not is_outdone(best, stock.parts, needs, counts)
+      and is_as_good(counts, best, stock.parts[index])
+  }
+
+  best_is_unbeaten(index, stock.parts.size, stock.parts, needs, counts)
+}

@@ -36,6 +36,11 @@ test "a damaged catalog is refused with the reason" {
     == "a row has a different number of cells than the header, on line 2"
 }
 
+test "a stray quote or a short row can't make a part vanish" {
+  damaged = each("a,\"1\nb,2\n", "a,1/2\"\nb,3/4\"\n", "a,1\nb\n", "a,1\rb,2\r")
+  expect parse("Part,Bore\n{damaged}") fails BadInput { .. }
+}
+
 fn lookup(name: Str) -> Text {
   stock = parse("Part,Load (kN),Load (lbf),Speed (rpm),d,D\na,1,2,3,4,5\n")
   column = stock.column_named(name) catch e { return e.message }

@@ -91,6 +91,11 @@ test "a mistake in an option is refused, and the message names it" with scenario
     expect run_command("in.csv --high mass") == refused(
       "--high 'mass': no column is called \"mass\". The catalog has Load (kN), Material, Price"
     )
+    expect run_command("in.csv --low material")
+      == refused("--low 'material': Material isn't a column of numbers, since light has \"steel\"")
+    expect run_command("in.csv --rank load=1")
+      == refused("--rank 'load=1': Load holds numbers, so use --high or --low")
+    expect run_command("in.csv --neeed load>=15").exit_code == 2
     expect run_command("in.csv --high load --low load")
       == refused("the preferences for Load disagree")
   })

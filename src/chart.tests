@@ -142,6 +142,12 @@ test "near misses are listed under the requirement that they fail, closest first
   expect texts(svg, "shortfall") == ["31 mm", "5 mm", "no value", "plastic"]
 }
 
+test "a near miss is as close as the nearest value that would pass" {
+  csv = "Part,Bore\nfar below,5\nbelow,19\nfar above,40\nabove,32\n"
+  svg = drawn(csv, Request { need: [each("bore=20..30", "bore=20|30", "bore=30|20")] })
+  expect texts(svg, "miss") == ["below", "above", "far above", "far below"]
+}
+
 // Returns the names in the list of near misses that come under one heading.
 fn listed_under(svg: Str, heading: Str) -> List<Text> {
   rest = svg.cut_text(">{heading}</text>").1 else return []

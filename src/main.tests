@@ -1,6 +1,7 @@
 // These tests run the real main on a simulated machine.
 import server/scenarios { CommandResult, read_file, run_command, write_file }
 import ./picture { lines, texts }
+import ./survey { Survey, name_of }
 
 const bearings = """
   Part,Load (kN),Material,Price
@@ -67,6 +68,24 @@ test "each part's line shows its verdict" with scenarios {
       "finalist color1: glass",
     ]
     expect styles(question).has("beaten: glass")
+  })
+}
+
+fn repeated(option: Str, values: [Text]) -> Text {
+  values.map(value => " --{option} {value}").join("")
+}
+
+test "every option counts, however often it's repeated" (seed: u64) with scenarios {
+  asked = Survey(seed)
+  request = asked.request()
+  options = repeated("rank", request.rank)
+    + repeated("need", request.need)
+    + repeated("low", request.low)
+    + repeated("high", request.high)
+  with_tool(() => {
+    run = run_command(options.trim(), input: asked.csv())
+    expect run.exit_code == 0
+    expect texts(run.stdout, "name") == asked.finalists().map(name_of)
   })
 }
 

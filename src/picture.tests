@@ -63,6 +63,8 @@ pub data Axis {
   heading: Text,
   x: F64,
   notes: Text,
+  needs: Text,
+  has_slot: Bool,
   better: List<Text>,
   ticks: List<(Text, F64)>,
   crosses: List<F64>,
@@ -78,6 +80,8 @@ pub fn axes(svg: Str) -> List<Axis> {
       heading: unescape(between(group, "<title>", "</title>")[0]),
       x: number_of(rules[0], "x1"),
       notes: texts(group, "note")[0],
+      needs: texts(group, "need")[0],
+      has_slot: group.contains(`class="slot"`),
       better: texts(group, "better halo"),
       ticks: List.filled_by(labels.size, i => (labels[i], number_of(rules[i + 1], "y1"))),
       crosses: between(group, `class="cross" d="M`, " ").map(corner => y_of(corner) + 3.0),

@@ -157,6 +157,21 @@ test "the ticks and the better end agree with the lines" (seed: u64) {
   }
 }
 
+test "an axis has its own requirements, and a slot if a value is missing" (seed: u64) {
+  asked = Survey(seed)
+  for axis in picture.axes(drawn(asked)) {
+    column = asked.column_of(axis)
+    needs = asked.needs.filter(need => need.column == column).map(need => need.wording).join(", ")
+    if needs.char_count() <= 24 {
+      expect axis.needs == needs
+    } else {
+      expect axis.needs.strip_suffix("…") is some(start) and needs.starts_with(start)
+    }
+
+    expect axis.has_slot == asked.rows.any(row => row[column] == 0)
+  }
+}
+
 test "a band covers the values that pass, and a cross is where a near miss fails" (seed: u64) {
   asked = Survey(seed)
   svg = drawn(asked)

@@ -38,14 +38,34 @@ The exit code is 2 for a bad catalog or option, and 1 if the chart can't be writ
 For any catalog, requirements and preferences, once they've been read:
 - The finalists are exactly the parts that meet every requirement, and for which no other such part
   is at least as good on every compared column and better on one.
+- For each suitable part, some finalist is at least as good on every compared column.
 - A missing value never meets a requirement.
 - The near misses are exactly the parts that fail one requirement, and each is given that one.
+- The lines to draw have every part exactly once, styled as a finalist, beaten, a near miss or
+  unsuitable by those rules. The table's rows name each finalist once, a requirement's list names
+  each of its near misses once, and neither has any other part.
 - The chosen axes never have more crossings than the catalog's own order with no axis flipped,
   counting every pair of lines at the heights that were worked out for them.
+- Those heights are true to the catalog. A missing value is in the slot below its axis, and a flip
+  mirrors the others. On an upright axis:
+  - A larger number is never lower. The least is at the foot, the greatest is at the top, and the
+    rest are in proportion, to a thousandth of a pixel.
+  - Equal words are level. Different ones go up from worst to best, and otherwise in Unicode order.
 
-It's checked on every run that the search returns each attribute exactly once.
+The proofs stop at those lists and heights, before they become SVG. On a logarithmic axis they go
+by the logarithms as computed, and it's only tested that those rise with the numbers. The proof of
+proportion leaves out a column whose numbers are all equal or over 1e308 apart, and that of the
+words' order leaves out a catalog of over 460,000 parts.
 
-These are only tested: reading the CSV and the options, turning values into heights, and that the
-SVG shows those verdicts and heights. So is the search, which finds the fewest crossings possible
-for up to 16 attributes (compared with trying every arrangement of up to four), and a good
-arrangement for more.
+Two things are checked on every run, which stops if either fails: that the search returns each
+attribute exactly once, and that each value has a place on its axis.
+
+## What's only tested
+- Reading the CSV and the options.
+- That the SVG shows those lists and heights, and the rest of the picture: labels, ticks, bands,
+  crosses, the key, and the order of the finalists and near misses. src/whole_picture.tests reads it
+  back and compares it with a plain model, on made-up catalogs of up to 14 parts and five attributes,
+  with every kind of column, requirement and preference. test/large.py does so for the names and
+  crossings of up to 2,000 parts or 60 attributes. The style sheet is read, but no test renders it.
+- The search, which finds the fewest crossings possible for up to 16 attributes (compared with
+  trying every arrangement of up to four), and a good arrangement for more.

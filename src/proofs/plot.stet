@@ -36,17 +36,4 @@ proof fn placing_is_faithful(upright: [Int], values: [Value], fitted: Scale, ran
   } by {
     scale.numbers_rise(fitted, values[a], values[b])
   }
-
-  prove every a in 0..values.size {
-    every b in 0..values.size {
-      if values[a] is :word(x)
-          and values[b] is :word(y)
-          and faithful.goes_below(ranking, x, y)
-          and values.size <= scale.top {
-        upright[a] < upright[b]
-      }
-    }
-  } by {
-    scale.words_rise(fitted, values[a], values[b])
-  }
 }

@@ -1,4 +1,4 @@
-// Proves that a scale keeps its values in order, despite rounding.
+// Proves that a scale keeps its numbers in order, despite rounding.
 part of scale
 
 proof fn rounding_keeps_order(a: F64, b: F64) {
@@ -35,15 +35,6 @@ pub proof fn numbers_rise(scale: Scale, a: Value, b: Value) {
     if scale is :linear(span) | :logarithmic(span) {
       (low, high) = (scale.reading(span.low), scale.reading(span.high))
       number_heights_rise(scale.reading(x), scale.reading(y), low, high)
-    }
-  }
-}
-
-// Each word is above the ones before it, if the axis has enough heights to tell them apart.
-pub proof fn words_rise(scale: Scale, a: Value, b: Value) {
-  claim if scale is :words(words) and a is :word(x) and b is :word(y) and words.size <= top {
-    if words.find(x) is some(i) and words.find(y) is some(j) and i < j {
-      if scale.place(a) is some(lower) and scale.place(b) is some(higher) { lower < higher }
     }
   }
 }

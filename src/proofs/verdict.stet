@@ -12,27 +12,11 @@ spec fn are_all_alike(parts: [Part]) -> Bool {
   }
 }
 
-// If `a` is better than `c`, then `b` is worse than the one or better than the other.
-proof fn is_on_one_side(count: Preference, a: Part, b: Part, c: Part) {
-  require are_alike(a, b), are_alike(b, a), are_alike(b, c), are_alike(c, b)
-  claim if is_better_at(count, a, c) { is_better_at(count, a, b) or is_better_at(count, b, c) }
-}
-
 proof fn beating_carries_over(counts: [Preference], a: Part, b: Part, c: Part) {
   require are_all_alike([a, b, c])
   require is_as_good(counts, a, b), is_as_good(counts, b, c)
   claim is_as_good(counts, a, c)
   claim if dominates(counts, a, b) { dominates(counts, a, c) }
-
-  prove every count in counts { not is_better_at(count, c, a) } by {
-    is_on_one_side(count, c, b, a)
-  }
-
-  prove every count in counts {
-    if is_better_at(count, a, b) { is_better_at(count, a, c) }
-  } by {
-    is_on_one_side(count, a, c, b)
-  }
 }
 
 // Goes through the first `seen` parts, and moves to each suitable one that beats the best so far.

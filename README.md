@@ -64,8 +64,9 @@ attribute exactly once, and that each value has a place on its axis.
 - Reading the CSV and the options.
 - That the SVG shows those lists and heights, and the rest of the picture: labels, ticks, bands,
   crosses, the key, and the order of the finalists and near misses. src/whole_picture.tests reads it
-  back and compares it with a plain model, on made-up catalogs of up to 14 parts and five attributes,
-  with every kind of column, requirement and preference. test/large.py does so for the names and
-  crossings of up to 2,000 parts or 60 attributes. The style sheet is read, but no test renders it.
+  back and compares it with a plain model, on made-up catalogs of up to 14 parts and five
+  attributes, with every kind of column, requirement and preference. test/large.py does so for the
+  names and crossings of up to 2,000 parts or 60 attributes. The style sheet's rules are checked,
+  but no test renders the picture.
 - The search, which finds the fewest crossings possible for up to 16 attributes (compared with
   trying every arrangement of up to four), and a good arrangement for more.

@@ -51,6 +51,13 @@ test "the chart can be saved, but not over the catalog" with scenarios {
   })
 }
 
+test "a catalog that comes through standard input isn't overwritten" with scenarios {
+  with_tool(() => {
+    expect run_command("-o in.csv", input: bearings) == refused("--out would overwrite the catalog")
+    expect read_file("in.csv") == bearings
+  })
+}
+
 const question = "in.csv --need load>=15 --need price<=100 --high load --low price"
 
 fn styles(arguments: Str) -> List<Text> {

@@ -38,4 +38,4 @@
   by the fewest flips.
 - An axis is logarithmic if its values are positive and the largest is at least 30 times the least.
 - Words go up an upright axis from worst to best if they're ranked, and otherwise in Unicode order.
-- `-o` won't overwrite the catalog that the command names.
+- `-o` won't overwrite a file that holds the very catalog that was read, however it arrived.

@@ -33,6 +33,12 @@ fn read_text(file: cli.File?) -> Text {
   bytes.into_text() else fail BadInput { message: "the catalog isn't UTF-8 text" }
 }
 
+// This goes by the content, since a catalog that comes through a pipe has no name to compare.
+fn file_holds(path: Path, text: Str) -> Bool {
+  found = io.stat(path) else return false
+  found.kind is :file and found.size == text.size and io.read(path) == text.bytes
+}
+
 fn run(options: Options) {
   // What's drawn is the study of the whole catalog, for all that the buyer asked.
   claim before chart.draw(_, facts) {
@@ -40,13 +46,12 @@ fn run(options: Options) {
       and any brief.parse(_, _) returned asked { identical(facts.asked, asked) }
   }
 
-  if options.file is some(file) and options.out is some(out) {
-    if io.is_same_file(file.path(), out.path()) {
-      fail BadInput { message: "--out would overwrite the catalog" }
-    }
+  text = read_text(options.file)
+  stock = catalog.parse(text)
+  if options.out is some(out) and file_holds(out.path(), text) {
+    fail BadInput { message: "--out would overwrite the catalog" }
   }
 
-  stock = catalog.parse(read_text(options.file))
   request = brief.Request {
     need: options.need,
     high: options.high,

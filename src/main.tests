@@ -78,6 +78,14 @@ test "each part's line shows its verdict" with scenarios {
   })
 }
 
+test "a part whose material is a long dash or #N/A doesn't pass as not plastic" with scenarios {
+  with_tool(() => {
+    write_file("in.csv", "Part,Material\nknown,steel\nunknown,{each("–", "#N/A")}\n")
+    expect styles("in.csv --need material!=plastic")
+      == ["near-miss: unknown fails Material not plastic, with no value", "finalist color0: known"]
+  })
+}
+
 fn repeated(option: Str, values: [Text]) -> Text {
   values.map(value => " --{option} {value}").join("")
 }

@@ -123,13 +123,33 @@ pub fn Survey.new(seed: u64) -> Survey {
 
 pub fn name_of(part: Int) -> Text { "p{part}" }
 
+// The ways that people, typesetters and spreadsheets leave a gap.
+const gaps: List<Text> = [
+  "",
+  " ",
+  "\u{a0}",
+  "?",
+  "n/a",
+  "N/A",
+  "#N/A",
+  "-",
+  "\u{2010}",
+  "\u{2011}",
+  "\u{2012}",
+  "\u{2013}",
+  "\u{2014}",
+  "\u{2015}",
+  "\u{2212}",
+  "\u{ff0d}",
+]
+
 pub fn Survey.csv(self) -> Text {
-  gaps = ["", "-", "?", "n/a"]
   var csv = "Part,{@columns.map(column => column.heading()).join(",")}\n"
   for part, row in @rows {
     csv.add(name_of(part))
     for column, level in row {
-      csv.add(if level == 0 { ",{gaps[part % 4]}" } else { ",{@columns[column].kind.cell(level)}" })
+      gap = gaps[(part + column) % gaps.size]
+      csv.add(if level == 0 { ",{gap}" } else { ",{@columns[column].kind.cell(level)}" })
     }
 
     csv.add("\n")

@@ -33,11 +33,18 @@ pub spec fn are_alike(part: Part, other: Part) -> Bool {
 pub data BadInput { message: Text }
 
 // "NA" isn't among these, since it's a series of needle bearings.
-const missing_marks: List<Text> = ["", "-", "?", "n/a"]
+const missing_marks: List<Text> = ["", "?", "n/a", "#n/a"]
 
 pub fn parse_number(text: Str) -> Number? { Number.of(try text.to_float()) }
 
-fn is_missing(text: Str) -> Bool { missing_marks.any(mark => text.equals_no_case_ascii(mark)) }
+// A hyphen, a dash of any length or a minus sign, which a reader can hardly tell apart.
+fn is_dash(text: Str) -> Bool {
+  text.char_list() is ['-' | '\u{2010}'..='\u{2015}' | '\u{2212}' | '\u{ff0d}']
+}
+
+fn is_missing(text: Str) -> Bool {
+  is_dash(text) or missing_marks.any(mark => text.equals_no_case_ascii(mark))
+}
 
 fn is_word(text: Str) -> Bool { not is_missing(text) and parse_number(text) is none }
 

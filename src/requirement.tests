@@ -39,6 +39,8 @@ test "a requirement that can't be understood is refused" {
     == "Material isn't a column of numbers, since a has \"steel\""
 }
 
+expect matching("load=0...100") == "a range has two dots, as in 0..0.5 or 0..100"
+
 fn described(text: Str) -> Text {
   stock = catalog.parse(bearings)
   parse(stock, text).describe(stock)

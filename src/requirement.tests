@@ -41,6 +41,30 @@ test "a requirement that can't be understood is refused" {
 
 expect matching("load=0...100") == "a range has two dots, as in 0..0.5 or 0..100"
 
+test "a range means the numbers that were typed, and is refused if the dots leave any doubt" {
+  numbers: List<(Text, Number)> = [
+    ("-40", -40.0),
+    ("-.5", -0.5),
+    ("0", 0.0),
+    ("0.", 0.0),
+    (".25", 0.25),
+    ("0.5", 0.5),
+    ("+5", 5.0),
+    ("120", 120.0),
+    ("1e3", 1000.0),
+  ]
+  (from, low) = numbers[each(0..numbers.size)]
+  (to, high) = numbers[each(0..numbers.size)]
+  dots = each("..", " .. ", "...", " ... ", "....")
+  stock = catalog.parse(bearings)
+  typed = "load={from}{dots}{to}"
+  if typed.contains("...") or low > high {
+    expect parse(stock, typed) fails BadInput { .. }
+  } else {
+    expect parse(stock, typed).condition == :between(low, high)
+  }
+}
+
 fn described(text: Str) -> Text {
   stock = catalog.parse(bearings)
   parse(stock, text).describe(stock)

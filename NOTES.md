@@ -23,6 +23,7 @@
 - Words match exactly, since H7 and h7 are different fits. A word that no part has gets a warning.
 - One cell that isn't a number makes its column one of words, so there 20 and 20.0 differ. A limit,
   `--high` or `--low` on such a column is refused, and the message names that cell.
+- A range with three dots is refused, since `0...5` could end at 5 or at .5.
 - Numbers are compared to about 15 significant digits.
 - A catalog with no parts, a part with no name, and a blank or repeated heading are refused. Empty
   rows are skipped, and two parts may have the same name.

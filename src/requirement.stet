@@ -112,6 +112,10 @@ fn parse_range_or_choices(stock: Catalog, column: Size, text: Str) -> Condition 
   }
 
   low = parse_limit(stock, column, from)
+  if to.starts_with(".") {
+    fail BadInput { message: "a range has two dots, as in 0..0.5 or 0..100" }
+  }
+
   high = parse_limit(stock, column, to)
   if low > high { fail BadInput { message: "the range runs backward" } }
   :between(low, high)

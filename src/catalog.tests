@@ -8,6 +8,8 @@ test "a heading is split into a name and a unit" {
   expect attributes.map(it => (it.name, it.unit)) == [("Load", "kN"), ("Material", ""), ("(x)", "")]
 }
 
+expect parse_heading("Conductivity (W/(m K))").name == "Conductivity"
+
 test "a column of numbers may have gaps" {
   stock = parse("Part,Price\na, 12.50 \nb,\nc,-\nd,?\ne,N/A\nf,-1e2\n")
   expect stock.values(0) == [:number(12.5), :missing, :missing, :missing, :missing, :number(-100.0)]

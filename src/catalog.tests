@@ -10,6 +10,18 @@ test "a heading is split into a name and a unit" {
 
 expect parse_heading("Conductivity (W/(m K))").name == "Conductivity"
 
+test "a heading gives back the name and the unit that it was made of" {
+  name = each("k", "Load rating", "Load (static)", "a) Größe", "f(x) max")
+  unit = each("kN", "°C", "W/(m K)", "(N m)/rad", "(a)/(b)", "J/(kg (K))")
+  heading = "{name}{each(" ", "")}({unit})"
+  expect parse_heading(heading) == Attribute { heading, name, unit }
+}
+
+test "a heading with no name before a whole pair of parentheses has no unit" {
+  heading = each("(x)", "((x))", "(a (b))", "a)", "a (b))", "a (b")
+  expect parse_heading(heading) == Attribute { heading, name: heading, unit: "" }
+}
+
 test "a column of numbers may have gaps" {
   stock = parse("Part,Price\na, 12.50 \nb,\nc,-\nd,?\ne,N/A\nf,-1e2\n")
   expect stock.values(0) == [:number(12.5), :missing, :missing, :missing, :missing, :number(-100.0)]

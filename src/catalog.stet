@@ -60,10 +60,25 @@ fn parse_cell(text: Str, column_has_words: Bool) -> Cell {
   Cell { value, text }
 }
 
+// Returns where the parenthesis that ends a heading opens. A unit such as W/(m K) has more inside.
+fn find_unit(heading: Str) -> Size? {
+  if not heading.ends_with(")") { return none }
+  var depth = 0
+  for at, byte in reverse heading.bytes {
+    if byte == ')' { depth += 1 }
+    if byte == '(' { depth -= 1 }
+    if depth == 0 { return at }
+  }
+
+  none
+}
+
 fn parse_heading(heading: Str) -> Attribute {
-  if heading.strip_suffix(")") is some(open) and open.cut_last('(') is (name, some(unit)) {
-    if not name.is_blank() {
-      return Attribute { heading, name: name.trim(), unit: unit.trim() }
+  if find_unit(heading) is some(at) and at > 0 {
+    return Attribute {
+      heading,
+      name: heading[..at].trim(),
+      unit: heading[at + 1..heading.size - 1].trim(),
     }
   }
 

@@ -86,6 +86,14 @@ test "a part whose material is a long dash or #N/A doesn't pass as not plastic" 
   })
 }
 
+test "a heading may have = in it, and a word may look like a range" with scenarios {
+  with_tool(() => {
+    write_file("in.csv", "Part,Load (T=20),Load (T=80),Temp\na,9,1,-40..120\nb,1,9,-20..80\n")
+    run = run_command("in.csv --need '{each("Load (T=20)>=5", "temp=-40..120")}'")
+    expect run.stderr == "" and texts(run.stdout, "name") == ["a"]
+  })
+}
+
 fn repeated(option: Str, values: [Text]) -> Text {
   values.map(value => " --{option} {value}").join("")
 }

@@ -19,7 +19,8 @@
 7. Every attribute is drawn as exactly one axis, and every part as exactly one line.
 
 ## Other rules that a user would notice
-- A column is named by its exact heading, or else in any case, with or without its unit.
+- A column is named by its exact heading, or else in any case, with or without its unit. If a
+  heading holds `=`, `<` or `>`, an option names the longest heading that fits.
 - Words match exactly, since H7 and h7 are different fits. A word that no part has gets a warning.
 - One cell that isn't a number makes its column one of words, so there 20 and 20.0 differ. A limit,
   `--high` or `--low` on such a column is refused, and the message names that cell.

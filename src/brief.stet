@@ -81,7 +81,7 @@ pub fn Brief.warnings(self, stock: Catalog) -> List<Text> {
   var warnings = List<Text>()
   for column, attribute in stock.attributes {
     for word in @words_for(column) {
-      if stock.values(column).has(:word(word)) { continue }
+      if stock.has_word(column, word) { continue }
       warnings.push("no part has \"{word}\" as its {attribute.name}")
     }
   }

@@ -168,6 +168,10 @@ pub fn Catalog.values(self, column: Size) -> List<Value> {
   @parts.map(part => part.cells[column].value)
 }
 
+fn Attribute.is_called(self, name: Str) -> Bool {
+  unicode.equals_no_case(@name, name) or unicode.equals_no_case(@heading, name)
+}
+
 // Finds the column that a buyer means, by its exact heading, or else in any case and with or
 // without its unit.
 pub fn Catalog.column_named(self, name: Str) -> Size {
@@ -177,10 +181,7 @@ pub fn Catalog.column_named(self, name: Str) -> Size {
 
   var found = List<Size>()
   for column, attribute in @attributes {
-    if unicode.equals_no_case(attribute.name, name)
-        or unicode.equals_no_case(attribute.heading, name) {
-      found.push(column)
-    }
+    if attribute.is_called(name) { found.push(column) }
   }
 
   if found is [column] { return column }
@@ -191,6 +192,25 @@ pub fn Catalog.column_named(self, name: Str) -> Size {
 
   headings = found.map(column => @attributes[column].heading).join(" or ")
   fail BadInput { message: "\"{name}\" could be {headings}" }
+}
+
+// Finds the column that an option starts with, and returns it with the rest of the option, or none
+// if there's no operator. A heading may hold an operator too, as "Load (T=20)" does, so this takes
+// the longest name that the catalog has.
+pub fn Catalog.cut_column(self, text: Str, operators: [Text]) -> (Size, Str)? {
+  var ends = List<Size>()
+  for (at, _) in unicode.char_indices(text) {
+    if operators.any(operator => text[at..].starts_with(operator)) { ends.push(at) }
+  }
+
+  first = try ends.first()
+  end = ends.last_where(at => @attributes.any(it => it.is_called(unicode.trim(text[..at]))))
+    else first
+  (@column_named(unicode.trim(text[..end])), text[end..])
+}
+
+pub fn Catalog.has_word(self, column: Size, word: Str) -> Bool {
+  @parts.any(part => part.cells[column].value is :word(own) and own == word)
 }
 
 pub fn Catalog.has_numbers(self, column: Size) -> Bool {

@@ -62,8 +62,8 @@ pub fn parse_direction(stock: Catalog, name: Str, better: Better) -> Preference 
 
 // Reads a ranking such as "material=ceramic>steel".
 pub fn parse_ranking(stock: Catalog, text: Str) -> Preference {
-  (name, some(words)) = text.cut('=') else fail BadInput { message: "expected COLUMN=BEST>NEXT>…" }
-  column = stock.column_named(unicode.trim(name))
+  (column, rest) = stock.cut_column(text, ["="])
+    else fail BadInput { message: "expected COLUMN=BEST>NEXT>…" }
   if stock.has_numbers(column) {
     fail BadInput {
       message: "{stock.attributes[column].name} holds numbers, so use --high or --low",
@@ -71,7 +71,7 @@ pub fn parse_ranking(stock: Catalog, text: Str) -> Preference {
   }
 
   var ranking = List<Text>()
-  for piece in words.split('>') {
+  for piece in rest.trim_prefix("=").split('>') {
     word = copy unicode.trim(piece)
     if word.is_empty() { fail BadInput { message: "a value is missing" } }
     if ranking.has(word) { fail BadInput { message: "\"{word}\" is ranked twice" } }

@@ -69,19 +69,6 @@ table Operator | symbol: Str {
   equals       | "="
 }
 
-// Splits a requirement at its first operator.
-fn split(text: Str) -> (Str, Operator, Str)? {
-  for (at, _) in unicode.char_indices(text) {
-    for operator in Operator.all {
-      if text[at..].strip_prefix(operator.symbol) is some(rest) {
-        return (text[..at], operator, rest)
-      }
-    }
-  }
-
-  none
-}
-
 fn parse_limit(stock: Catalog, column: Size, text: Str) -> Number {
   stock.refuse_words(column)
   limit = unicode.trim(text)
@@ -107,7 +94,8 @@ fn parse_choices(stock: Catalog, column: Size, text: Str) -> List<Value> {
 
 fn parse_range_or_choices(stock: Catalog, column: Size, text: Str) -> Condition {
   (from, some(to)) = text.cut_text("..") else return :one_of(parse_choices(stock, column, text))
-  if catalog.parse_number(unicode.trim(from)) is none {
+  lists_a_word = text.split('|').any(choice => stock.has_word(column, unicode.trim(choice)))
+  if lists_a_word or catalog.parse_number(unicode.trim(from)) is none {
     return :one_of(parse_choices(stock, column, text))
   }
 
@@ -122,9 +110,11 @@ fn parse_range_or_choices(stock: Catalog, column: Size, text: Str) -> Condition 
 }
 
 pub fn parse(stock: Catalog, text: Str) -> Requirement {
-  (name, operator, rest) = split(text)
+  (column, wanted) = stock.cut_column(text, Operator.all.map(operator => copy operator.symbol))
     else fail BadInput { message: "expected a column, one of >= > <= < = != and a value" }
-  column = stock.column_named(unicode.trim(name))
+  operator = Operator.all.first_where(it => wanted.starts_with(it.symbol))
+    else panic("the text was cut at an operator")
+  rest = wanted[operator.symbol.size..]
   condition: Condition = match operator {
     :at_least => :at_least(parse_limit(stock, column, rest))
     :above => :above(parse_limit(stock, column, rest))

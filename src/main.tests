@@ -150,3 +150,13 @@ test "a word that no part has gets a warning" with scenarios {
     expect run.stderr == "axes: warning: no part has \"plastc\" as its Material\n"
   })
 }
+
+test "a barred word that the catalog also writes another way gets a warning" with scenarios {
+  with_tool(() => {
+    write_file("in.csv", "Part,Bore,Material\na,20,plastic\nb,20.0,Plastic\nc,TBD,steel\n")
+    expect run_command("in.csv --need material!=plastic").stderr
+      == "axes: warning: Material has \"Plastic\", which doesn't count as \"plastic\"\n"
+    expect run_command("in.csv --need bore!=20").stderr
+      == "axes: warning: Bore has \"20.0\", which doesn't count as \"20\"\n"
+  })
+}

@@ -22,6 +22,8 @@
 - A column is named by its exact heading, or else in any case, with or without its unit. If a
   heading holds `=`, `<` or `>`, an option names the longest heading that fits.
 - Words match exactly, since H7 and h7 are different fits. A word that no part has gets a warning.
+  So does a cell that only resembles a word that you named, as `Steel` does `steel`, `20.0` does
+  `20`, and `2RS|ZZ` does `2RS`.
 - One cell that isn't a number makes its column one of words, so there 20 and 20.0 differ. A limit,
   `--high` or `--low` on such a column is refused, and the message names that cell.
 - A range with three dots is refused, since `0...5` could end at 5 or at .5.

@@ -1,4 +1,5 @@
 // All that a buyer asks for: what a part has to meet, and what makes one better than another.
+import unicode
 import ./catalog { BadInput, Catalog }
 import ./preference { Preference }
 import ./requirement { Requirement }
@@ -76,13 +77,39 @@ fn Brief.words_for(self, column: Size) -> Set<Text> {
   words
 }
 
-// A word that no part has is allowed, but it may be a typo, and "material!=plastc" bars nothing.
+// Returns the same text for words that a person might take to be the same, such as "Steel" and
+// "steel", or "20.0" and "20".
+fn loose_spelling(word: Str) -> Text {
+  var visible = ""
+  for c in unicode.nfkc(word).chars {
+    if not unicode.is_default_ignorable(c) { visible.push_char(c) }
+  }
+
+  plain = unicode.name_key(unicode.words(visible).join(" "))
+  number = catalog.parse_number(plain) else return plain
+  if number == 0.0 { "0" } else { "{number}" }
+}
+
+// A cell such as "2RS|ZZ" resembles each word that it lists.
+fn resembles(cell: Str, word: Str) -> Bool {
+  cell.split('|').any(piece => loose_spelling(piece) == loose_spelling(word))
+}
+
+// Words match exactly, so "material!=plastc" bars nothing, and "material!=plastic" lets "Plastic"
+// through. Either may be meant, so they're allowed.
 pub fn Brief.warnings(self, stock: Catalog) -> List<Text> {
   var warnings = List<Text>()
   for column, attribute in stock.attributes {
-    for word in @words_for(column) {
-      if stock.has_word(column, word) { continue }
-      warnings.push("no part has \"{word}\" as its {attribute.name}")
+    (named, found) = (@words_for(column), stock.words_in(column))
+    for word in named {
+      if not found.has(word) {
+        warnings.push("no part has \"{word}\" as its {attribute.name}")
+      }
+
+      for other in found {
+        if named.has(other) or not resembles(other, word) { continue }
+        warnings.push("{attribute.name} has \"{other}\", which doesn't count as \"{word}\"")
+      }
     }
   }
 

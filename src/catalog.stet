@@ -209,8 +209,13 @@ pub fn Catalog.cut_column(self, text: Str, operators: [Text]) -> (Size, Str)? {
   (@column_named(unicode.trim(text[..end])), text[end..])
 }
 
-pub fn Catalog.has_word(self, column: Size, word: Str) -> Bool {
-  @parts.any(part => part.cells[column].value is :word(own) and own == word)
+pub fn Catalog.words_in(self, column: Size) -> Set<Text> {
+  var words = Set<Text>()
+  for part in @parts {
+    if part.cells[column].value is :word(word) { _ = words.add(word) }
+  }
+
+  words
 }
 
 pub fn Catalog.has_numbers(self, column: Size) -> Bool {

@@ -94,7 +94,8 @@ fn parse_choices(stock: Catalog, column: Size, text: Str) -> List<Value> {
 
 fn parse_range_or_choices(stock: Catalog, column: Size, text: Str) -> Condition {
   (from, some(to)) = text.cut_text("..") else return :one_of(parse_choices(stock, column, text))
-  lists_a_word = text.split('|').any(choice => stock.has_word(column, unicode.trim(choice)))
+  words = stock.words_in(column)
+  lists_a_word = text.split('|').any(choice => words.has(unicode.trim(choice)))
   if lists_a_word or catalog.parse_number(unicode.trim(from)) is none {
     return :one_of(parse_choices(stock, column, text))
   }

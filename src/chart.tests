@@ -76,6 +76,22 @@ test "a flipped axis says so, and its ticks are flipped with it" {
   expect svg.contains(`y="194.000">10</text>`)
 }
 
+test "a long unit doesn't hide that an axis is logarithmic and flipped" {
+  svg = drawn("Part,Load,Speed (revolutions per minute)\na,1,9000\nb,2,100\n")
+  expect texts(svg, "note") == ["", "revolutio… · log · flipped"]
+}
+
+test "names that start alike can be told apart" {
+  csv = """
+    Part,Operating temperature min,Operating temperature max,Material
+    a,1,1,stainless steel 304
+    b,2,2,stainless steel 316
+    """
+  svg = drawn(csv)
+  expect texts(svg, "heading") == ["Operatin…ature min", "Operatin…ature max", "Material"]
+  expect texts(svg, "tick halo").last_items(2) == ["stainle…teel 304", "stainle…teel 316"]
+}
+
 test "the better end is labeled, even on a flipped axis" {
   csv = "Part,Load,Speed,Price\na,1,20,5\nb,2,10,6\n"
   svg = drawn(csv, Request { high: ["load", "speed"], low: ["price"] })

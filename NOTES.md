@@ -36,6 +36,8 @@
 - Parts that tie on every compared column are all finalists, or all beaten.
 - Finalists are numbered from the best on the first `--high`, or else `--low`, or else `--rank`. If
   there are more than 26, they share one color and only the table names them.
+- A long label is cut at its end, or in its middle if it would then look like another. If both cuts
+  would, it's drawn whole, and may run into its neighbor or off the edge.
 - Crossings are counted as drawn, to a thousandth of a pixel. That includes faded lines and those
   that go to a missing value, but not lines that only meet on an axis.
 - The catalog's order stays unless another has fewer crossings. The exact search breaks other ties

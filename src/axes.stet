@@ -1,8 +1,8 @@
 // Draws the axes, with their headings, ticks and marks.
 import markup
 import unicode
-import ./catalog { Value }
-import ./layout { axis_foot, axis_top, y_at }
+import ./catalog { Attribute, Catalog, Value }
+import ./layout { axis_foot, axis_top, shorten, y_at }
 import ./marks
 import ./preference { Better }
 import ./scale { Scale }
@@ -11,8 +11,9 @@ import ./study { Study }
 // Ticks any closer than this would have labels that overlap.
 const min_tick_gap = 15_000
 
-fn tick_label(value: Value) -> Text {
-  if value is :word(word) { unicode.truncate(word, 16) } else { value.label() }
+fn tick_label(value: Value, axis_scale: Scale) -> Text {
+  if value is :word(word) and axis_scale is :words(words) { return shorten(word, words, 16) }
+  value.label()
 }
 
 fn draw_ticks(x: Int, axis_scale: Scale, flipped: Bool) -> List<Html> {
@@ -24,7 +25,7 @@ fn draw_ticks(x: Int, axis_scale: Scale, flipped: Bool) -> List<Html> {
     y = y_at(height)
     ticks.push("""
       <line class="rule" x1="{x - 5}" y1="{y}" x2="{x}" y2="{y}"/>
-      <text class="tick halo" x="{x - 10}" y="{y + 4}">{tick_label(value)}</text>
+      <text class="tick halo" x="{x - 10}" y="{y + 4}">{tick_label(value, axis_scale)}</text>
 
       """)
   }
@@ -36,17 +37,19 @@ fn draw_missing_slot(x: Int) -> Html {
   y = y_at(scale.missing_height)
   """
     <circle class="slot" cx="{x}" cy="{y}" r="4"/>
-    <text class="note halo" x="{x}" y="{y + 18}">{tick_label(:missing)}</text>
+    <text class="note halo" x="{x}" y="{y + 18}">{Value.missing.label()}</text>
 
     """
 }
 
-fn subheading(unit: Str, axis_scale: Scale, flipped: Bool) -> Text {
-  var notes = List<Text>()
-  if not unit.is_empty() { notes.push(unit) }
-  if axis_scale is :logarithmic(_) { notes.push("log") }
-  if flipped { notes.push("flipped") }
-  notes.join(" · ")
+// Only the unit is ever cut, since the other notes say how to read the axis.
+fn subheading(stock: Catalog, attribute: Attribute, axis_scale: Scale, flipped: Bool) -> Text {
+  var notes = ""
+  if axis_scale is :logarithmic(_) { notes.add(" · log") }
+  if flipped { notes.add(" · flipped") }
+  if attribute.unit.is_empty() { return notes.trim_prefix(" · ") }
+  units = stock.namesakes(attribute).map(other => other.unit)
+  shorten(attribute.unit, units, 26 - notes.char_count()) + notes
 }
 
 // Labels the better end of an axis. Upright, it has its highest number or best word on top.
@@ -67,15 +70,15 @@ pub fn draw(facts: Study, position: Size) -> Html {
   axis_scale = facts.geometry.scales[axis.column]
   x = layout.axis_x(position, facts.geometry.axes.size)
   better = facts.asked.preference_for(axis.column)?.better
-  heading = unicode.truncate(attribute.name, 18)
-  notes = subheading(attribute.unit, axis_scale, axis.flipped)
+  heading = shorten(attribute.name, facts.stock.attributes.map(other => other.name), 18)
+  notes = subheading(facts.stock, attribute, axis_scale, axis.flipped)
   needs = facts.asked.needs_for(axis.column).map(need => need.condition.describe()).join(", ")
   has_gaps = facts.stock.values(axis.column).has(:missing)
   slot: Html = if has_gaps { draw_missing_slot(x) } else { "" }
   """
     <g class="axis"><title>{attribute.heading}</title>
     <text class="heading" x="{x}" y="{axis_top - 50}">{heading}</text>
-    <text class="note" x="{x}" y="{axis_top - 34}">{unicode.truncate(notes, 26)}</text>
+    <text class="note" x="{x}" y="{axis_top - 34}">{notes}</text>
     <text class="need" x="{x}" y="{axis_top - 17}">{unicode.truncate(needs, 24)}</text>
     {marks.draw_bands(facts, position)}<line class="rule" x1="{x}" y1="{axis_top}" x2="{x}" y2="{axis_foot}"/>
     {draw_better_end(x, better, axis.flipped)}{slot}{marks.draw_crosses(facts, position)}{draw_ticks(x, axis_scale, axis.flipped)}</g>

@@ -168,6 +168,11 @@ pub fn Catalog.values(self, column: Size) -> List<Value> {
   @parts.map(part => part.cells[column].value)
 }
 
+// Returns the attributes that have this one's name, such as "Load (static)" and "Load (dynamic)".
+pub fn Catalog.namesakes(self, attribute: Attribute) -> List<Attribute> {
+  @attributes.filter(other => other.name == attribute.name)
+}
+
 fn Attribute.is_called(self, name: Str) -> Bool {
   unicode.equals_no_case(@name, name) or unicode.equals_no_case(@heading, name)
 }

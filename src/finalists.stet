@@ -1,6 +1,5 @@
 // Names the finalists: beside their lines, and in a table below the chart.
 import markup
-import unicode
 import ./layout { Pixels, Section, margin, overhang, row_height, text_width, y_at }
 import ./lines { color_class }
 import ./scale
@@ -40,13 +39,14 @@ pub fn draw_labels(facts: Study) -> List<Html> {
   last = facts.geometry.axes.size - 1
   x = layout.axis_x(last, last + 1) + overhang
   parts = facts.finalists()
+  names = parts.map(part => facts.stock.parts[part].name)
   ends = parts.map(part => facts.geometry.heights(last)[part])
   places = List.filled_by(parts.size, place => place).sorted_by(place => (ends[place], -place))
   var drawn = List<Html>()
   for i, height in spread(places.map(place => ends[place])) {
     place = places[i]
     (from, y) = (y_at(ends[place]), y_at(height))
-    name = unicode.truncate(facts.stock.parts[parts[place]].name, 18)
+    name = layout.shorten(names[place], names, 18)
     drawn.push("""
       <path class="leader {color_class(place)}" d="M{x},{from} C{x + 36},{from} {x + 26},{y} {x + 62},{y}"/>
       {badge(place, x + 62, y)}<text class="label" x="{x + 94}" y="{y + 4}">{name}</text>

@@ -31,6 +31,21 @@ fn character_width(c: Char) -> Int {
 // A generous guess for 12-pixel text, since the viewer picks the font.
 pub fn text_width(text: Str) -> Int { text.char_list().sum(character_width) }
 
+fn cut_middle(text: Str, columns: Int) -> Text {
+  if unicode.display_width(text) <= columns { return text }
+  unicode.truncate(text, columns / 2) + unicode.truncate_start(text, columns - columns / 2, "")
+}
+
+// Cuts one of `names` to a width, at its end or else in its middle. It stays whole if either cut
+// would make it look like another of them.
+pub fn shorten(name: Str, names: [Text], columns: Int) -> Text {
+  others = names.filter(other => other != name)
+  start = unicode.truncate(name, columns)
+  if others.all(other => unicode.truncate(other, columns) != start) { return start }
+  ends = cut_middle(name, columns)
+  if others.all(other => cut_middle(other, columns) != ends) { ends } else { name }
+}
+
 pub fn y_at(height: Int) -> Pixels { Pixels(axis_foot) - Pixels.units(height) }
 
 pub fn axis_x(position: Size, axis_count: Size) -> Int {

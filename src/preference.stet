@@ -82,7 +82,8 @@ pub fn parse_ranking(stock: Catalog, text: Str) -> Preference {
 }
 
 pub fn Preference.describe(self, stock: Catalog) -> Text {
-  name = stock.attributes[@column].name
+  attribute = stock.attributes[@column]
+  name = if stock.namesakes(attribute).size > 1 { attribute.heading } else { attribute.name }
   match @better {
     :higher => "high {name}"
     :lower => "low {name}"

@@ -39,6 +39,8 @@ test "a spreadsheet's byte-order mark, quotes and empty rows are understood" {
   expect stock.parts.map(part => part.name) == ["6204, sealed"]
 }
 
+expect refusal("Part,Load\na,1\n \nb,2\n") == "accepted"
+
 test "a damaged catalog is refused with the reason" {
   expect refusal(each("", "Part;Load\na;1\n"))
     == "the first line needs two or more headings, separated by commas"

@@ -41,6 +41,13 @@ test "a spreadsheet's byte-order mark, quotes and empty rows are understood" {
 
 expect refusal("Part,Load\na,1\n \nb,2\n") == "accepted"
 
+test "an empty row changes nothing, wherever it is and however many cells it has" {
+  rows: List<Text> = ["Part,Load,Kind", "a,1,x", "b,,y"]
+  var padded = copy rows
+  padded.insert(each(0..=3), each("", " ", "\t", "\u{a0}", "\"\"", ",", ", ,", ",,,,"))
+  expect parse(padded.join(each("\n", "\r\n"))) == parse(rows.join("\n"))
+}
+
 test "a damaged catalog is refused with the reason" {
   expect refusal(each("", "Part;Load\na;1\n"))
     == "the first line needs two or more headings, separated by commas"

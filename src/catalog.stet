@@ -91,13 +91,12 @@ fn parse_header(header: [Text]) -> List<Attribute> {
   }
 
   var attributes = List<Attribute>()
-  for column, cell in header[1..] {
-    heading = unicode.trim(cell)
+  for column, heading in header[1..] {
     if heading.is_empty() {
       fail BadInput { message: "column {column + 2} has no heading" }
     }
 
-    if attributes.any(earlier => earlier.heading == heading) {
+    if header[..column + 1].has(heading) {
       fail BadInput { message: "two columns have the heading \"{heading}\"" }
     }
 
@@ -107,12 +106,23 @@ fn parse_header(header: [Text]) -> List<Attribute> {
   attributes
 }
 
-// Returns the trimmed cells of each row, and leaves out rows with nothing in them.
-fn read_rows(edit reader: csv.Reader) -> List<List<Text>> {
-  var rows = List<List<Text>>()
+// Returns the trimmed cells of the next row that has anything in it.
+fn next_row(edit reader: csv.Reader) -> List<Text>? {
   while reader.next() {
     row = reader.row.map(cell => copy unicode.trim(cell))
-    if row.all(cell => cell.is_empty()) { continue }
+    if row.any(cell => not cell.is_empty()) { return row }
+  }
+
+  none
+}
+
+fn read_rows(edit reader: csv.Reader, cell_count: Size) -> List<List<Text>> {
+  var rows = List<List<Text>>()
+  while next_row(edit reader) is some(row) {
+    if row.size != cell_count {
+      fail csv.ParseError { line: reader.line, kind: :wrong_cell_count }
+    }
+
     if row[0].is_empty() {
       fail BadInput { message: "line {reader.line}: the part has no name" }
     }
@@ -124,9 +134,10 @@ fn read_rows(edit reader: csv.Reader) -> List<List<Text>> {
 }
 
 fn parse_csv(text: Str) -> Catalog {
-  var reader = csv.named_reader(text, ',')
-  attributes = parse_header(reader.names)
-  rows = read_rows(edit reader)
+  var reader = csv.reader(text, ',')
+  header = next_row(edit reader) else []
+  attributes = parse_header(header)
+  rows = read_rows(edit reader, header.size)
   if rows.is_empty() { fail BadInput { message: "the catalog has no parts" } }
 
   has_words = List.filled_by(attributes.size, column => rows.any(row => is_word(row[column + 1])))

@@ -53,7 +53,8 @@ test "a damaged catalog is refused with the reason" {
     == "the first line needs two or more headings, separated by commas"
   expect refusal("Part,Load\n") == "the catalog has no parts"
   expect refusal("Part,Load,\na,1,\n") == "column 3 has no heading"
-  expect refusal("Part,Load, Load\na,1,2\n") == "two columns have the heading \"Load\""
+  expect refusal(each("Part,Load, Load\na,1,2\n", "Part,Load,Load\na,1,2\n", "Load,Load\na,1\n"))
+    == "two columns have the heading \"Load\""
   expect refusal("Part,Load\na,1\n,2\n") == "line 3: the part has no name"
   expect refusal("Part,Load\na,1,2\n")
     == "a row has a different number of cells than the header, on line 2"

@@ -13,7 +13,7 @@ pub spec fn has_each_value(heights: Heights, values: [Value]) -> Bool {
     and every part, value in values {
       (upright, flipped) = (heights.upright[part], heights.flipped[part])
       if value is :missing {
-        upright == missing_height and flipped == missing_height
+        upright < 0 and upright == missing_height and flipped == missing_height
       } else {
         0 <= upright <= top and flipped == top - upright
       }

@@ -40,7 +40,8 @@ fn file_holds(path: Path, text: Str) -> Bool {
 }
 
 fn run(options: Options) {
-  // What's drawn is the study of the whole catalog, for all that the buyer asked.
+  // What's drawn is the catalog and the brief just as they were parsed. That those come from the
+  // whole input and all the options is only tested.
   claim before chart.draw(_, facts) {
     any catalog.parse(_) returned stock { identical(facts.stock, stock) }
       and any brief.parse(_, _) returned asked { identical(facts.asked, asked) }

@@ -8,6 +8,16 @@
   also worse than any known value, and ties with another missing one, so a part can't become a
   finalist by leaving out its price.
 - **How near is a near miss?** It's any part that fails exactly one requirement, by however much.
+- **Do `NA`, `NULL`, `NaN`, `TBD` and `unknown` mean missing?** Here they're words, since NA is a
+  series of bearings. So a part with one passes `material!=plastic`, with no warning. An option could
+  name a catalog's own marks.
+- **Should words that look alike match?** Here they don't, so `material!=plastic` highlights a
+  `Plastic` part, and in a column of words `bore!=20` highlights `20.0`. Both get a warning.
+- **Do requirements that overlap count as one?** Here `load>=10` with `load>=12` are two, and so are
+  `load=20` with `load=20..20`, so a part that fails both isn't a near miss. Counting one for each
+  column would list it.
+- **Should options have a way to quote?** Here a word with `|` can't be named in a requirement, and
+  one with `>`, such as `>1000h`, can't be ranked.
 
 ## Rules that must always hold
 1. A highlighted part meets every one of my requirements.
@@ -27,7 +37,7 @@
 - One cell that isn't a number makes its column one of words, so there 20 and 20.0 differ. A limit,
   `--high` or `--low` on such a column is refused, and the message names that cell.
 - A range with three dots is refused, since `0...5` could end at 5 or at .5.
-- Numbers are compared to about 15 significant digits.
+- Numbers are compared to about 15 significant digits, so longer codes of only digits may tie.
 - A catalog with no parts, a part with no name, and a blank or repeated heading are refused. Empty
   rows are skipped, and two parts may have the same name.
 - A requirement that's given twice counts once, even with its values in another order. Two different
@@ -44,4 +54,5 @@
   by the fewest flips.
 - An axis is logarithmic if its values are positive and the largest is at least 30 times the least.
 - Words go up an upright axis from worst to best if they're ranked, and otherwise in Unicode order.
-- `-o` won't overwrite a file that holds the very catalog that was read, however it arrived.
+- `-o` won't overwrite a file that holds the very catalog that was read, however it arrived. It
+  can't tell if the catalog was changed on its way through a pipe.

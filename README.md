@@ -62,12 +62,13 @@ Two things are checked on every run, which stops if either fails: that the searc
 attribute exactly once, and that each value has a place on its axis.
 
 ## What's only tested
-- Reading the CSV and the options.
+- Reading the CSV and the options, which includes deciding that a cell is missing. Also the
+  warnings, and that `-o` spares the catalog.
 - That the SVG shows those lists and heights, and the rest of the picture: labels, ticks, bands,
   crosses, the key, and the order of the finalists and near misses. src/whole_picture.tests reads it
   back and compares it with a plain model, on made-up catalogs of up to 14 parts and five
   attributes, with every kind of column, requirement and preference. test/large.py does so for the
-  names and crossings of up to 2,000 parts or 60 attributes. The style sheet's rules are checked,
-  but no test renders the picture.
+  names and crossings of up to 2,000 parts or 60 attributes, and src/labels.tests checks that long
+  names stay apart. The style sheet's rules are checked, but no test renders the picture.
 - The search, which finds the fewest crossings possible for up to 16 attributes (compared with
   trying every arrangement of up to four), and a good arrangement for more.

@@ -9,8 +9,8 @@
   finalist by leaving out its price.
 - **How near is a near miss?** It's any part that fails exactly one requirement, by however much.
 - **Do `NA`, `NULL`, `NaN`, `TBD` and `unknown` mean missing?** Here they're words, since NA is a
-  series of bearings. So a part with one passes `material!=plastic`, with no warning. An option could
-  name a catalog's own marks.
+  series of bearings. So a part with one passes `material!=plastic`, with no warning. An option
+  could name a catalog's own marks.
 - **Should words that look alike match?** Here they don't, so `material!=plastic` highlights a
   `Plastic` part, and in a column of words `bore!=20` highlights `20.0`. Both get a warning.
 - **Do requirements that overlap count as one?** Here `load>=10` with `load>=12` are two, and so are
@@ -36,6 +36,7 @@
   `20`, and `2RS|ZZ` does `2RS`.
 - One cell that isn't a number makes its column one of words, so there 20 and 20.0 differ. A limit,
   `--high` or `--low` on such a column is refused, and the message names that cell.
+- If some cell reads `-40..120`, then `temp=-40..120` asks for that very word, and not for a range.
 - A range with three dots is refused, since `0...5` could end at 5 or at .5.
 - Numbers are compared to about 15 significant digits, so longer codes of only digits may tie.
 - A catalog with no parts, a part with no name, and a blank or repeated heading are refused. Empty

@@ -86,6 +86,49 @@ test "a part whose material is a long dash or #N/A doesn't pass as not plastic" 
   })
 }
 
+const exported = """
+  Part,Material,Price
+  known,steel,10
+  toy,plastic,1
+  dump,NULL,5
+  frame,NaN,6
+  draft,TBD,4
+  old,Unknown,3
+  """
+
+test "a material of NULL, NaN, TBD or Unknown doesn't pass as not plastic" with scenarios {
+  with_tool(() => {
+    write_file("in.csv", exported)
+    asked = "in.csv --need material!=plastic --low price"
+    expect styles(asked) == [
+      "near-miss: toy fails Material not plastic, with plastic",
+      "near-miss: dump fails Material not plastic, with no value",
+      "near-miss: frame fails Material not plastic, with no value",
+      "near-miss: draft fails Material not plastic, with no value",
+      "near-miss: old fails Material not plastic, with no value",
+      "finalist color0: known",
+    ]
+    expect run_command(asked).stderr == ""
+  })
+}
+
+test "a NaN or a TBD among numbers leaves them numbers" with scenarios {
+  with_tool(() => {
+    write_file(
+      "in.csv",
+      "Part,Load (kN),Bore (mm),Price\na,15,20.0,1\nb,15,25,5\nc,15,tbd,2\nd,nan,25,3\n",
+    )
+    asked = "in.csv --need load>=12 --need bore!=20 --low price"
+    expect run_command("{asked} -o chart.svg") == CommandResult {}
+    expect styles(asked) == [
+      "near-miss: a fails Bore not 20 mm, with 20.0 mm",
+      "near-miss: c fails Bore not 20 mm, with no value",
+      "near-miss: d fails Load ≥ 12 kN, with no value",
+      "finalist color0: b",
+    ]
+  })
+}
+
 test "a heading may have = in it, and a word may look like a range" with scenarios {
   with_tool(() => {
     write_file("in.csv", "Part,Load (T=20),Load (T=80),Temp\na,9,1,-40..120\nb,1,9,-20..80\n")

@@ -28,6 +28,15 @@ test "a column of numbers may have gaps" {
   expect stock.parts[0].cells[0].text == "12.50"
 }
 
+test "a mark is missing only as the whole of an attribute's cell" {
+  mark = each("?", "-", "n/a", "#N/A", "NULL", "null", "NaN", "nan", "TBD", "tbd", "Unknown")
+  longer = each("{mark} alloy", "not {mark}", "{mark}s", "{mark}{mark}")
+  stock = parse("Part,{mark},Load\n{mark},{mark},{mark}\nb,{longer},20.0\n")
+  expect stock.values(0) == [:missing, :word(longer)]
+  expect stock.values(1) == [:missing, :number(20.0)]
+  expect stock.attributes[0].heading == mark and stock.parts[0].name == mark
+}
+
 test "one word makes it a column of words" {
   other = each("NA", "nan", "inf", "1e999", "12 kN")
   expect parse("Part,Series\na,62\nb,{other}\nc,\n").values(0)

@@ -141,17 +141,29 @@ fn repeated(option: Str, values: [Text]) -> Text {
   values.map(value => " --{option} {value}").join("")
 }
 
-test "every option counts, however often it's repeated" (seed: u64) with scenarios {
-  asked = Survey(seed)
+fn run_survey(asked: Survey) -> CommandResult {
   request = asked.request()
   options = repeated("rank", request.rank)
     + repeated("need", request.need)
     + repeated("low", request.low)
     + repeated("high", request.high)
+  run_command(options.trim(), input: asked.csv())
+}
+
+test "every option counts, however often it's repeated" (seed: u64) with scenarios {
+  asked = Survey(seed)
   with_tool(() => {
-    run = run_command(options.trim(), input: asked.csv())
+    run = run_survey(asked)
     expect run.exit_code == 0
     expect texts(run.stdout, "name") == asked.finalists().map(name_of)
+  })
+}
+
+test "however the gaps are marked, the answer is the one for blank cells" (seed: u64)
+    with scenarios {
+  asked = Survey(seed)
+  with_tool(() => {
+    expect run_survey(asked) == run_survey(Survey { ..asked, gaps: [""] })
   })
 }
 

@@ -2,6 +2,7 @@
 // program. The model never reads a cell. It works on levels, where 0 is a missing value, and 1 to 5
 // are a column's values in rising order.
 import random
+import unicode
 import ./brief { Request }
 
 // `cells` is how the catalog writes the levels 1 to 5, and `typed` is how the buyer does.
@@ -34,12 +35,14 @@ pub data Need { column: Int, typed: Text, wording: Text, passing: List<Int>, lim
 pub type Way = high | low | rank(List<Int>)
 pub data Wish { column: Int, way: Way }
 
-// `wishes` has each --high, then each --low, and then each --rank.
+// `wishes` has each --high, then each --low, and then each --rank. The catalog writes its missing
+// values with each of `gaps` in turn.
 pub data Survey {
   columns: List<Column>,
   rows: List<List<Int>>,
   needs: List<Need>,
   wishes: List<Wish>,
+  gaps: List<Text>,
 }
 
 const levels: List<Int> = [1, 2, 3, 4, 5]
@@ -92,10 +95,43 @@ fn any_wishes(edit rng: random.Rng, columns: [Column]) -> List<Wish> {
   wishes.sorted_by(wish => (wish.way is :rank(_), wish.way is :low))
 }
 
+// The ways that people, typesetters, spreadsheets and databases leave a gap.
+const usual_gaps: List<Text> = [
+  "",
+  " ",
+  "\u{a0}",
+  "?",
+  "n/a",
+  "#N/A",
+  "-",
+  "\u{2010}",
+  "\u{2011}",
+  "\u{2012}",
+  "\u{2013}",
+  "\u{2014}",
+  "\u{2015}",
+  "\u{2212}",
+  "\u{ff0d}",
+  "NULL",
+  "NaN",
+  "TBD",
+  "unknown",
+]
+
+// Writes each letter in either case, and may put spaces around the whole.
+fn any_writing(edit rng: random.Rng, mark: Str) -> Text {
+  var written = ""
+  for c in mark.chars {
+    written.add(if rng.chance(0.5) { unicode.upper("{c}") } else { unicode.lower("{c}") })
+  }
+
+  if rng.chance(0.3) { " {written}\u{a0}" } else { written }
+}
+
 // This draws from a seed, since with evenly drawn requirements hardly any part would be suitable.
 pub fn Survey.new(seed: u64) -> Survey {
   var rng = random.new(seed)
-  var survey = Survey { columns: [], rows: [], needs: [], wishes: [] }
+  var survey = Survey { columns: [], rows: [], needs: [], wishes: [], gaps: [] }
   for name in rng.sample(["A", "B", "C", "D", "E"], rng.between(1, 5)) {
     unit = if rng.chance(0.5) { " kN" } else { "" }
     survey.columns.push(Column { name, unit, kind: Kind.all[rng.below(Kind.all.size)] })
@@ -118,37 +154,21 @@ pub fn Survey.new(seed: u64) -> Survey {
   }
 
   survey.wishes = any_wishes(edit rng, survey.columns)
+  for gap in rng.sample(usual_gaps, usual_gaps.size) {
+    survey.gaps.push(any_writing(edit rng, gap))
+  }
+
   survey
 }
 
 pub fn name_of(part: Int) -> Text { "p{part}" }
-
-// The ways that people, typesetters and spreadsheets leave a gap.
-const gaps: List<Text> = [
-  "",
-  " ",
-  "\u{a0}",
-  "?",
-  "n/a",
-  "N/A",
-  "#N/A",
-  "-",
-  "\u{2010}",
-  "\u{2011}",
-  "\u{2012}",
-  "\u{2013}",
-  "\u{2014}",
-  "\u{2015}",
-  "\u{2212}",
-  "\u{ff0d}",
-]
 
 pub fn Survey.csv(self) -> Text {
   var csv = "Part,{@columns.map(column => column.heading()).join(",")}\n"
   for part, row in @rows {
     csv.add(name_of(part))
     for column, level in row {
-      gap = gaps[(part + column) % gaps.size]
+      gap = @gaps[(part + column) % @gaps.size]
       csv.add(if level == 0 { ",{gap}" } else { ",{@columns[column].kind.cell(level)}" })
     }
 

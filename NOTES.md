@@ -8,9 +8,6 @@
   also worse than any known value, and ties with another missing one, so a part can't become a
   finalist by leaving out its price.
 - **How near is a near miss?** It's any part that fails exactly one requirement, by however much.
-- **Do `NA`, `NULL`, `NaN`, `TBD` and `unknown` mean missing?** Here they're words, since NA is a
-  series of bearings. So a part with one passes `material!=plastic`, with no warning. An option
-  could name a catalog's own marks.
 - **Should words that look alike match?** Here they don't, so `material!=plastic` highlights a
   `Plastic` part, and in a column of words `bore!=20` highlights `20.0`. Both get a warning.
 - **Do requirements that overlap count as one?** Here `load>=10` with `load>=12` are two, and so are
@@ -23,10 +20,12 @@
 1. A highlighted part meets every one of my requirements.
 2. No other suitable part is at least as good as a highlighted one everywhere and better somewhere.
 3. A suitable part that nothing beats is always highlighted and named, so I never miss a good buy.
-4. A missing value never satisfies a requirement, not even "anything but plastic".
+4. A missing value never satisfies a requirement, not even "anything but plastic". That goes for
+   any cell with a mark for missing.
 5. A near miss fails exactly one requirement, and that's the one that the chart shows.
 6. The chart never has more crossings than the catalog's own column order would.
 7. Every attribute is drawn as exactly one axis, and every part as exactly one line.
+8. The chart is exactly the one that I'd get if every cell with such a mark were blank.
 
 ## Other rules that a user would notice
 - A column is named by its exact heading, or else in any case, with or without its unit. If a

@@ -27,9 +27,10 @@ input, and with no `-o` it prints the SVG.
 Parts are compared only on the columns that `--high`, `--low` and `--rank` name.
 
 The catalog is comma-separated UTF-8, with a row of headings. The first column names the part, and
-a heading may end in a unit, as in `Load (kN)`. A cell is missing if it's blank, one dash of any
-length, `?`, `n/a` or `#N/A`. It then fails any requirement, compares as the worst value, and is
-drawn in a slot below its axis.
+a heading may end in a unit, as in `Load (kN)`. A cell is missing if it's blank, or if all of it is
+one of these marks, in any case: one dash of any length, `?`, `n/a`, `#N/A`, `NULL`, `NaN`, `TBD` or
+`unknown`. It then fails any requirement, compares as the worst value, and is drawn in a slot below
+its axis. No mark applies to a part's name or a heading.
 
 The exit code is 2 for a bad catalog or option, and 1 if the chart can't be written. A catalog of
 900 parts and 40 attributes takes 0.3 s. The time grows with the square of the number of parts, and

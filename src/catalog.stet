@@ -32,8 +32,8 @@ pub spec fn are_alike(part: Part, other: Part) -> Bool {
 // A mistake in the catalog or in what the buyer asked for, in words for the user.
 pub data BadInput { message: Text }
 
-// "NA" isn't among these, since it's a series of needle bearings.
-const missing_marks: List<Text> = ["", "?", "n/a", "#n/a"]
+// "NA" and "none" aren't among these, since they're a series of bearings and a kind of seal.
+const missing_marks: List<Text> = ["", "?", "n/a", "#n/a", "null", "nan", "tbd", "unknown"]
 
 pub fn parse_number(text: Str) -> Number? { Number.of(try text.to_float()) }
 

@@ -38,7 +38,7 @@ test "a mark is missing only as the whole of an attribute's cell" {
 }
 
 test "one word makes it a column of words" {
-  other = each("NA", "nan", "inf", "1e999", "12 kN")
+  other = each("NA", "none", "-nan", "inf", "1e999", "12 kN")
   expect parse("Part,Series\na,62\nb,{other}\nc,\n").values(0)
     == [:word("62"), :word(other), :missing]
 }

@@ -129,6 +129,33 @@ test "a NaN or a TBD among numbers leaves them numbers" with scenarios {
   })
 }
 
+test "NA, none and unknown alloy are words, and a name or a heading is never a mark"
+    with scenarios {
+  with_tool(() => {
+    write_file(
+      "in.csv",
+      """
+        Part,Series,Seal,Unknown,Price
+        TBD,NA,none,unknown alloy,4
+        NULL,NA,none,plastic-free,5
+        c,NK,none,plastic-free,3
+        d,NK,2RS,plastic,3
+        """,
+    )
+    asked = "in.csv --need series=NA --need seal=none --need unknown!=plastic --low price"
+    expect run_command("{asked} -o chart.svg") == CommandResult {}
+    expect texts(read_file("chart.svg") else "", "heading").has("Unknown")
+    expect styles(asked) == [
+      "unsuitable: d",
+      "near-miss: c fails Series NA, with NK",
+      "beaten: NULL",
+      "finalist color0: TBD",
+    ]
+    expect run_command("--low price", input: "Part,Price\na,4\nb,NA\n")
+      == refused("--low 'price': Price isn't a column of numbers, since b has \"NA\"")
+  })
+}
+
 test "a heading may have = in it, and a word may look like a range" with scenarios {
   with_tool(() => {
     write_file("in.csv", "Part,Load (T=20),Load (T=80),Temp\na,9,1,-40..120\nb,1,9,-20..80\n")
@@ -208,7 +235,7 @@ test "a word that no part has gets a warning" with scenarios {
 
 test "a barred word that the catalog also writes another way gets a warning" with scenarios {
   with_tool(() => {
-    write_file("in.csv", "Part,Bore,Material\na,20,plastic\nb,20.0,Plastic\nc,TBD,steel\n")
+    write_file("in.csv", "Part,Bore,Material\na,20,plastic\nb,20.0,Plastic\nc,POA,steel\n")
     expect run_command("in.csv --need material!=plastic").stderr
       == "axes: warning: Material has \"Plastic\", which doesn't count as \"plastic\"\n"
     expect run_command("in.csv --need bore!=20").stderr

@@ -1,47 +1,50 @@
 # Notes
 
 ## Open questions about the spec
-- **Which way is better?** A catalog can't say whether a large bore is good, so the buyer does, with
-  `--high`, `--low` and `--rank`. "Everywhere" means on those columns. With none of them, no part
-  beats another, and every suitable part is a finalist.
-- **How does a missing value compare?** The spec only says that it fails a requirement. Here it's
-  also worse than any known value, and ties with another missing one, so a part can't become a
-  finalist by leaving out its price.
-- **How near is a near miss?** It's any part that fails exactly one requirement, by however much.
-- **Should words that look alike match?** Here they don't, so `material!=plastic` highlights a
-  `Plastic` part, and in a column of words `bore!=20` highlights `20.0`. Both get a warning.
-- **Do requirements that overlap count as one?** Here `load>=10` with `load>=12` are two, and so are
-  `load=20` with `load=20..20`, so a part that fails both isn't a near miss. Counting one for each
-  column would list it.
-- **Should options have a way to quote?** Here a word with `|` can't be named in a requirement, and
-  one with `>`, such as `>1000h`, can't be ranked.
+- **Is a number in a requirement still a number if it's also a mark?** Here it is, since options are
+  never searched for marks. So with `--missing 0`, `price>0` works, and `price=0` finds `0.00` but
+  not `0`. Refusing those, as `price=n/a` is refused, would break rule 8.
+- **Is a row with only marks and no name an empty row?** Here it's refused as a part with no name,
+  as `,n/a,n/a` always was, though it would be skipped if those cells were blank.
 
 ## Rules that must always hold
 1. A highlighted part meets every one of my requirements.
 2. No other suitable part is at least as good as a highlighted one everywhere and better somewhere.
 3. A suitable part that nothing beats is always highlighted and named, so I never miss a good buy.
 4. A missing value never satisfies a requirement, not even "anything but plastic". That goes for
-   any cell with a mark for missing.
+   any cell with a mark for missing, built in or named by `--missing`.
 5. A near miss fails exactly one requirement, and that's the one that the chart shows.
 6. The chart never has more crossings than the catalog's own column order would.
 7. Every attribute is drawn as exactly one axis, and every part as exactly one line.
 8. The chart is exactly the one that I'd get if every cell with such a mark were blank.
 
 ## Other rules that a user would notice
+- The buyer says which way is better, with `--high`, `--low` and `--rank`, and "everywhere" means on
+  those columns. With none of them, no part beats another, and every suitable part is a finalist.
+- A missing value is worse than any known one, and ties with another missing one, so a part can't
+  become a finalist by leaving out its price.
+- A near miss is any part that fails exactly one requirement, by however much.
+- A `--missing` word that matches no attribute's cell gets one warning, even if it's a part's name
+  or a heading. One that's empty or only spaces is refused.
+- For `--missing`, `ß` is `SS` in another case, and it doesn't matter how an accent was typed.
+- A requirement or a ranking may name a mark, but no part has it. So it gets a warning in a column
+  of words, and in a column of numbers it's refused unless it's a number.
+- Options have no quoting, so a word with `|` can't be required, and one with `>` can't be ranked.
 - A column is named by its exact heading, or else in any case, with or without its unit. If a
   heading holds `=`, `<` or `>`, an option names the longest heading that fits.
 - Words match exactly, since H7 and h7 are different fits. A word that no part has gets a warning.
   So does a cell that only resembles a word that you named, as `Steel` does `steel`, `20.0` does
-  `20`, and `2RS|ZZ` does `2RS`.
-- One cell that isn't a number makes its column one of words, so there 20 and 20.0 differ. A limit,
-  `--high` or `--low` on such a column is refused, and the message names that cell.
+  `20`, and `2RS|ZZ` does `2RS`. It still doesn't match, so `material!=plastic` passes `Plastic`.
+- One cell that's neither a number nor missing makes its column one of words, so there 20 and 20.0
+  differ. A limit, `--high` or `--low` on such a column is refused, and the message names that cell.
 - If some cell reads `-40..120`, then `temp=-40..120` asks for that very word, and not for a range.
 - A range with three dots is refused, since `0...5` could end at 5 or at .5.
 - Numbers are compared to about 15 significant digits, so longer codes of only digits may tie.
 - A catalog with no parts, a part with no name, and a blank or repeated heading are refused. Empty
   rows are skipped, and two parts may have the same name.
 - A requirement that's given twice counts once, even with its values in another order. Two different
-  ones on a column count as two, so a part with no value there isn't a near miss.
+  ones on a column count as two, even if they overlap, as `load>=10` does `load>=12`, or `load=20`
+  does `load=20..20`. So a part that fails both, or has no value there, isn't a near miss.
 - Two preferences for one column are refused, unless they're the same.
 - Parts that tie on every compared column are all finalists, or all beaten.
 - Finalists are numbered from the best on the first `--high`, or else `--low`, or else `--rank`. If

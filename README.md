@@ -24,7 +24,8 @@ input, and with no `-o` it prints the SVG.
 | `--high load`, `--low price` | More is better, or less is |
 | `--rank 'material=ceramic>steel'` | Words from best to worst. Any others tie for last |
 
-Parts are compared only on the columns that `--high`, `--low` and `--rank` name.
+Parts are compared only on the columns that `--high`, `--low` and `--rank` name. Options have no
+quoting, so a word with `|` can't be required, and one with `>` can't be ranked.
 
 The catalog is comma-separated UTF-8, with a row of headings. The first column names the part, and
 a heading may end in a unit, as in `Load (kN)`. A cell is missing if it's blank, or if all of it is

@@ -23,6 +23,7 @@ input, and with no `-o` it prints the SVG.
 | `--need 'material=steel\|ceramic'` | One of these words or numbers, or with `!=`, none of them |
 | `--high load`, `--low price` | More is better, or less is |
 | `--rank 'material=ceramic>steel'` | Words from best to worst. Any others tie for last |
+| `--missing POA`, `--missing 'on request'` | One of this catalog's own marks for a missing value |
 
 Parts are compared only on the columns that `--high`, `--low` and `--rank` name. Options have no
 quoting, so a word with `|` can't be required, and one with `>` can't be ranked.
@@ -31,7 +32,11 @@ The catalog is comma-separated UTF-8, with a row of headings. The first column n
 a heading may end in a unit, as in `Load (kN)`. A cell is missing if it's blank, or if all of it is
 one of these marks, in any case: one dash of any length, `?`, `n/a`, `#N/A`, `NULL`, `NaN`, `TBD` or
 `unknown`. It then fails any requirement, compares as the worst value, and is drawn in a slot below
-its axis. No mark applies to a part's name or a heading.
+its axis.
+
+**Any other spelling, `NA` included, counts as a real value** until you name it with `--missing`. A
+named mark matches a whole cell in any case, ignoring spaces around either. It goes by spelling, so
+`--missing 0` covers `0` and not `0.00`. No mark applies to a part's name or a heading.
 
 The exit code is 2 for a bad catalog or option, and 1 if the chart can't be written. A catalog of
 900 parts and 40 attributes takes 0.3 s. The time grows with the square of the number of parts, and

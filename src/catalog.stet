@@ -42,14 +42,21 @@ fn is_dash(text: Str) -> Bool {
   text.char_list() is ['-' | '\u{2010}'..='\u{2015}' | '\u{2212}' | '\u{ff0d}']
 }
 
-fn is_missing(text: Str) -> Bool {
-  is_dash(text) or missing_marks.any(mark => text.equals_no_case_ascii(mark))
+// This ignores case and the spaces around either, but "0.00" doesn't read as "0".
+fn reads_as(text: Str, mark: Str) -> Bool { unicode.name_key(text) == unicode.name_key(mark) }
+
+fn is_missing(text: Str, own_marks: [Text]) -> Bool {
+  is_dash(text)
+    or missing_marks.any(mark => text.equals_no_case_ascii(mark))
+    or own_marks.any(mark => reads_as(text, mark))
 }
 
-fn is_word(text: Str) -> Bool { not is_missing(text) and parse_number(text) is none }
+fn is_word(text: Str, own_marks: [Text]) -> Bool {
+  parse_number(text) is none and not is_missing(text, own_marks)
+}
 
-fn parse_cell(text: Str, column_has_words: Bool) -> Cell {
-  value: Value = if is_missing(text) {
+fn parse_cell(text: Str, own_marks: [Text], column_has_words: Bool) -> Cell {
+  value: Value = if is_missing(text, own_marks) {
     :missing
   } else if not column_has_words and parse_number(text) is some(number) {
     :number(number)
@@ -133,27 +140,29 @@ fn read_rows(edit reader: csv.Reader, cell_count: Size) -> List<List<Text>> {
   rows
 }
 
-fn parse_csv(text: Str) -> Catalog {
+fn parse_csv(text: Str, own_marks: [Text]) -> Catalog {
   var reader = csv.reader(text, ',')
   header = next_row(edit reader) else []
   attributes = parse_header(header)
   rows = read_rows(edit reader, header.size)
   if rows.is_empty() { fail BadInput { message: "the catalog has no parts" } }
 
-  has_words = List.filled_by(attributes.size, column => rows.any(row => is_word(row[column + 1])))
+  has_words =
+    List.filled_by(attributes.size, column => rows.any(row => is_word(row[column + 1], own_marks)))
   parts = rows.map(row => Part {
     name: row[0],
     cells: List.filled_by(
       attributes.size,
-      column => parse_cell(row[column + 1], has_words[column]),
+      column => parse_cell(row[column + 1], own_marks, has_words[column]),
     ),
   })
 
   Catalog { attributes, parts }
 }
 
-pub fn parse(text: Str) -> Catalog {
-  parse_csv(text) catch csv.ParseError(e) { fail BadInput { message: "{e}" } }
+// `own_marks` are the ways that this catalog marks a missing value, besides the usual ones.
+pub fn parse(text: Str, own_marks: [Text] = []) -> Catalog {
+  parse_csv(text, own_marks) catch csv.ParseError(e) { fail BadInput { message: "{e}" } }
 }
 
 pub fn Value.label(self) -> Text {
@@ -240,7 +249,9 @@ pub fn Catalog.has_numbers(self, column: Size) -> Bool {
 
 // Fails if the column holds words, and names the cell that made it so, since that may be a typo.
 pub fn Catalog.refuse_words(self, column: Size) {
-  part = @parts.first_where(part => is_word(part.cells[column].text)) else return
+  part = @parts.first_where(
+    part => part.cells[column].value is :word(word) and parse_number(word) is none
+  ) else return
   name = @attributes[column].name
   fail BadInput {
     message: "{name} isn't a column of numbers, since {part.name} has \"{part.cells[column].text}\"",

@@ -37,6 +37,29 @@ test "a mark is missing only as the whole of an attribute's cell" {
   expect stock.attributes[0].heading == mark and stock.parts[0].name == mark
 }
 
+test "a named mark is taken whole, in any case, and only in an attribute's column" {
+  (mark, cell) = each(
+    ("POA", "poa"),
+    (" on request\u{a0}", "On Request"),
+    ("gemäß Liste", "GEMÄSS LISTE"),
+    ("a\u{300} voir", "À VOIR"),
+    ("ask, or call", "Ask, or call"),
+    ("x|y", "X|Y"),
+    ("-999", "-999"),
+  )
+  others: List<Text> = ["{cell}0", "on", "ask", "x", "-999.0"]
+  rows = ([cell] + others).map(text => "\"{cell}\",\" {text} \"\n")
+  stock = parse("Part,\"{cell}\"\n" + rows.join(""), [mark])
+  expect stock.values(0) == [Value.missing] + others.map(text => Value.word(text))
+  expect stock.attributes[0].heading == cell and stock.parts.all(part => part.name == cell)
+}
+
+test "the cell that's blamed for a column of words is never a named mark" {
+  expect parse("Part,Price\na,1\nb,POA\nc,ask\n", ["poa"]).refuse_words(0) fails BadInput {
+    message: "Price isn't a column of numbers, since c has \"ask\"",
+  }
+}
+
 test "one word makes it a column of words" {
   other = each("NA", "none", "-nan", "inf", "1e999", "12 kN")
   expect parse("Part,Series\na,62\nb,{other}\nc,\n").values(0)

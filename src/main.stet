@@ -2,6 +2,7 @@
 import cli
 import io
 import system
+import unicode
 import ./brief
 import ./catalog { BadInput }
 import ./chart
@@ -15,6 +16,7 @@ data Options {
   high: List<Text>,  // a column in which more is better
   low: List<Text>,  // a column in which less is better
   rank: List<Text>,  // words from best to worst, as in 'material=ceramic>steel'
+  missing: List<cli.AnyText>,  // a word that this catalog uses for no value, such as POA
   title: Text = "Parts on parallel axes",  // the chart's title
   out: cli.File?,  // where to save the SVG, or else standard output
 }
@@ -25,7 +27,17 @@ Options is cli.Cli {
   high as "--high COLUMN",
   low as "--low COLUMN",
   rank as "--rank RANKING",
+  missing as "--missing WORD",
   out as "-o --out FILE"
+}
+
+fn parse_mark(word: cli.AnyText) -> Text {
+  mark = copy unicode.trim(word.text())
+  if mark.is_empty() {
+    fail BadInput { message: "--missing needs a word that isn't blank" }
+  }
+
+  mark
 }
 
 fn read_text(file: cli.File?) -> Text {
@@ -43,12 +55,13 @@ fn run(options: Options) {
   // What's drawn is the catalog and the brief just as they were parsed. That those come from the
   // whole input and all the options is only tested.
   claim before chart.draw(_, facts) {
-    any catalog.parse(_) returned stock { identical(facts.stock, stock) }
+    any catalog.parse(_, _) returned stock { identical(facts.stock, stock) }
       and any brief.parse(_, _) returned asked { identical(facts.asked, asked) }
   }
 
+  own_marks = options.missing.map(word => parse_mark(word))
   text = read_text(options.file)
-  stock = catalog.parse(text)
+  stock = catalog.parse(text, own_marks)
   if options.out is some(out) and file_holds(out.path(), text) {
     fail BadInput { message: "--out would overwrite the catalog" }
   }

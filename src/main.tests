@@ -156,6 +156,65 @@ test "NA, none and unknown alloy are words, and a name or a heading is never a m
   })
 }
 
+test "a catalog's own marks can be named" with scenarios {
+  with_tool(() => {
+    write_file(
+      "in.csv",
+      "Part,Load (kN),Price (EUR)\na,15,9.50\nb,20,POA\nc,15, On Request \nd,poa,4\n",
+    )
+    asked = "in.csv --missing POA --missing 'on request' --need load>=12 --high load --low price"
+    expect styles(asked) == [
+      "near-miss: d fails Load ≥ 12 kN, with no value",
+      "beaten: c",
+      "finalist color0: b",
+      "finalist color1: a",
+    ]
+    run = run_command(asked)
+    expect run.stderr == ""
+    expect texts(run.stdout, "cell") == ["20", "no value", "15", "9.50"]
+  })
+}
+
+test "a named mark goes by its spelling, even if it's a number" with scenarios {
+  with_tool(() => {
+    write_file("in.csv", "Part,Price\na,0\nb,0.00\nc,4\n")
+    asked = "in.csv --missing 0 --need price<=10 --low price"
+    expect run_command("{asked} -o chart.svg") == CommandResult {}
+    expect styles(asked)
+      == ["near-miss: a fails Price ≤ 10, with no value", "beaten: c", "finalist color0: b"]
+    expect texts(run_command("in.csv --missing 0 --need price=0").stdout, "name") == ["b"]
+  })
+}
+
+test "an empty mark is refused" with scenarios {
+  with_tool(() => {
+    expect run_command("in.csv --missing '{each("", " ", "\u{a0}")}'")
+      == refused("--missing needs a word that isn't blank")
+  })
+}
+
+test "an option that names a mark acts as it does for n/a" with scenarios {
+  mark = each("n/a", "NULL", "NaN", "TBD", "unknown", "POA")
+  with_tool(() => {
+    write_file("in.csv", "Part,Load,Material\na,1,steel\nb,{mark},{mark}\nc,POA,POA\n")
+    asked = "in.csv --missing POA"
+    for (option, finalists) in [
+      ("--need material={mark}", ""),
+      ("--need material!={mark}", "a"),
+      ("--rank material={mark}>steel", "a"),
+    ] {
+      run = run_command("{asked} {option}")
+      expect run.stderr == "axes: warning: no part has \"{mark}\" as its Material\n"
+      expect run.exit_code == 0 and texts(run.stdout, "name").join(" ") == finalists
+    }
+
+    for operator in ["=", "!=", ">="] {
+      expect run_command("{asked} --need load{operator}{mark}")
+        == refused("--need 'load{operator}{mark}': \"{mark}\" isn't a number")
+    }
+  })
+}
+
 test "a heading may have = in it, and a word may look like a range" with scenarios {
   with_tool(() => {
     write_file("in.csv", "Part,Load (T=20),Load (T=80),Temp\na,9,1,-40..120\nb,1,9,-20..80\n")
@@ -165,7 +224,7 @@ test "a heading may have = in it, and a word may look like a range" with scenari
 }
 
 fn repeated(option: Str, values: [Text]) -> Text {
-  values.map(value => " --{option} {value}").join("")
+  values.map(value => " --{option} '{value}'").join("")
 }
 
 fn run_survey(asked: Survey) -> CommandResult {
@@ -174,6 +233,7 @@ fn run_survey(asked: Survey) -> CommandResult {
     + repeated("need", request.need)
     + repeated("low", request.low)
     + repeated("high", request.high)
+    + repeated("missing", asked.own_marks)
   run_command(options.trim(), input: asked.csv())
 }
 
@@ -190,7 +250,7 @@ test "however the gaps are marked, the answer is the one for blank cells" (seed:
     with scenarios {
   asked = Survey(seed)
   with_tool(() => {
-    expect run_survey(asked) == run_survey(Survey { ..asked, gaps: [""] })
+    expect run_survey(asked) == run_survey(Survey { ..asked, gaps: [""], own_marks: [] })
   })
 }
 

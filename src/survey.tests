@@ -36,13 +36,14 @@ pub type Way = high | low | rank(List<Int>)
 pub data Wish { column: Int, way: Way }
 
 // `wishes` has each --high, then each --low, and then each --rank. The catalog writes its missing
-// values with each of `gaps` in turn.
+// values with each of `gaps` in turn, and `own_marks` has each --missing.
 pub data Survey {
   columns: List<Column>,
   rows: List<List<Int>>,
   needs: List<Need>,
   wishes: List<Wish>,
   gaps: List<Text>,
+  own_marks: List<Text>,
 }
 
 const levels: List<Int> = [1, 2, 3, 4, 5]
@@ -118,6 +119,12 @@ const usual_gaps: List<Text> = [
   "unknown",
 ]
 
+// Marks that have to be named. Some are also a part's name or a heading, a piece of a word, or a
+// number that a cell spells differently and a requirement may name.
+const rare_gaps: List<Text> = [
+  "POA", "on request", "à voir", "--", "x|y", "-999", "p0", "A", "H", "0", "3",
+]
+
 // Writes each letter in either case, and may put spaces around the whole.
 fn any_writing(edit rng: random.Rng, mark: Str) -> Text {
   var written = ""
@@ -131,7 +138,7 @@ fn any_writing(edit rng: random.Rng, mark: Str) -> Text {
 // This draws from a seed, since with evenly drawn requirements hardly any part would be suitable.
 pub fn Survey.new(seed: u64) -> Survey {
   var rng = random.new(seed)
-  var survey = Survey { columns: [], rows: [], needs: [], wishes: [], gaps: [] }
+  var survey = Survey { columns: [], rows: [], needs: [], wishes: [], gaps: [], own_marks: [] }
   for name in rng.sample(["A", "B", "C", "D", "E"], rng.between(1, 5)) {
     unit = if rng.chance(0.5) { " kN" } else { "" }
     survey.columns.push(Column { name, unit, kind: Kind.all[rng.below(Kind.all.size)] })
@@ -154,10 +161,10 @@ pub fn Survey.new(seed: u64) -> Survey {
   }
 
   survey.wishes = any_wishes(edit rng, survey.columns)
-  for gap in rng.sample(usual_gaps, usual_gaps.size) {
-    survey.gaps.push(any_writing(edit rng, gap))
-  }
-
+  named = rng.sample(rare_gaps, rng.between(0, rare_gaps.size))
+  for mark in named { survey.own_marks.push(any_writing(edit rng, mark)) }
+  for gap in usual_gaps + named { survey.gaps.push(any_writing(edit rng, gap)) }
+  rng.shuffle(edit survey.gaps)
   survey
 }
 

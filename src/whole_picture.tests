@@ -8,7 +8,7 @@ import ./study { Study }
 import ./survey { Need, Survey, name_of }
 
 fn drawn(asked: Survey) -> Text {
-  stock = catalog.parse(asked.csv())
+  stock = catalog.parse(asked.csv(), asked.own_marks)
   chart.draw("Parts", Study(stock, brief.parse(stock, asked.request())))
 }
 

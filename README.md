@@ -36,7 +36,8 @@ its axis.
 
 **Any other spelling, `NA` included, counts as a real value** until you name it with `--missing`. A
 named mark matches a whole cell in any case, ignoring spaces around either. It goes by spelling, so
-`--missing 0` covers `0` and not `0.00`. No mark applies to a part's name or a heading.
+`--missing 0` covers `0` and not `0.00`. One that matches no cell gets a warning. No mark applies to
+a part's name or a heading.
 
 The exit code is 2 for a bad catalog or option, and 1 if the chart can't be written. A catalog of
 900 parts and 40 attributes takes 0.3 s. The time grows with the square of the number of parts, and

@@ -247,6 +247,10 @@ pub fn Catalog.has_numbers(self, column: Size) -> Bool {
   @parts.any(part => part.cells[column].value is :number(_))
 }
 
+pub fn Catalog.uses_mark(self, mark: Str) -> Bool {
+  @parts.any(part => part.cells.any(cell => cell.value is :missing and reads_as(cell.text, mark)))
+}
+
 // Fails if the column holds words, and names the cell that made it so, since that may be a typo.
 pub fn Catalog.refuse_words(self, column: Size) {
   part = @parts.first_where(

@@ -51,6 +51,8 @@ fn file_holds(path: Path, text: Str) -> Bool {
   found.kind is :file and found.size == text.size and io.read(path) == text.bytes
 }
 
+fn warn(message: Str) { Log.line("axes: warning: {system.unquoted_line(message)}") }
+
 fn run(options: Options) {
   // What's drawn is the catalog and the brief just as they were parsed. That those come from the
   // whole input and all the options is only tested.
@@ -66,6 +68,11 @@ fn run(options: Options) {
     fail BadInput { message: "--out would overwrite the catalog" }
   }
 
+  // This comes first, since a mistyped mark may be why an option is refused.
+  for mark in Set.of(own_marks) {
+    if not stock.uses_mark(mark) { warn("no cell is \"{mark}\"") }
+  }
+
   request = brief.Request {
     need: options.need,
     high: options.high,
@@ -74,9 +81,7 @@ fn run(options: Options) {
   }
 
   asked = brief.parse(stock, request)
-  for warning in asked.warnings(stock) {
-    Log.line("axes: warning: {system.unquoted_line(warning)}")
-  }
+  for warning in asked.warnings(stock) { warn(warning) }
 
   svg = chart.draw(options.title, Study(stock, asked))
   io.save_or_print(options.out?.path(), add => add(svg))

@@ -186,6 +186,35 @@ test "a named mark goes by its spelling, even if it's a number" with scenarios {
   })
 }
 
+test "a named mark that no cell has gets a warning, and the chart is still drawn" with scenarios {
+  with_tool(() => {
+    write_file("in.csv", "Part,Material\na,POA\nb,plastic\n")
+    mark = each("POS", "PO", "a", "Material", "NULL")
+    marks = "--missing {mark}{each("", " --missing {mark}")}"
+    expect run_command("in.csv {marks} --need material!=plastic -o chart.svg")
+      == CommandResult { stderr: "axes: warning: no cell is \"{mark}\"\n" }
+    expect texts(read_file("chart.svg") else "", "name") == ["a"]
+  })
+}
+
+test "a named mark that a cell has gets no warning, even if it's built in" with scenarios {
+  with_tool(() => {
+    input = "Part,Price\na,NULL\nb,POA\n"
+    expect run_command("--missing null --missing poa --missing POA", input: input).stderr == ""
+  })
+}
+
+test "a mistyped mark is warned of even if it gets an option refused" with scenarios {
+  with_tool(() => {
+    expect run_command("--missing POS --low price", input: "Part,Price\na,4\nb,POA\n")
+      == CommandResult {
+        exit_code: 2,
+        stderr: "axes: warning: no cell is \"POS\"\n"
+          + "axes: --low 'price': Price isn't a column of numbers, since b has \"POA\"\n",
+      }
+  })
+}
+
 test "an empty mark is refused" with scenarios {
   with_tool(() => {
     expect run_command("in.csv --missing '{each("", " ", "\u{a0}")}'")
@@ -250,7 +279,9 @@ test "however the gaps are marked, the answer is the one for blank cells" (seed:
     with scenarios {
   asked = Survey(seed)
   with_tool(() => {
-    expect run_survey(asked) == run_survey(Survey { ..asked, gaps: [""], own_marks: [] })
+    blank = run_survey(Survey { ..asked, gaps: [""], own_marks: [] })
+    unused = asked.unused_marks().map(mark => "axes: warning: no cell is \"{mark}\"\n").join("")
+    expect run_survey(asked) == CommandResult { ..blank, stderr: unused + blank.stderr }
   })
 }
 

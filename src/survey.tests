@@ -170,19 +170,35 @@ pub fn Survey.new(seed: u64) -> Survey {
 
 pub fn name_of(part: Int) -> Text { "p{part}" }
 
+fn Survey.gap(self, part: Int, column: Int) -> Text { @gaps[(part + column) % @gaps.size] }
+
 pub fn Survey.csv(self) -> Text {
   var csv = "Part,{@columns.map(column => column.heading()).join(",")}\n"
   for part, row in @rows {
     csv.add(name_of(part))
     for column, level in row {
-      gap = @gaps[(part + column) % @gaps.size]
-      csv.add(if level == 0 { ",{gap}" } else { ",{@columns[column].kind.cell(level)}" })
+      cell = if level == 0 { @gap(part, column) } else { @columns[column].kind.cell(level) }
+      csv.add(",{cell}")
     }
 
     csv.add("\n")
   }
 
   csv
+}
+
+// Returns the named marks that no missing value is written with.
+pub fn Survey.unused_marks(self) -> List<Text> {
+  var used = Set<Text>()
+  for part, row in @rows {
+    for column, level in row {
+      if level == 0 {
+        _ = used.add(unicode.lower(unicode.trim(@gap(part, column))))
+      }
+    }
+  }
+
+  @own_marks.map(mark => copy unicode.trim(mark)).filter(mark => not used.has(unicode.lower(mark)))
 }
 
 pub fn Survey.request(self) -> Request {

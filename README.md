@@ -48,7 +48,8 @@ For any catalog, requirements and preferences, once they've been read:
 - The finalists are exactly the parts that meet every requirement, and for which no other such part
   is at least as good on every compared column and better on one.
 - For each suitable part, some finalist is at least as good on every compared column.
-- A missing value never meets a requirement.
+- A missing value never meets a requirement. A cell is a missing value exactly when its text was
+  recognized as blank or a mark, built in or named, whatever else its column holds.
 - The near misses are exactly the parts that fail one requirement, and each is given that one.
 - The lines to draw have every part exactly once, styled as a finalist, beaten, a near miss or
   unsuitable by those rules. The table's rows name each finalist once, a requirement's list names
@@ -70,8 +71,8 @@ Two things are checked on every run, which stops if either fails: that the searc
 attribute exactly once, and that each value has a place on its axis.
 
 ## What's only tested
-- Reading the CSV and the options, which includes deciding that a cell is missing. Also the
-  warnings, and that `-o` spares the catalog.
+- Reading the CSV and the options, which includes recognizing a mark. Also the warnings, that marks
+  give the same chart as blank cells, and that `-o` spares the catalog.
 - That the SVG shows those lists and heights, and the rest of the picture: labels, ticks, bands,
   crosses, the key, and the order of the finalists and near misses. src/whole_picture.tests reads it
   back and compares it with a plain model, on made-up catalogs of up to 14 parts and five

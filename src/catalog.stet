@@ -162,6 +162,14 @@ fn parse_csv(text: Str, own_marks: [Text]) -> Catalog {
 
 // `own_marks` are the ways that this catalog marks a missing value, besides the usual ones.
 pub fn parse(text: Str, own_marks: [Text] = []) -> Catalog {
+  // A mark is never read as a value, whatever else its column holds, and nothing else is missing.
+  // That `is_missing` knows the right spellings is only tested.
+  claim if succeeds {
+    every part in result.parts {
+      every cell in part.cells { (cell.value is :missing) == is_missing(cell.text, own_marks) }
+    }
+  }
+
   parse_csv(text, own_marks) catch csv.ParseError(e) { fail BadInput { message: "{e}" } }
 }
 

@@ -1,11 +1,11 @@
 # Notes
 
 ## Open questions about the spec
-- **Is a number in a requirement still a number if it's also a mark?** Here it is, since options are
-  never searched for marks. So with `--missing 0`, `price>0` works, and `price=0` finds `0.00` but
-  not `0`. Refusing those, as `price=n/a` is refused, would break rule 8.
-- **Is a row with only marks and no name an empty row?** Here it's refused as a part with no name,
-  as `,n/a,n/a` always was, though it would be skipped if those cells were blank.
+- **Does the key's count of near misses include those that are worth a look?** Here it does, since
+  they stay in the near-miss lists. So `4 near misses` and `2 worth a look` are four parts, which
+  the CSV gives as two of each verdict.
+- **Is a `--missing` word warned of if it's only in a row that's skipped?** Here it is, just as if
+  that row were blank, though the catalog would be refused without the option.
 
 ## Rules that must always hold
 1. A highlighted part meets every one of my requirements.
@@ -17,18 +17,32 @@
 6. The chart never has more crossings than the catalog's own column order would.
 7. Every attribute is drawn as exactly one axis, and every part as exactly one line.
 8. The chart is exactly the one that I'd get if every cell with such a mark were blank.
+9. A near miss is worth a look exactly when easing its one requirement just enough to let it in
+   would make it a finalist.
+10. A part that fails a firm requirement is never offered, even as a near miss.
+11. The chart and the CSV agree on every part, and whatever is said to beat a part really does.
 
 ## Other rules that a user would notice
 - The buyer says which way is better, with `--high`, `--low` and `--rank`, and "everywhere" means on
   those columns. With none of them, no part beats another, and every suitable part is a finalist.
 - A missing value is worse than any known one, and ties with another missing one, so a part can't
   become a finalist by leaving out its price.
-- A near miss is any part that fails exactly one requirement, by however much.
+- A near miss is any part that fails exactly one requirement, by however much, unless that one is
+  firm.
+- Each near miss is eased for by itself, and no other requirement moves, even on the same column. So
+  one that's worth a look may be beaten by another, and may beat none of today's finalists.
+- The chart lists firm requirements first, as the CSV does. One that's given both ways has the place
+  and the wording of its `--must`.
+- With `--advise`, the key counts the parts that are worth a look even if there are none.
+- The CSV's first heading is always `Part`, and `--title` does nothing to it. A cell that starts with
+  `=` is written as it is, so a spreadsheet may take it for a formula.
 - A `--missing` word that matches no attribute's cell gets one warning, even if it's a part's name
   or a heading. One that's empty or only spaces is refused.
 - For `--missing`, `ß` is `SS` in another case, and it doesn't matter how an accent was typed.
 - A requirement or a ranking may name a mark, but no part has it. So it gets a warning in a column
   of words, and in a column of numbers it's refused unless it's a number.
+- A number in a requirement stays a number, even if it's a mark. So with `--missing 0`, `price>0`
+  works, and `price=0` finds `0.00` but not `0`.
 - Options have no quoting, so a word with `|` can't be required, and one with `>` can't be ranked.
 - A column is named by its exact heading, or else in any case, with or without its unit. If a
   heading holds `=`, `<` or `>`, an option names the longest heading that fits.
@@ -42,6 +56,7 @@
 - Numbers are compared to about 15 significant digits, so longer codes of only digits may tie.
 - A catalog with no parts, a part with no name, and a blank or repeated heading are refused. Empty
   rows are skipped, and two parts may have the same name.
+- Below the headings, a row with no name and only marks is skipped, just as if they were blank.
 - A requirement that's given twice counts once, even with its values in another order. Two different
   ones on a column count as two, even if they overlap, as `load>=10` does `load>=12`, or `load=20`
   does `load=20..20`. So a part that fails both, or has no value there, isn't a near miss.

@@ -123,9 +123,12 @@ fn next_row(edit reader: csv.Reader) -> List<Text>? {
   none
 }
 
-fn read_rows(edit reader: csv.Reader, cell_count: Size) -> List<List<Text>> {
+fn read_rows(edit reader: csv.Reader, cell_count: Size, own_marks: [Text]) -> List<List<Text>> {
   var rows = List<List<Text>>()
   while next_row(edit reader) is some(row) {
+    // Such a row would be empty if its marks were blank.
+    if row[0].is_empty() and row.all(cell => is_missing(cell, own_marks)) { continue }
+
     if row.size != cell_count {
       fail csv.ParseError { line: reader.line, kind: :wrong_cell_count }
     }
@@ -144,7 +147,7 @@ fn parse_csv(text: Str, own_marks: [Text]) -> Catalog {
   var reader = csv.reader(text, ',')
   header = next_row(edit reader) else []
   attributes = parse_header(header)
-  rows = read_rows(edit reader, header.size)
+  rows = read_rows(edit reader, header.size, own_marks)
   if rows.is_empty() { fail BadInput { message: "the catalog has no parts" } }
 
   has_words =

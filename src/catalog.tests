@@ -80,6 +80,21 @@ test "an empty row changes nothing, wherever it is and however many cells it has
   expect parse(padded.join(each("\n", "\r\n"))) == parse(rows.join("\n"))
 }
 
+test "below the headings, a row with no name and only marks is skipped like an empty one" {
+  rows: List<Text> = ["Part,Load,Kind", "a,1,x", "b,,y"]
+  var padded = copy rows
+  padded.insert(each(1..=3), each(",NULL,n/a", " , poa ,", ",0,-", ",?", ",,TBD,POA,"))
+  expect parse(padded.join("\n"), ["POA", "0"]) == parse(rows.join("\n"))
+}
+
+test "a row of marks isn't skipped if it has a name or a value, or is the headings" {
+  expect parse("Part,Load\nn/a,n/a\n").parts.map(part => part.name) == ["n/a"]
+  expect refusal("Part,Load,Kind\na,1,x\n,n/a,{each("x", "POA")}\n")
+    == "line 3: the part has no name"
+  expect parse(",n/a,?\na,1,2\n").attributes.map(it => it.heading) == ["n/a", "?"]
+  expect refusal("Part,Load\n,n/a\n") == "the catalog has no parts"
+}
+
 test "a damaged catalog is refused with the reason" {
   expect refusal(each("", "Part;Load\na;1\n"))
     == "the first line needs two or more headings, separated by commas"

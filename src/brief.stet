@@ -6,6 +6,7 @@ import ./requirement { Requirement }
 
 // The values of the command's options, as they were typed.
 pub data Request {
+  must: List<Text> = [],
   need: List<Text> = [],
   high: List<Text> = [],
   low: List<Text> = [],
@@ -45,8 +46,16 @@ fn parse_counts(stock: Catalog, request: Request) -> List<Preference> {
 }
 
 // A requirement that's given twice counts once, or no part could be a near miss by failing it.
+// The firm ones come first, so one that's given both ways is firm.
 pub fn parse(stock: Catalog, request: Request) -> Brief {
   var needs = List<Requirement>()
+  for text in request.must {
+    need = requirement.parse(stock, text) catch e { fail blame("must", text, e) }
+    if not needs.any(earlier => need.repeats(earlier)) {
+      needs.push(Requirement { ..need, is_firm: true })
+    }
+  }
+
   for text in request.need {
     need = requirement.parse(stock, text) catch e { fail blame("need", text, e) }
     if not needs.any(earlier => need.repeats(earlier)) { needs.push(need) }

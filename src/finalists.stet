@@ -78,7 +78,9 @@ fn table_rows(facts: Study) -> List<List<Text>> {
 
 // Says what was asked for, so that the picture makes sense without its command line.
 fn add_brief(edit section: Section, facts: Study) {
-  needs = facts.asked.needs.map(need => need.describe(facts.stock))
+  needs = facts.asked.needs.map(
+    need => need.describe(facts.stock) + if need.is_firm { " (firm)" } else { "" }
+  )
   if not needs.is_empty() { section.add_remark("Required: {needs.join(" · ")}") }
   counts = facts.asked.counts.map(count => count.describe(facts.stock))
   if counts.is_empty() {

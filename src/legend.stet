@@ -11,11 +11,12 @@ fn counted(facts: Study) -> List<(Text, Text)> {
   beaten = facts.verdicts.count(judged => judged is :beaten)
   near_miss = facts.verdicts.count(judged => judged is :near_miss(_))
   unsuitable = facts.verdicts.count(judged => judged is :unsuitable)
+  has_firm = facts.asked.needs.any(need => need.is_firm)
   [
     ("finalist color0", finalist.with_noun("finalist", "finalists")),
     ("beaten", "{beaten} suitable but beaten"),
     ("near-miss", near_miss.with_noun("near miss", "near misses")),
-    ("unsuitable", "{unsuitable} failing two or more"),
+    ("unsuitable", "{unsuitable} {if has_firm { "unsuitable" } else { "failing two or more" }}"),
   ]
 }
 

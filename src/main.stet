@@ -13,6 +13,7 @@ import ./study { Study }
 data Options {
   file: cli.File?,  // the catalog as CSV, or else standard input
   need: List<Text>,  // such as 'load>=20', 'bore=25..40' or 'material=steel|ceramic'
+  must: List<Text>,  // the same, but a part that fails it is never a near miss
   high: List<Text>,  // a column in which more is better
   low: List<Text>,  // a column in which less is better
   rank: List<Text>,  // words from best to worst, as in 'material=ceramic>steel'
@@ -24,6 +25,7 @@ data Options {
 Options is cli.Cli {
   file as "CATALOG",
   need as "--need REQUIREMENT",
+  must as "--must REQUIREMENT",
   high as "--high COLUMN",
   low as "--low COLUMN",
   rank as "--rank RANKING",
@@ -74,6 +76,7 @@ fn run(options: Options) {
   }
 
   request = brief.Request {
+    must: options.must,
     need: options.need,
     high: options.high,
     low: options.low,

@@ -1,7 +1,7 @@
 // These tests run the real main on a simulated machine.
 import server/scenarios { CommandResult, read_file, run_command, write_file }
 import ./picture { lines, texts }
-import ./survey { Survey, name_of }
+import ./survey { Survey, any_survey, name_of }
 
 const bearings = """
   Part,Load (kN),Material,Price
@@ -260,6 +260,7 @@ fn run_survey(asked: Survey) -> CommandResult {
   request = asked.request()
   options = repeated("rank", request.rank)
     + repeated("need", request.need)
+    + repeated("must", request.must)
     + repeated("low", request.low)
     + repeated("high", request.high)
     + repeated("missing", asked.own_marks)
@@ -267,7 +268,7 @@ fn run_survey(asked: Survey) -> CommandResult {
 }
 
 test "every option counts, however often it's repeated" (seed: u64) with scenarios {
-  asked = Survey(seed)
+  asked = any_survey(seed)
   with_tool(() => {
     run = run_survey(asked)
     expect run.exit_code == 0
@@ -277,7 +278,7 @@ test "every option counts, however often it's repeated" (seed: u64) with scenari
 
 test "however the gaps are marked, the answer is the one for blank cells" (seed: u64)
     with scenarios {
-  asked = Survey(seed)
+  asked = any_survey(seed)
   with_tool(() => {
     blank = run_survey(Survey { ..asked, gaps: [""], own_marks: [] })
     unused = asked.unused_marks().map(mark => "axes: warning: no cell is \"{mark}\"\n").join("")
@@ -297,6 +298,37 @@ test "a requirement isn't made new by listing its values differently" with scena
       each(("material=steel|ceramic", "material=ceramic|steel"), ("load!=1|10", "load!=10|1|1"))
     expect run_command("in.csv --need {first} --need {again}")
       == run_command("in.csv --need {first}")
+  })
+}
+
+test "a part that fails a firm requirement is unsuitable, even if it fails no other"
+    with scenarios {
+  with_tool(() => {
+    expect styles("in.csv --need load>=15 --must price<=100 --high load --low price") == [
+      "unsuitable: unpriced",
+      "unsuitable: toy",
+      "near-miss: light fails Load ≥ 15 kN, with 10 kN",
+      "beaten: dear",
+      "beaten: glass",
+      "finalist color0: heavy",
+    ]
+  })
+}
+
+test "a requirement that's given both ways counts once, as firm" with scenarios {
+  with_tool(() => {
+    (firm, again) = ("--must load>=15", each("--need LOAD>=15.0", "--must LOAD>=15.0"))
+    expect run_command(each("in.csv {firm} {again}", "in.csv {again} {firm}"))
+      == run_command("in.csv {firm}")
+  })
+}
+
+test "a firm requirement is refused or warned of as any other is" with scenarios {
+  with_tool(() => {
+    expect run_command("in.csv --must load>=heavy")
+      == refused("--must 'load>=heavy': \"heavy\" isn't a number")
+    expect run_command("in.csv --must material!=plastc").stderr
+      == "axes: warning: no part has \"plastc\" as its Material\n"
   })
 }
 

@@ -11,7 +11,8 @@ pub type Condition =
   | one_of(List<Value>)
   | none_of(List<Value>)
 
-pub data Requirement { column: Size, condition: Condition }
+// A firm requirement never gives way, so a part that fails it isn't a near miss.
+pub data Requirement { column: Size, condition: Condition, is_firm: Bool = false }
 
 pub spec fn meets(part: Part, need: Requirement) -> Bool {
   value = value_of(part, need.column)
@@ -44,7 +45,8 @@ pub fn Requirement.is_met_by(self, part: Part) -> Bool {
   }
 }
 
-// Says whether the two are one requirement, though they may list its values in different orders.
+// Says whether the two are one requirement, though they may list its values in different orders,
+// and only one may be firm.
 pub fn Requirement.repeats(self, earlier: Requirement) -> Bool {
   // Leaving out a repeat never lets another part through.
   claim if result {

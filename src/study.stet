@@ -10,7 +10,7 @@ pub spec fn is_finalist(stock: Catalog, asked: Brief, index: Int) -> Bool {
   is_suitable(part, asked.needs) and not is_outdone(part, stock.parts, asked.needs, asked.counts)
 }
 
-// The part at this index fails the requirement at that one, and no other.
+// The part at this index fails the requirement at that one, which isn't firm, and no other.
 pub spec fn is_near_miss(stock: Catalog, asked: Brief, index: Int, need: Int) -> Bool {
   part = stock.parts.get(index) else return false
   fails_only(part, asked.needs, need)

@@ -30,7 +30,14 @@ pub fn Column.heading(self) -> Text {
 
 // A requirement as it's typed and as the chart words it, with the levels that pass. A near
 // miss's distance is measured to the closest of `limits`, if there are any.
-pub data Need { column: Int, typed: Text, wording: Text, passing: List<Int>, limits: List<Int> }
+pub data Need {
+  column: Int,
+  typed: Text,
+  wording: Text,
+  passing: List<Int>,
+  limits: List<Int>,
+  is_firm: Bool = false,
+}
 
 pub type Way = high | low | rank(List<Int>)
 pub data Wish { column: Int, way: Way }
@@ -136,7 +143,7 @@ fn any_writing(edit rng: random.Rng, mark: Str) -> Text {
 }
 
 // This draws from a seed, since with evenly drawn requirements hardly any part would be suitable.
-pub fn Survey.new(seed: u64) -> Survey {
+pub fn Survey.new(seed: u64, has_firm: Bool = false) -> Survey {
   var rng = random.new(seed)
   var survey = Survey { columns: [], rows: [], needs: [], wishes: [], gaps: [], own_marks: [] }
   for name in rng.sample(["A", "B", "C", "D", "E"], rng.between(1, 5)) {
@@ -165,8 +172,12 @@ pub fn Survey.new(seed: u64) -> Survey {
   for mark in named { survey.own_marks.push(any_writing(edit rng, mark)) }
   for gap in usual_gaps + named { survey.gaps.push(any_writing(edit rng, gap)) }
   rng.shuffle(edit survey.gaps)
+  for edit need in survey.needs { need.is_firm = has_firm and rng.chance(0.4) }
   survey
 }
+
+// A firm requirement leaves fewer near misses, so this tries the survey without any too.
+pub fn any_survey(seed: u64) -> Survey { Survey(seed, has_firm: each(false, true)) }
 
 pub fn name_of(part: Int) -> Text { "p{part}" }
 
@@ -202,7 +213,12 @@ pub fn Survey.unused_marks(self) -> List<Text> {
 }
 
 pub fn Survey.request(self) -> Request {
-  var request = Request { need: @needs.map(need => "{@columns[need.column].name}{need.typed}") }
+  var request = Request {}
+  for need in @needs {
+    typed = "{@columns[need.column].name}{need.typed}"
+    if need.is_firm { request.must.push(typed) } else { request.need.push(typed) }
+  }
+
   for wish in @wishes {
     Column { name, kind, .. } = @columns[wish.column]
     match wish.way {
@@ -217,8 +233,15 @@ pub fn Survey.request(self) -> Request {
 
 pub fn Survey.parts(self) -> List<Int> { List.filled_by(@rows.size, part => Int(part)) }
 
+pub fn Survey.firm_first(self) -> List<Need> { @needs.sorted_by(need => not need.is_firm) }
+
 pub fn Survey.failures(self, part: Int) -> List<Need> {
-  @needs.filter(need => not need.passing.has(@rows[part][need.column]))
+  @firm_first().filter(need => not need.passing.has(@rows[part][need.column]))
+}
+
+// Returns the requirement that a near miss fails, or none for any other part.
+pub fn Survey.near_miss(self, part: Int) -> Need? {
+  if @failures(part) is [need] and not need.is_firm { need } else { none }
 }
 
 // More is better.

@@ -8,15 +8,18 @@ import ./requirement { Requirement, meets }
 pub type Verdict =
   | finalist               // meets every requirement, and no other part that does beats it
   | beaten                 // meets every requirement
-  | near_miss(need: Size)  // fails only the requirement with this index
-  | unsuitable             // fails two or more
+  | near_miss(need: Size)  // fails only the requirement with this index, which isn't firm
+  | unsuitable             // fails a firm one, or two or more
 
 pub spec fn is_suitable(part: Part, needs: [Requirement]) -> Bool {
   every need in needs { meets(part, need) }
 }
 
+// The part fails the requirement at this index, which isn't firm, and no other.
 pub spec fn fails_only(part: Part, needs: [Requirement], failed: Int) -> Bool {
-  0 <= failed < needs.size and every index, need in needs { meets(part, need) == (index != failed) }
+  0 <= failed < needs.size
+    and not needs[failed].is_firm
+    and every index, need in needs { meets(part, need) == (index != failed) }
 }
 
 pub spec fn is_outdone(
@@ -39,7 +42,7 @@ fn rejection(part: Part, needs: [Requirement]) -> Verdict? {
 
   first = try needs.find_where(need => not need.is_met_by(part))
   last = try needs.find_last_where(need => not need.is_met_by(part))
-  if first == last { :near_miss(first) } else { :unsuitable }
+  if first == last and not needs[first].is_firm { :near_miss(first) } else { :unsuitable }
 }
 
 // Returns a verdict for each part.
@@ -56,7 +59,8 @@ pub fn judge(parts: [Part], needs: [Requirement], counts: [Preference]) -> List<
     (result[i] is :finalist | :beaten) == is_suitable(part, needs)
   }
 
-  // The near misses are exactly the parts that fail one requirement, and each names that one.
+  // The near misses are exactly the parts that fail one requirement, which isn't firm, and each
+  // names that one.
   claim every i, part in parts {
     if result[i] is :near_miss(failed) { fails_only(part, needs, failed) }
   }
@@ -71,6 +75,13 @@ pub fn judge(parts: [Part], needs: [Requirement], counts: [Preference]) -> List<
   claim every i, part in parts {
     if result[i] is :finalist | :beaten {
       every need in needs { value_of(part, need.column) is not :missing }
+    }
+  }
+
+  // A part that fails a firm requirement is never offered, even as a near miss.
+  claim every i, part in parts {
+    every need in needs {
+      if need.is_firm and not meets(part, need) { result[i] is :unsuitable }
     }
   }
 

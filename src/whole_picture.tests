@@ -5,7 +5,7 @@ import ./catalog
 import ./chart
 import ./picture { between, texts }
 import ./study { Study }
-import ./survey { Need, Survey, name_of }
+import ./survey { Need, Survey, any_survey, name_of }
 
 fn drawn(asked: Survey) -> Text {
   stock = catalog.parse(asked.csv(), asked.own_marks)
@@ -28,13 +28,14 @@ fn Survey.line(self, part: Int) -> (Text, Text) {
   if @finalists().find(part) is some(place) { return ("finalist color{place % 10}", name) }
   match @failures(part) {
     [] => ("beaten", name)
-    [need] => ("near-miss", "{name} fails {@wording(need)}, with {@failing_value(part, need)}")
+    [need] if not need.is_firm =>
+      ("near-miss", "{name} fails {@wording(need)}, with {@failing_value(part, need)}")
     else => ("unsuitable", name)
   }
 }
 
 test "each part is one line, in the style that the rules call for" (seed: u64) {
-  asked = Survey(seed)
+  asked = any_survey(seed)
   svg = drawn(asked)
   wanted = asked.parts().map(part => asked.line(part))
   shown = picture.lines(svg).map(line => (line.class, line.title))
@@ -51,7 +52,7 @@ test "each part is one line, in the style that the rules call for" (seed: u64) {
 }
 
 test "the table has the finalists and no others, numbered from the best" (seed: u64) {
-  asked = Survey(seed)
+  asked = any_survey(seed)
   best = asked.finalists()
   table_rows = between(drawn(asked), ">Finalists</text>", ">Near misses</text>")[0]
   expect texts(table_rows, "name") == best.map(name_of)
@@ -62,6 +63,17 @@ test "the table has the finalists and no others, numbered from the best" (seed: 
 
   expect texts(table_rows, "remark").has("No part meets every requirement.")
     == asked.parts().all(part => not asked.failures(part).is_empty())
+}
+
+test "the list of requirements marks the firm ones, and the key allows for them" (seed: u64) {
+  asked = any_survey(seed)
+  svg = drawn(asked)
+  wanted =
+    asked.firm_first().map(need => asked.wording(need) + if need.is_firm { " (firm)" } else { "" })
+  expect texts(svg, "remark").filter(remark => remark.starts_with("Required"))
+    == if wanted.is_empty() { [] } else { ["Required: {wanted.join(" · ")}"] }
+  expect texts(svg, "key")[3].cut(' ').1
+    == if asked.needs.any(need => need.is_firm) { "unsuitable" } else { "failing two or more" }
 }
 
 // A heading in the list of near misses, with the name and the value of each part under it.
@@ -78,11 +90,11 @@ fn near_misses_in(svg: Str) -> List<Misses> {
 }
 
 test "each near miss is listed once, under the requirement that it fails" (seed: u64) {
-  asked = Survey(seed)
+  asked = any_survey(seed)
   wanted = asked.needs.map(need => Misses {
     heading: "Fails {asked.wording(need)}",
     parts: asked.parts()
-      .filter(part => asked.failures(part) == [need])
+      .filter(part => asked.near_miss(part) == need)
       .map(part => (name_of(part), asked.failing_value(part, need)))
       .sorted(),
   })
@@ -93,14 +105,14 @@ test "each near miss is listed once, under the requirement that it fails" (seed:
 test "the near misses of a limit are listed closest first, and those with no value last" (
   seed: u64,
 ) {
-  asked = Survey(seed)
+  asked = any_survey(seed)
   listed = texts(drawn(asked), "miss")
   for need in asked.needs {
     if need.limits.is_empty() { continue }
     kind = asked.columns[need.column].kind
     gaps = listed
       .filter_map(name => asked.parts().find_where(part => name_of(part) == name))
-      .filter(part => asked.failures(part) == [need])
+      .filter(part => asked.near_miss(part) == need)
       .map(part => asked.rows[part][need.column])
       .map(level => if level == 0 {
         1e9
@@ -124,7 +136,7 @@ fn line_of(lines: [picture.Line], part: Int) -> picture.Line {
 fn is_near(y: F64, wanted: F64) -> Bool { (y - wanted).abs() <= 0.00051 }
 
 test "each column is one axis, and each line meets it at the part's value" (seed: u64) {
-  asked = Survey(seed)
+  asked = any_survey(seed)
   svg = drawn(asked)
   (axes, lines) = (picture.axes(svg), picture.lines(svg))
   expect axes.map(axis => axis.heading).sorted() == asked.columns.map(it => it.heading()).sorted()
@@ -140,7 +152,7 @@ test "each column is one axis, and each line meets it at the part's value" (seed
 }
 
 test "the ticks and the better end agree with the lines" (seed: u64) {
-  asked = Survey(seed)
+  asked = any_survey(seed)
   for axis in picture.axes(drawn(asked)) {
     (column, flipped) = (asked.column_of(axis), axis.notes.contains("flipped"))
     kind = asked.columns[column].kind
@@ -158,10 +170,11 @@ test "the ticks and the better end agree with the lines" (seed: u64) {
 }
 
 test "an axis has its own requirements, and a slot if a value is missing" (seed: u64) {
-  asked = Survey(seed)
+  asked = any_survey(seed)
   for axis in picture.axes(drawn(asked)) {
     column = asked.column_of(axis)
-    needs = asked.needs.filter(need => need.column == column).map(need => need.wording).join(", ")
+    needs =
+      asked.firm_first().filter(need => need.column == column).map(need => need.wording).join(", ")
     if needs.char_count() <= 24 {
       expect axis.needs == needs
     } else {
@@ -173,7 +186,7 @@ test "an axis has its own requirements, and a slot if a value is missing" (seed:
 }
 
 test "a band covers the values that pass, and a cross is where a near miss fails" (seed: u64) {
-  asked = Survey(seed)
+  asked = any_survey(seed)
   svg = drawn(asked)
   lines = picture.lines(svg)
   for position, axis in picture.axes(svg) {
@@ -184,7 +197,7 @@ test "a band covers the values that pass, and a cross is where a near miss fails
       y = line_of(lines, part).ys[position]
       passes = not needs.is_empty() and needs.all(need => need.passing.has(row[column]))
       expect axis.bands.any(((top, bottom)) => top <= y <= bottom) == passes
-      if asked.failures(part) is [need] and need.column == column { crosses.push(y) }
+      if asked.near_miss(part) is some(need) and need.column == column { crosses.push(y) }
     }
 
     expect axis.crosses.size == crosses.size
@@ -193,7 +206,7 @@ test "a band covers the values that pass, and a cross is where a near miss fails
 }
 
 test "each finalist's label leads to its own line, with its number and color" (seed: u64) {
-  asked = Survey(seed)
+  asked = any_survey(seed)
   svg = drawn(asked)
   labels = picture.labels(svg)
   expect labels.size == asked.finalists().size
@@ -209,7 +222,7 @@ test "each finalist's label leads to its own line, with its number and color" (s
 }
 
 test "the lines cross no more than in the catalog's order, which stays if they tie" (seed: u64) {
-  asked = Survey(seed)
+  asked = any_survey(seed)
   svg = drawn(asked)
   (shown, unchanged) = (picture.crossings(svg), asked.crossings_in_column_order())
   expect shown <= unchanged
@@ -225,9 +238,14 @@ test "the surveys ask about every kind of thing, and have every kind of answer" 
   all = List.filled_by(200, seed => Survey(u64(seed)))
   for sign in ["≥ ", "> ", "≤ ", "< ", " to ", " or ", " and not "] {
     expect all.count(asked => asked.parts().any(part => {
-      asked.failures(part) is [need] and need.wording.contains(sign)
+      asked.near_miss(part) is some(need) and need.wording.contains(sign)
     })) >= 10
   }
+
+  with_firm = List.filled_by(200, seed => Survey(u64(seed), has_firm: true))
+  expect with_firm.count(
+    asked => asked.parts().any(part => asked.failures(part) is [need] and need.is_firm)
+  ) >= 20
 
   contested = all.filter(asked => asked.parts().any(part => asked.line(part).0 == "beaten"))
   expect contested.count(asked => asked.wishes.any(wish => wish.way is :high)) >= 20

@@ -4,6 +4,7 @@ import unicode
 import ./catalog { Attribute, Catalog, Value }
 import ./layout { axis_foot, axis_top, shorten, y_at }
 import ./marks
+import ./plot { Plot }
 import ./preference { Better }
 import ./scale { Scale }
 import ./study { Study }
@@ -64,11 +65,13 @@ fn draw_better_end(x: Int, better: Better?, flipped: Bool) -> Html {
   "<text class=\"better halo\" x=\"{x + 12}\" y=\"{y}\">{text}</text>\n"
 }
 
-pub fn draw(facts: Study, position: Size) -> Html {
-  axis = facts.geometry.axes[position]
+pub fn draw(facts: Study, geometry: Plot, position: Size) -> Html {
+  proved require geometry.is_right_for(facts.stock, facts.asked)
+
+  axis = geometry.axes[position]
   attribute = facts.stock.attributes[axis.column]
-  axis_scale = facts.geometry.scales[axis.column]
-  x = layout.axis_x(position, facts.geometry.axes.size)
+  axis_scale = geometry.scales[axis.column]
+  x = layout.axis_x(position, geometry.axes.size)
   better = facts.asked.preference_for(axis.column)?.better
   heading = shorten(attribute.name, facts.stock.attributes.map(other => other.name), 18)
   notes = subheading(facts.stock, attribute, axis_scale, axis.flipped)
@@ -80,8 +83,8 @@ pub fn draw(facts: Study, position: Size) -> Html {
     <text class="heading" x="{x}" y="{axis_top - 50}">{heading}</text>
     <text class="note" x="{x}" y="{axis_top - 34}">{notes}</text>
     <text class="need" x="{x}" y="{axis_top - 17}">{unicode.truncate(needs, 24)}</text>
-    {marks.draw_bands(facts, position)}<line class="rule" x1="{x}" y1="{axis_top}" x2="{x}" y2="{axis_foot}"/>
-    {draw_better_end(x, better, axis.flipped)}{slot}{marks.draw_crosses(facts, position)}{draw_ticks(x, axis_scale, axis.flipped)}</g>
+    {marks.draw_bands(facts, geometry, position)}<line class="rule" x1="{x}" y1="{axis_top}" x2="{x}" y2="{axis_foot}"/>
+    {draw_better_end(x, better, axis.flipped)}{slot}{marks.draw_crosses(facts, geometry, position)}{draw_ticks(x, axis_scale, axis.flipped)}</g>
 
     """
 }

@@ -31,7 +31,8 @@ fn stack(sections: [Section]) -> Section {
 }
 
 pub fn draw(title: Str, facts: Study) -> Text {
-  count = facts.geometry.axes.size
+  geometry = Plot(facts.stock, facts.asked)
+  count = geometry.axes.size
   below = stack([finalists.draw_table(facts), near_misses.draw(facts)])
   title_right = margin + 2 * layout.text_width(title)
   width = max(layout.chart_width(count), max(title_right, below.right) + margin)
@@ -43,10 +44,10 @@ pub fn draw(title: Str, facts: Study) -> Text {
     {style}<rect class="paper" width="{width}" height="{height}"/>
     <text class="title" x="{margin}" y="50">{title}</text>
     {legend.draw(facts)}
-    {lines.draw(facts)}{finalists.draw_labels(facts)}
-    {List.filled_by(count, position => axes.draw(facts, position))}
+    {lines.draw(facts, geometry)}{finalists.draw_labels(facts, geometry)}
+    {List.filled_by(count, position => axes.draw(facts, geometry, position))}
     {below.rows}
-    <text class="footer" x="{margin}" y="{height - 20}">{describe_crossings(facts.geometry)}</text>
+    <text class="footer" x="{margin}" y="{height - 20}">{describe_crossings(geometry)}</text>
     </svg>
 
     """

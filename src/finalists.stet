@@ -2,6 +2,7 @@
 import markup
 import ./layout { Pixels, Section, margin, overhang, row_height, text_width, y_at }
 import ./lines { color_class }
+import ./plot { Plot }
 import ./scale
 import ./study { Study }
 
@@ -33,14 +34,16 @@ fn badge(place: Size, x: Int, y: Pixels) -> Html {
     """
 }
 
-pub fn draw_labels(facts: Study) -> List<Html> {
+pub fn draw_labels(facts: Study, geometry: Plot) -> List<Html> {
+  proved require geometry.is_right_for(facts.stock, facts.asked)
+
   if is_crowded(facts) { return [] }
 
-  last = facts.geometry.axes.size - 1
+  last = geometry.axes.size - 1
   x = layout.axis_x(last, last + 1) + overhang
   parts = facts.finalists()
   names = parts.map(part => facts.stock.parts[part].name)
-  ends = parts.map(part => facts.geometry.heights(last)[part])
+  ends = parts.map(part => geometry.heights(last)[part])
   places = List.filled_by(parts.size, place => place).sorted_by(place => (ends[place], -place))
   var drawn = List<Html>()
   for i, height in spread(places.map(place => ends[place])) {

@@ -76,16 +76,18 @@ fn strokes(facts: Study) -> List<Stroke> {
   found
 }
 
-fn draw_line(facts: Study, stroke: Stroke) -> Html {
+fn draw_line(facts: Study, geometry: Plot, stroke: Stroke) -> Html {
   """
-    <polyline class="{stroke.style.class()}" points="{points(facts.geometry, stroke.part)}"><title>{tooltip(facts, stroke.part)}</title></polyline>
+    <polyline class="{stroke.style.class()}" points="{points(geometry, stroke.part)}"><title>{tooltip(facts, stroke.part)}</title></polyline>
 
     """
 }
 
-pub fn draw(facts: Study) -> List<Html> {
-  // No line is added, dropped or changed on its way into the picture.
-  claim identical(result, strokes(facts).map(stroke => draw_line(facts, stroke)))
+pub fn draw(facts: Study, geometry: Plot) -> List<Html> {
+  proved require geometry.is_right_for(facts.stock, facts.asked)
 
-  strokes(facts).map(stroke => draw_line(facts, stroke))
+  // No line is added, dropped or changed on its way into the picture.
+  claim identical(result, strokes(facts).map(stroke => draw_line(facts, geometry, stroke)))
+
+  strokes(facts).map(stroke => draw_line(facts, geometry, stroke))
 }

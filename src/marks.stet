@@ -1,6 +1,7 @@
 // Marks the buyer's requirements on the axes: what passes them, and where each near miss fails.
 import markup
 import ./layout { y_at }
+import ./plot { Plot }
 import ./study { Study }
 
 // A stretch of an axis, between two heights.
@@ -25,17 +26,17 @@ fn bands(passing: [Int], failing: [Int]) -> List<Band> {
   found
 }
 
-pub fn draw_bands(facts: Study, position: Size) -> List<Html> {
-  needs = facts.asked.needs_for(facts.geometry.axes[position].column)
+pub fn draw_bands(facts: Study, geometry: Plot, position: Size) -> List<Html> {
+  needs = facts.asked.needs_for(geometry.axes[position].column)
   if needs.is_empty() { return [] }
 
   var passing = Set<Int>(), failing = Set<Int>()
-  for part, height in facts.geometry.heights(position) {
+  for part, height in geometry.heights(position) {
     passes = needs.all(need => need.is_met_by(facts.stock.parts[part]))
     _ = if passes { passing.add(height) } else { failing.add(height) }
   }
 
-  x = layout.axis_x(position, facts.geometry.axes.size)
+  x = layout.axis_x(position, geometry.axes.size)
   var drawn = List<Html>()
   for band in bands(passing.keys(), failing.keys()) {
     y = y_at(band.high)
@@ -52,11 +53,11 @@ pub fn cross_at(x: Int, y: layout.Pixels) -> Html {
   "<path class=\"cross\" d=\"M{x - 3},{y - 3} l6,6 m0,-6 l-6,6\"/>\n"
 }
 
-pub fn draw_crosses(facts: Study, position: Size) -> List<Html> {
-  column = facts.geometry.axes[position].column
-  x = layout.axis_x(position, facts.geometry.axes.size)
+pub fn draw_crosses(facts: Study, geometry: Plot, position: Size) -> List<Html> {
+  column = geometry.axes[position].column
+  x = layout.axis_x(position, geometry.axes.size)
   var drawn = List<Html>()
-  for part, height in facts.geometry.heights(position) {
+  for part, height in geometry.heights(position) {
     if facts.verdicts[part] is :near_miss(need) and facts.asked.needs[need].column == column {
       drawn.push(cross_at(x, y_at(height)))
     }

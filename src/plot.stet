@@ -32,6 +32,13 @@ pub spec fn Plot.is_no_more_tangled(self, column_count: Size) -> Bool {
   chart_crossings(@columns, @axes) <= chart_crossings(@columns, original(column_count))
 }
 
+// Whatever draws on the axes requires this of the Plot that it's given.
+pub spec fn Plot.is_right_for(self, stock: Catalog, asked: Brief) -> Bool {
+  @shows(stock, asked)
+    and @has_each_axis_once(stock.attributes.size)
+    and @is_no_more_tangled(stock.attributes.size)
+}
+
 // Ranked words go up their axis from worst to best.
 fn scale_for(stock: Catalog, asked: Brief, column: Size) -> Scale {
   claim suits(result, values_in(stock, column), ranking_for(asked, column))

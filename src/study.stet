@@ -1,7 +1,6 @@
-// Everything that has been worked out about a catalog for one buyer, ready to be drawn.
+// The verdict on each part of a catalog, for one buyer.
 import ./brief { Brief }
 import ./catalog { Catalog }
-import ./plot { Plot }
 import ./verdict { Verdict, fails_only, is_outdone, is_suitable }
 
 // The part at this index meets every requirement, and no other part that does beats it.
@@ -16,12 +15,11 @@ pub spec fn is_near_miss(stock: Catalog, asked: Brief, index: Int, need: Int) ->
   fails_only(part, asked.needs, need)
 }
 
-// Only `new` can make one, so whatever draws a Study can rely on these claims.
+// Only `new` can make one, so whatever shows a Study can rely on these claims.
 pub type Study {
   pub readonly stock: Catalog,
   pub readonly asked: Brief,
   pub readonly verdicts: List<Verdict>,
-  pub readonly geometry: Plot,
 }
   claim @verdicts.size == @stock.parts.size
   claim every part, judged in @verdicts {
@@ -38,16 +36,12 @@ pub type Study {
       if is_near_miss(@stock, @asked, part, need) { judged is :near_miss(named) and named == need }
     }
   }
-  claim @geometry.shows(@stock, @asked)
-  claim @geometry.has_each_axis_once(@stock.attributes.size)
-  claim @geometry.is_no_more_tangled(@stock.attributes.size)
 
 pub fn Study.new(take stock: Catalog, take asked: Brief) -> Study {
   claim identical(result.stock, old stock) and identical(result.asked, old asked)
 
   verdicts = verdict.judge(stock.parts, asked.needs, asked.counts)
-  geometry = Plot(stock, asked)
-  Study { stock, asked, verdicts, geometry }
+  Study { stock, asked, verdicts }
 }
 
 // Returns the indexes of the parts whose verdict passes a test, in the catalog's order.

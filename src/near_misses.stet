@@ -40,6 +40,18 @@ fn failing_only(facts: Study, need: Size) -> List<Size> {
     .sorted_by(part => shortfall(failed.condition, parts[part].cells[failed.column].value))
 }
 
+// Returns all the near misses, in the order that they're listed.
+pub fn in_order(facts: Study) -> List<Size> {
+  claim every part in result { part < facts.stock.parts.size }
+  claim every part, judged in facts.verdicts {
+    result.count_of(part) == Int(judged is :near_miss(_))
+  }
+
+  var found = List<Size>()
+  for need in 0..facts.asked.needs.size { found.append(failing_only(facts, need)) }
+  found
+}
+
 data Entry { name: Text, value: Text }
 
 fn entries(facts: Study, need: Size) -> List<Entry> {

@@ -45,6 +45,42 @@ pub fn Requirement.is_met_by(self, part: Part) -> Bool {
   }
 }
 
+// The rival would meet the requirement, were it eased just enough for a part that fails it.
+pub spec fn meets_eased(rival: Part, need: Requirement, part: Part) -> Bool {
+  (value, own) = (value_of(rival, need.column), value_of(part, need.column))
+  meets(rival, need) or match need.condition {
+    :at_least(_) | :above(_) => value is :number(x) and own is :number(limit) and x >= limit
+    :at_most(_) | :below(_) => value is :number(x) and own is :number(limit) and x <= limit
+    :between(low, high) => value is :number(x)
+      and own is :number(end)
+      and ((end <= x and x <= high) or (low <= x and x <= end))
+    :one_of(_) | :none_of(_) => value is not :missing and value == own
+  }
+}
+
+// Returns the requirement eased just enough to let in a part that fails it, or none if no easing
+// would.
+pub fn Requirement.eased_for(self, part: Part) -> Requirement? {
+  proved require not meets(part, self)
+  claim (result is not none) == meets_eased(part, self, part)
+  claim if result is some(eased) {
+    every rival: Part { meets(rival, eased) == meets_eased(rival, self, part) }
+  }
+
+  value = part.cells[@column].value
+  condition: Condition = match (@condition, value) {
+    (_, :missing) => return none
+    (:one_of(allowed), _) => :one_of(allowed + [value])
+    (:none_of(barred), _) => :none_of(barred.filter(choice => choice != value))
+    (_, :word(_)) => return none
+    (:at_least(_) | :above(_), :number(x)) => :at_least(x)
+    (:at_most(_) | :below(_), :number(x)) => :at_most(x)
+    (:between(low, high), :number(x)) => if x < low { :between(x, high) } else { :between(low, x) }
+  }
+
+  Requirement { ..self, condition }
+}
+
 // Says whether the two are one requirement, though they may list its values in different orders,
 // and only one may be firm.
 pub fn Requirement.repeats(self, earlier: Requirement) -> Bool {

@@ -36,6 +36,7 @@ pub data Need {
   wording: Text,
   passing: List<Int>,
   limits: List<Int>,
+  is_list: Bool = false,
   is_firm: Bool = false,
 }
 
@@ -65,6 +66,7 @@ fn any_list_need(edit rng: random.Rng, column: Int, kind: Kind) -> Need {
     wording: if is_barred { "not {words.join(" and not ")}" } else { words.join(" or ") },
     passing: levels.filter(level => listed.has(level) != is_barred),
     limits: if is_barred or kind is :words { [] } else { listed },
+    is_list: true,
   }
 }
 
@@ -267,6 +269,40 @@ pub fn Survey.finalists(self) -> List<Int> {
   unbeaten = suitable.filter(part => not suitable.any(rival => @beats(rival, part)))
   first = @wishes.first() else return unbeaten
   unbeaten.sorted_by(part => -@merit(part, first))
+}
+
+fn Survey.distance(self, part: Int, need: Need) -> F64 {
+  (kind, level) = (@columns[need.column].kind, @rows[part][need.column])
+  if level == 0 { return 1e9 }
+  need.limits.map(limit => (kind.number(level) - kind.number(limit)).abs()).min() else 0.0
+}
+
+// Returns the near misses in the order that they should be listed.
+pub fn Survey.near_misses(self) -> List<Int> {
+  @needs.flat_map(need => {
+    @parts().filter(part => @near_miss(part) == need).sorted_by(part => @distance(part, need))
+  })
+}
+
+// A list lets in one more level, and a limit or a range lets in those on the way to it too.
+fn Need.eased(self, level: Int) -> Need {
+  wanted = @passing + [level]
+  passing = if @is_list {
+    levels.filter(x => wanted.has(x))
+  } else {
+    levels.filter(x => wanted.any(low => low <= x) and wanted.any(high => x <= high))
+  }
+
+  Need { ..self, passing }
+}
+
+// This eases each near miss's requirement and starts again, as the buyer would.
+pub fn Survey.worth_a_look(self) -> List<Int> {
+  @near_misses().filter(part => {
+    level = @rows[part][@failures(part)[0].column]
+    needs = @needs.map(need => if @near_miss(part) == need { need.eased(level) } else { need })
+    level != 0 and Survey { ..self, needs }.finalists().has(part)
+  })
 }
 
 pub fn Survey.way(self, column: Int) -> Way? {

@@ -1,4 +1,4 @@
-// Which near misses are worth giving way for.
+// Which near misses are worth giving way for, and how parts compare with the finalists.
 import ./brief { Brief }
 import ./catalog { Catalog, Part, value_of }
 import ./near_misses
@@ -48,7 +48,7 @@ fn would_win(facts: Study, index: Size, need: Size) -> Bool {
 }
 
 // Returns the near misses that are worth a look, in the order of the near-miss lists.
-pub fn worth_a_look(facts: Study) -> List<Size> {
+fn worth_a_look(facts: Study) -> List<Size> {
   claim every part in result { is_worth_a_look(facts.stock, facts.asked, part) }
   claim every part in 0..facts.stock.parts.size {
     result.count_of(part) == Int(is_worth_a_look(facts.stock, facts.asked, part))
@@ -66,4 +66,72 @@ pub fn worth_a_look(facts: Study) -> List<Size> {
 
   near_misses.in_order(facts)
     .filter(part => facts.verdicts[part] is :near_miss(need) and would_win(facts, part, need))
+}
+
+// A part that's worth a look. `outdone` has the places of the finalists that it beats, rising. A
+// place counts from 0, so it's one less than the finalist's number.
+pub data Prospect { part: Size, outdone: List<Size> }
+
+// A beaten part, with the place of the first finalist that beats it.
+pub data Loss { part: Size, winner: Size }
+
+// The part at one index beats the part at the other.
+pub spec fn wins_over(facts: Study, index: Int, other: Int) -> Bool {
+  part = facts.stock.parts.get(index) else return false
+  rival = facts.stock.parts.get(other) else return false
+  dominates(facts.asked.counts, part, rival)
+}
+
+fn places_beaten_by(facts: Study, finalists: [Size], part: Size) -> List<Size> {
+  claim every place in result { place < finalists.size }
+  claim every place, finalist in finalists { result.has(place) == wins_over(facts, part, finalist) }
+
+  parts = facts.stock.parts
+  var places = List<Size>()
+  for place, finalist in finalists {
+    if beats(facts.asked.counts, parts[part], parts[finalist]) { places.push(place) }
+  }
+
+  places
+}
+
+pub fn prospects(facts: Study) -> List<Prospect> {
+  claim result.map(prospect => prospect.part) == worth_a_look(facts)
+
+  // Each is said to beat just the finalists that it does.
+  claim every prospect in result {
+    (every place in prospect.outdone { place < facts.finalists().size })
+      and every place, finalist in facts.finalists() {
+        prospect.outdone.has(place) == wins_over(facts, prospect.part, finalist)
+      }
+  }
+
+  finalists = facts.finalists()
+  worth_a_look(facts)
+    .map(part => Prospect { part, outdone: places_beaten_by(facts, finalists, part) })
+}
+
+// Returns the beaten parts in the catalog's order.
+pub fn losses(facts: Study) -> List<Loss> {
+  claim every loss in result { loss.part < facts.stock.parts.size }
+  claim every part, judged in facts.verdicts {
+    result.count(loss => loss.part == part) == Int(judged is :beaten)
+  }
+
+  // The finalist that's named beats the part, and none before it does.
+  claim every loss in result {
+    loss.winner < facts.finalists().size
+      and wins_over(facts, facts.finalists()[loss.winner], loss.part)
+      and every place in 0..loss.winner {
+        not wins_over(facts, facts.finalists()[place], loss.part)
+      }
+  }
+
+  (parts, finalists) = (facts.stock.parts, facts.finalists())
+  facts.parts_where(judged => judged is :beaten).map(part => {
+    winner = finalists.find_where(
+      finalist => beats(facts.asked.counts, parts[finalist], parts[part])
+    ) else panic("some finalist beats each beaten part")
+    Loss { part, winner }
+  })
 }

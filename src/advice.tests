@@ -48,6 +48,25 @@ test "the advice is what easing each requirement and starting again would give" 
   expect worth_a_look(facts).map(part => Int(part)) == asked.worth_a_look()
 }
 
+test "a beaten part gets the first finalist that beats it, and a prospect all that it beats" {
+  csv =
+    "Part,Load,Price,X\nworst,1,9,1\ncheap,2,2,1\nstrong,5,5,1\nweak,1,3,1\nboth,5,2,0\ntie,2,2,2\n"
+  facts = studied(csv, Request { need: ["x=1"], high: ["load"], low: ["price"] })
+  expect facts.finalists() == [2, 1]
+  expect losses(facts) == [Loss { part: 0, winner: 0 }, Loss { part: 3, winner: 1 }]
+  expect prospects(facts)
+    == [Prospect { part: 4, outdone: [0, 1] }, Prospect { part: 5, outdone: [] }]
+}
+
+test "who beats whom matches a plain model" (seed: u64) {
+  asked = any_survey(seed)
+  facts = studied(asked.csv(), asked.request(), asked.own_marks)
+  expect losses(facts).map(loss => (Int(loss.part), loss.winner + 1))
+    == asked.beaten().map(part => (part, asked.winner_over(part)))
+  expect prospects(facts).map(prospect => prospect.outdone.map(place => place + 1))
+    == asked.worth_a_look().map(part => asked.outdone_by(part))
+}
+
 test "the surveys have near misses of every kind that are worth a look, and that aren't" {
   all = List.filled_by(1000, seed => Survey(u64(seed)))
   (sign, is_worth) = (each("≥ ", "> ", "≤ ", "< ", " to ", " or ", "not "), each(true, false))

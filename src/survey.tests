@@ -305,6 +305,25 @@ pub fn Survey.worth_a_look(self) -> List<Int> {
   })
 }
 
+pub fn Survey.beaten(self) -> List<Int> {
+  @parts().filter(part => @failures(part).is_empty() and not @finalists().has(part))
+}
+
+fn Survey.numbers_where(self, matches: fn(Int) -> Bool) -> List<Int> {
+  best = @finalists()
+  List.filled_by(best.size, place => place + 1).filter(number => matches(best[number - 1]))
+}
+
+// Returns the numbers of the finalists that a part beats.
+pub fn Survey.outdone_by(self, part: Int) -> List<Int> {
+  @numbers_where(finalist => @beats(part, finalist))
+}
+
+// Returns the lowest number of a finalist that beats a beaten part.
+pub fn Survey.winner_over(self, part: Int) -> Int {
+  @numbers_where(finalist => @beats(finalist, part))[0]
+}
+
 pub fn Survey.way(self, column: Int) -> Way? {
   @wishes.first_where(wish => wish.column == column)?.way
 }

@@ -1,4 +1,4 @@
-// The command: reads the arguments and the catalog, and writes the chart.
+// The command: reads the arguments and the catalog, and writes the chart or the table.
 import cli
 import io
 import system
@@ -6,6 +6,7 @@ import unicode
 import ./brief
 import ./catalog { BadInput }
 import ./chart
+import ./sheet
 import ./study { Study }
 
 // Draws a catalog of parts as a parallel coordinates chart in SVG, and highlights the suitable
@@ -19,7 +20,8 @@ data Options {
   rank: List<Text>,  // words from best to worst, as in 'material=ceramic>steel'
   missing: List<cli.AnyText>,  // a word that this catalog uses for no value, such as POA
   title: Text = "Parts on parallel axes",  // the chart's title
-  out: cli.File?,  // where to save the SVG, or else standard output
+  csv: Bool,  // write a table of the verdicts in place of the chart
+  out: cli.File?,  // where to save the SVG or the table, or else standard output
 }
 
 Options is cli.Cli {
@@ -56,9 +58,14 @@ fn file_holds(path: Path, text: Str) -> Bool {
 fn warn(message: Str) { Log.line("axes: warning: {system.unquoted_line(message)}") }
 
 fn run(options: Options) {
-  // What's drawn is the catalog and the brief just as they were parsed. That those come from the
+  // What's shown is the catalog and the brief just as they were parsed. That those come from the
   // whole input and all the options is only tested.
   claim before chart.draw(_, facts) {
+    any catalog.parse(_, _) returned stock { identical(facts.stock, stock) }
+      and any brief.parse(_, _) returned asked { identical(facts.asked, asked) }
+  }
+
+  claim before sheet.write(facts) {
     any catalog.parse(_, _) returned stock { identical(facts.stock, stock) }
       and any brief.parse(_, _) returned asked { identical(facts.asked, asked) }
   }
@@ -86,8 +93,9 @@ fn run(options: Options) {
   asked = brief.parse(stock, request)
   for warning in asked.warnings(stock) { warn(warning) }
 
-  svg = chart.draw(options.title, Study(stock, asked))
-  io.save_or_print(options.out?.path(), add => add(svg))
+  facts = Study(stock, asked)
+  output = if options.csv { sheet.write(facts) } else { chart.draw(options.title, facts) }
+  io.save_or_print(options.out?.path(), add => add(output))
 }
 
 fn report(exit_code: u8, message: Str) -> u8 {

@@ -233,6 +233,11 @@ pub fn Survey.request(self) -> Request {
   request
 }
 
+pub fn Survey.wording(self, need: Need) -> Text {
+  column = @columns[need.column]
+  "{column.name} {need.wording}{column.unit}"
+}
+
 pub fn Survey.parts(self) -> List<Int> { List.filled_by(@rows.size, part => Int(part)) }
 
 pub fn Survey.firm_first(self) -> List<Need> { @needs.sorted_by(need => not need.is_firm) }

@@ -12,11 +12,6 @@ fn drawn(asked: Survey) -> Text {
   chart.draw("Parts", Study(stock, brief.parse(stock, asked.request())))
 }
 
-fn Survey.wording(self, need: Need) -> Text {
-  column = @columns[need.column]
-  "{column.name} {need.wording}{column.unit}"
-}
-
 fn Survey.failing_value(self, part: Int, need: Need) -> Text {
   (column, level) = (@columns[need.column], @rows[part][need.column])
   "{column.kind.cell(level)}{if level == 0 { "" } else { column.unit }}"

@@ -1,0 +1,63 @@
+import csv
+import ./brief { Request }
+import ./catalog
+import ./survey { Survey, any_survey, name_of }
+
+fn written(text: Str, request: Request = Request {}, own_marks: [Text] = []) -> Text {
+  stock = catalog.parse(text, own_marks)
+  write(Study(stock, brief.parse(stock, request)))
+}
+
+fn Survey.line(self, part: Int, verdict: Str) -> Text {
+  number = @finalists().find(part).map(place => "{place + 1}") else ""
+  failed = @failures(part).map(need => @wording(need)).join("; ")
+  winner = if verdict == "beaten" { "{@winner_over(part)}" } else { "" }
+  outdone = if verdict == "worth a look" { @outdone_by(part).map(n => "{n}").join(" ") } else { "" }
+  values = List.filled_by(@columns.size, column => {
+    level = @rows[part][column]
+    if level == 0 { "" } else { @columns[column].kind.cell(level) }
+  })
+
+  "{name_of(part)},{verdict},{number},{failed},{winner},{outdone},{values.join(",")}\n"
+}
+
+test "the whole table matches a plain model" (seed: u64) {
+  asked = any_survey(seed)
+  advised = asked.worth_a_look()
+  unsuitable = asked.parts()
+    .filter(part => not asked.failures(part).is_empty() and asked.near_miss(part) is none)
+  lines = asked.finalists().map(part => asked.line(part, "finalist"))
+    + asked.beaten().map(part => asked.line(part, "beaten"))
+    + advised.map(part => asked.line(part, "worth a look"))
+    + asked.near_misses()
+      .filter(part => not advised.has(part))
+      .map(part => asked.line(part, "near miss"))
+    + unsuitable.map(part => asked.line(part, "unsuitable"))
+  attributes = asked.columns.map(column => column.heading()).join(",")
+  expect written(asked.csv(), asked.request(), asked.own_marks)
+    == "Part,Verdict,Number,Fails,Beaten by,Beats,{attributes}\n{lines.join("")}"
+}
+
+test "only a field with a comma, a quote or a line break is quoted" {
+  field = each(
+    "\"a,b\"",
+    "\"1/2\"\"\"",
+    "\"a\nb\"",
+    "\"a\rb\"",
+    "\"a\r\nb\"",
+    "a; b\tc",
+    "=A1",
+    "\u{feff}a",
+  )
+  expect written("Code,{field}\n{field},{field}\n")
+    == "Part,Verdict,Number,Fails,Beaten by,Beats,{field}\n{field},finalist,1,,,,{field}\n"
+}
+
+test "a failed requirement is quoted like any other field, and values are trimmed" {
+  expect written("Part,Fit\n a ,\" H7 \"\n", Request { must: ["fit=1,5\""] }).lines()[1]
+    == `a,unsuitable,,"Fit 1,5""",,,H7`
+}
+
+test "any text reads back as it was" (first: Text, second: Text) {
+  expect csv.rows(line(["a", first, second]), ',') == [["a", first, second]]
+}

@@ -1,5 +1,7 @@
 // Puts the whole picture together, as SVG.
 import markup
+import ./advice
+import ./advice_tables
 import ./arrangement { count_crossings, original }
 import ./axes
 import ./finalists
@@ -30,10 +32,12 @@ fn stack(sections: [Section]) -> Section {
   all
 }
 
-pub fn draw(title: Str, facts: Study) -> Text {
+pub fn draw(title: Str, facts: Study, advises: Bool = false) -> Text {
   geometry = Plot(facts.stock, facts.asked)
   count = geometry.axes.size
-  below = stack([finalists.draw_table(facts), near_misses.draw(facts)])
+  prospects = if advises { advice.prospects(facts) } else { [] }
+  advised = if advises { advice_tables.draw(facts, prospects) } else { [] }
+  below = stack([finalists.draw_table(facts)] + advised + [near_misses.draw(facts)])
   title_right = margin + 2 * layout.text_width(title)
   width = max(layout.chart_width(count), max(title_right, below.right) + margin)
   height = below.height + 56

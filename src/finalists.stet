@@ -1,10 +1,11 @@
 // Names the finalists: beside their lines, and in a table below the chart.
 import markup
-import ./layout { Pixels, Section, margin, overhang, row_height, text_width, y_at }
+import ./layout { Pixels, Section, margin, overhang, y_at }
 import ./lines { color_class }
 import ./plot { Plot }
 import ./scale
 import ./study { Study }
+import ./tables
 
 const label_gap = 20_000
 const max_labels = (scale.top - scale.missing_height) / label_gap + 1
@@ -104,35 +105,7 @@ pub fn draw_table(facts: Study) -> Section {
     return section
   }
 
-  // Numbers line up on the right, and names and words on the left.
-  var x = margin + 36, anchors = List<(Int, Text)>()
-  for column in 0..rows[0].size {
-    width = rows.map(row => text_width(row[column])).max() else panic("there's a row of headings")
-    is_numeric = column > 0 and facts.stock.has_numbers(column - 1)
-    anchors.push(if is_numeric { (x + width, "end") } else { (x, "start") })
-    x += width + 32
-  }
-
-  for index, row in rows {
-    y = section.height + row_height / 2
-    var drawn = List<Html>()
-    if index % 2 == 1 {
-      drawn.push(
-        "<rect class=\"stripe\" x=\"{margin - 6}\" y=\"{section.height}\" width=\"{x - margin - 16}\" height=\"{row_height}\"/>"
-      )
-    }
-
-    if index > 0 { drawn.push(badge(index - 1, margin, Pixels(y))) }
-    for column, text in row {
-      class = if index == 0 { "column" } else if column == 0 { "name" } else { "cell" }
-      (cell_x, anchor) = anchors[column]
-      drawn.push(
-        "<text class=\"{class}\" x=\"{cell_x}\" y=\"{y + 4}\" text-anchor=\"{anchor}\">{text}</text>"
-      )
-    }
-
-    section.add_row("{drawn}\n", right: x)
-  }
-
+  columns = tables.part_columns(facts.stock, "name")
+  tables.add(edit section, columns, rows, (place, y) => badge(place, margin, Pixels(y)))
   section
 }

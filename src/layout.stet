@@ -68,10 +68,10 @@ pub fn Section.titled(title: Str) -> Section {
 }
 
 // `right` is how far across the picture the row reaches.
-pub fn Section.add_row(edit self, take row: Html, right: Int) {
+pub fn Section.add_row(edit self, take row: Html, right: Int, height: Int = row_height) {
   @rows.push(row)
   @right = max(@right, right)
-  @height += row_height
+  @height += height
 }
 
 pub fn Section.add_remark(edit self, text: Str) {

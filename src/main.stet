@@ -20,6 +20,7 @@ data Options {
   rank: List<Text>,  // words from best to worst, as in 'material=ceramic>steel'
   missing: List<cli.AnyText>,  // a word that this catalog uses for no value, such as POA
   title: Text = "Parts on parallel axes",  // the chart's title
+  advise: Bool,  // show which near misses are worth a look, and what beats each beaten part
   csv: Bool,  // write a table of the verdicts in place of the chart
   out: cli.File?,  // where to save the SVG or the table, or else standard output
 }
@@ -60,7 +61,7 @@ fn warn(message: Str) { Log.line("axes: warning: {system.unquoted_line(message)}
 fn run(options: Options) {
   // What's shown is the catalog and the brief just as they were parsed. That those come from the
   // whole input and all the options is only tested.
-  claim before chart.draw(_, facts) {
+  claim before chart.draw(_, facts, _) {
     any catalog.parse(_, _) returned stock { identical(facts.stock, stock) }
       and any brief.parse(_, _) returned asked { identical(facts.asked, asked) }
   }
@@ -94,7 +95,12 @@ fn run(options: Options) {
   for warning in asked.warnings(stock) { warn(warning) }
 
   facts = Study(stock, asked)
-  output = if options.csv { sheet.write(facts) } else { chart.draw(options.title, facts) }
+  output = if options.csv {
+    sheet.write(facts)
+  } else {
+    chart.draw(options.title, facts, options.advise)
+  }
+
   io.save_or_print(options.out?.path(), add => add(output))
 }
 

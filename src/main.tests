@@ -1,6 +1,6 @@
 // These tests run the real main on a simulated machine.
 import server/scenarios { CommandResult, read_file, run_command, write_file }
-import ./picture { lines, texts }
+import ./picture { lines, rows, texts }
 import ./survey { Survey, any_survey, name_of }
 
 const bearings = """
@@ -515,5 +515,24 @@ test "the CSV is saved, warned of and refused as the chart is" with scenarios {
     expect read_file("in.csv") == bearings
     expect run_command("--must load>=heavy --csv", input: "Part,Load\na,4\n")
       == refused("--must 'load>=heavy': \"heavy\" isn't a number")
+  })
+}
+
+test "--advise adds its two tables to the chart, and nothing to the CSV" with scenarios {
+  with_tool(() => {
+    write_file("in.csv", shaft_parts)
+    expect run_command("in.csv {shaft} --advise -o chart.svg") == CommandResult {}
+    svg = read_file("chart.svg") else ""
+    expect texts(svg, "section") == ["Finalists", "Worth a look", "Beaten", "Near misses"]
+    expect texts(svg, "name") == ["A", "B"]
+    expect rows(svg, "Worth a look") == [
+      ["G", "25", "9.5", "9000", "6", "Load ≥ 10 kN", "none"],
+      ["D", "25", "22", "7900", "11", "Speed ≥ 8000 rpm", "1 2"],
+    ]
+    expect rows(svg, "Beaten") == [["C", "2"], ["J", "1"]]
+    expect texts(svg, "miss") == ["G", "D", "E", "I"]
+    expect texts(svg, "key").has("2 unsuitable")
+    expect texts(run_command("in.csv {shaft}").stdout, "section") == ["Finalists", "Near misses"]
+    expect run_command("in.csv {shaft} --csv --advise") == run_command("in.csv {shaft} --csv")
   })
 }

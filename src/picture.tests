@@ -1,4 +1,5 @@
 // Helpers that read a finished SVG back, as someone who looks at it would.
+import ./layout
 
 // Returns each piece of the SVG that lies between `before` and the next `after`.
 pub fn between(svg: Str, before: Str, after: Str) -> List<Text> {
@@ -100,5 +101,43 @@ pub fn labels(svg: Str) -> List<Label> {
     number: texts(rest, "number")[0],
     color: rest.cut('"').0,
     y: y_of(between(rest, ` d="M`, " ")[0]),
+  })
+}
+
+// Returns the page's width and height.
+pub fn size(svg: Str) -> (F64, F64) { (number_of(svg, "width"), number_of(svg, "height")) }
+
+// A line of text, with how far it's likely to reach. `y` counts from the top of the page.
+pub data Placed { text: Text, left: F64, right: F64, y: F64 }
+
+fn section(svg: Str, title: Str) -> Text? {
+  between(svg, `<g transform="translate(0,`, `<g transform=`)
+    .first_where(group => texts(group, "section") == [title])
+}
+
+fn place(element: Str, top: F64) -> Placed {
+  text = unescape(element.cut('>').1 else panic("a tag ends"))
+  width = F64(layout.text_width(text))
+  left = number_of(element, "x") - if element.contains(`text-anchor="end"`) { width } else { 0.0 }
+  Placed { text, left, right: left + width, y: top + number_of(element, "y") }
+}
+
+// Returns the headings and the cells of the table with this title.
+pub fn placed(svg: Str, title: Str) -> List<Placed> {
+  group = section(svg, title) else return []
+  top = group.cut(')').0.to_float() else panic("a section has a top")
+  between(group, "<text", "</text>")
+    .filter(element => element.contains("text-anchor"))
+    .map(element => place(element, top))
+}
+
+// Returns the rows below a table's headings, with the lines of a wrapped cell joined again. A
+// finalist's row starts with its number.
+pub fn rows(svg: Str, title: Str) -> List<List<Text>> {
+  group = section(svg, title) else return []
+  group.split_text("</text>\n").filter(row => row.contains(`class="cell"`)).map(row => {
+    between("{row}</text>", "<text", "</text>")
+      .chunks_by(element => number_of(element, "x"))
+      .map(lines => lines.map(element => place(element, 0.0).text).join(" "))
   })
 }

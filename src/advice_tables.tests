@@ -1,0 +1,88 @@
+import csv
+import ./brief { Request }
+import ./catalog
+import ./chart
+import ./picture { texts }
+import ./sheet
+import ./survey { any_survey, name_of }
+
+fn studied(text: Str, request: Request, own_marks: [Text] = []) -> Study {
+  stock = catalog.parse(text, own_marks)
+  Study(stock, brief.parse(stock, request))
+}
+
+fn spaced(numbers: [Int]) -> Text { numbers.map(number => "{number}").join(" ") }
+
+test "the two tables match a plain model, and an empty one is left out" (seed: u64) {
+  asked = any_survey(seed)
+  svg = chart.draw("Parts", studied(asked.csv(), asked.request(), asked.own_marks), advises: true)
+  expect picture.rows(svg, "Worth a look") == asked.worth_a_look().map(part => {
+    outdone = asked.outdone_by(part)
+    [name_of(part)]
+      + List.filled_by(asked.columns.size, i => asked.columns[i].kind.cell(asked.rows[part][i]))
+      + [
+        asked.wording(asked.failures(part)[0]),
+        if outdone.is_empty() { "none" } else { spaced(outdone) },
+      ]
+  })
+
+  expect picture.rows(svg, "Beaten").map(row => row.join(" by "))
+    == asked.beaten().map(part => "{name_of(part)} by {asked.winner_over(part)}")
+
+  var sections: List<Text> = ["Finalists"]
+  if not asked.worth_a_look().is_empty() { sections.push("Worth a look") }
+  if not asked.beaten().is_empty() { sections.push("Beaten") }
+  if not asked.near_misses().is_empty() { sections.push("Near misses") }
+  expect texts(svg, "section") == sections
+  expect texts(svg, "miss") == asked.near_misses().map(name_of)
+}
+
+test "the chart and the CSV agree on every part" (seed: u64) {
+  asked = any_survey(seed)
+  facts = studied(asked.csv(), asked.request(), asked.own_marks)
+  svg = chart.draw("Parts", facts, advises: true)
+  rows = csv.rows(sheet.write(facts), ',')[1..]
+  expect rows.filter(row => row[1] == "finalist").map(row => "{row[2]} {row[0]}")
+    == picture.rows(svg, "Finalists").map(row => "{row[0]} {row[1]}")
+  expect rows.filter(row => row[1] == "beaten").map(row => "{row[0]} {row[4]}")
+    == picture.rows(svg, "Beaten").map(row => row.join(" "))
+  expect rows.filter(row => row[1] == "worth a look").map(row => "{row[0]},{row[3]},{row[5]}")
+    == picture.rows(svg, "Worth a look")
+      .map(row => copy "{row[0]},{row.last_items(2).join(",")}".trim_suffix("none"))
+  expect rows
+      .filter(row => row[1] == "worth a look" or row[1] == "near miss")
+      .map(row => row[0])
+      .sorted()
+    == texts(svg, "miss").sorted()
+  expect rows.filter(row => row[1] == "unsuitable").map(row => row[0]).sorted()
+    == picture.lines(svg)
+      .filter(line => line.class == "unsuitable")
+      .map(line => line.title)
+      .sorted()
+}
+
+test "long lists wrap, and nothing in the tables overlaps or leaves the page" {
+  count = each(1, 30, 300)
+  fits = List.filled_by(count, i => "fit{i}")
+  long_name = "NU".repeat(each(1, 100))
+  text = "Part,Fit,Price\n"
+    + "twin,fit0,2\n".repeat(count)
+    + "{long_name},fit0,3\n".repeat(count)
+    + "{long_name},other,1\n".repeat(3)
+  facts = studied(text, Request { need: ["fit={fits.join("|")}"], low: ["price"] })
+  svg = chart.draw("Parts", facts, advises: true)
+  outdone = spaced(List.filled_by(count, place => place + 1))
+  expect picture.rows(svg, "Worth a look").map(row => row.join(","))
+    == List.filled(3, "{long_name},other,1,Fit {fits.join(" or ")},{outdone}")
+  expect picture.rows(svg, "Beaten").size == count
+
+  (width, height) = picture.size(svg)
+  shown = picture.placed(svg, "Worth a look") + picture.placed(svg, "Beaten")
+  expect shown.all(it => 0.0 <= it.left and it.right <= width and it.y <= height)
+  expect shown.all(it => it.text == long_name or it.right - it.left <= 260.0)
+  for i, one in shown {
+    expect shown[..i].all(
+      other => (one.y - other.y).abs() >= 14.0 or one.right < other.left or other.right < one.left
+    )
+  }
+}

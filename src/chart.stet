@@ -1,6 +1,6 @@
 // Puts the whole picture together, as SVG.
 import markup
-import ./advice
+import ./advice { is_worth_a_look }
 import ./advice_tables
 import ./arrangement { count_crossings, original }
 import ./axes
@@ -13,6 +13,7 @@ import ./plot { Plot }
 import ./study { Study }
 
 const style: Html = embed "style.html"
+const advice_style: Html = embed "advice_style.html"
 
 fn describe_crossings(geometry: Plot) -> Text {
   chosen = count_crossings(geometry.columns, geometry.axes)
@@ -33,22 +34,32 @@ fn stack(sections: [Section]) -> Section {
 }
 
 pub fn draw(title: Str, facts: Study, advises: Bool = false) -> Text {
+  // The lines that stand out are just those that are worth a look, and only if that's asked for.
+  claim before lines.draw(_, _, advised) {
+    every part in 0..facts.stock.parts.size {
+      advised.has(part) == (advises and is_worth_a_look(facts.stock, facts.asked, part))
+    }
+  }
+
   geometry = Plot(facts.stock, facts.asked)
   count = geometry.axes.size
   prospects = if advises { advice.prospects(facts) } else { [] }
-  advised = if advises { advice_tables.draw(facts, prospects) } else { [] }
-  below = stack([finalists.draw_table(facts)] + advised + [near_misses.draw(facts)])
+  tables = if advises { advice_tables.draw(facts, prospects) } else { [] }
+  below = stack([finalists.draw_table(facts)] + tables + [near_misses.draw(facts)])
+  key = legend.draw(facts, if advises { prospects.size } else { none })
   title_right = margin + 2 * layout.text_width(title)
-  width = max(layout.chart_width(count), max(title_right, below.right) + margin)
+  width = max(layout.chart_width(count), max(max(title_right, key.right), below.right) + margin)
   height = below.height + 56
   density = if finalists.is_crowded(facts) { "crowded" } else { "sparse" }
+  styles: List<Html> = if advises { [style, advice_style] } else { [style] }
+  standouts = Set.of(prospects.map(prospect => prospect.part))
   picture: Html = """
     <svg xmlns="http://www.w3.org/2000/svg" width="{width}" height="{height}" viewBox="0 0 {width} {height}" class="{density}">
     <title>{title}</title>
-    {style}<rect class="paper" width="{width}" height="{height}"/>
+    {styles}<rect class="paper" width="{width}" height="{height}"/>
     <text class="title" x="{margin}" y="50">{title}</text>
-    {legend.draw(facts)}
-    {lines.draw(facts, geometry)}{finalists.draw_labels(facts, geometry)}
+    {key.rows}
+    {lines.draw(facts, geometry, standouts)}{finalists.draw_labels(facts, geometry)}
     {List.filled_by(count, position => axes.draw(facts, geometry, position))}
     {below.rows}
     <text class="footer" x="{margin}" y="{height - 20}">{describe_crossings(geometry)}</text>

@@ -2,9 +2,9 @@ import ./brief { Request }
 import ./catalog
 import ./picture { texts }
 
-fn drawn(csv: Str, request: Request = Request {}) -> Text {
+fn drawn(csv: Str, request: Request = Request {}, advises: Bool = false) -> Text {
   stock = catalog.parse(csv)
-  draw("Parts", Study(stock, brief.parse(stock, request)))
+  draw("Parts", Study(stock, brief.parse(stock, request)), advises)
 }
 
 test "each attribute is an axis, and each part is a line across them" {
@@ -249,6 +249,28 @@ test "the styles make finalists stand out, and fade the other parts without hidi
   expect style_of(svg, "finalist", "stroke") == "currentColor"
   expect style_of(svg, each("unsuitable", "near-miss", "beaten"), "stroke") is some(color)
     and color.starts_with("#")
+}
+
+test "a line that's worth a look is dashed, and is between a near miss and a finalist in weight" {
+  svg = drawn("Part,Load\na,1\n", advises: true)
+  expect style_of(svg, "worth-a-look", "stroke-dasharray") is not none
+  expect 3.0 * weight(svg, "near-miss") < weight(svg, "worth-a-look") < weight(svg, "finalist")
+}
+
+test "the picture widens to fit the key" {
+  rows = "best,1,1,1\n".repeat(100)
+    + "dear,1,1,2\n".repeat(100)
+    + "near,0,1,1\n".repeat(100)
+    + "far,0,0,1\n".repeat(100)
+  svg = drawn(
+    "Part,A,B,Price\n{rows}",
+    Request { need: ["a=1", "b=1"], low: ["price"] },
+    advises: true,
+  )
+  last = picture.between(svg, `<text class="key" x="`, `"`).last()?.to_float()
+    else panic("a key has an x")
+  expect last + F64(layout.text_width("where a near miss fails") + margin) <= picture.size(svg).0
+  expect picture.size(svg).0 > F64(layout.min_width)
 }
 
 test "finalists have ten colors, unless there are too many to label" {

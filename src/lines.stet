@@ -32,7 +32,7 @@ fn tooltip(facts: Study, part: Size) -> Text {
 }
 
 // A finalist's place in the list gives it its color.
-type Style = unsuitable | near_miss | beaten | finalist(place: Size)
+type Style = unsuitable | near_miss | beaten | worth_a_look | finalist(place: Size)
 data Stroke { part: Size, style: Style }
 
 fn Style.class(self) -> Text {
@@ -40,12 +40,14 @@ fn Style.class(self) -> Text {
     :unsuitable => "unsuitable"
     :near_miss => "near-miss"
     :beaten => "beaten"
+    :worth_a_look => "near-miss worth-a-look"
     :finalist(place) => "finalist {color_class(place)}"
   }
 }
 
 // Returns the lines to draw. The faintest come first, so that the finalists lie on top.
-fn strokes(facts: Study) -> List<Stroke> {
+// `advised` has the near misses that should stand out.
+fn strokes(facts: Study, advised: Set<Size>) -> List<Stroke> {
   // Every part is exactly one line.
   claim every part in 0..facts.stock.parts.size { result.count(stroke => stroke.part == part) == 1 }
   claim every stroke in result { stroke.part < facts.stock.parts.size }
@@ -61,8 +63,14 @@ fn strokes(facts: Study) -> List<Stroke> {
   }
 
   claim every stroke in result {
-    (stroke.style is :near_miss) == any need in 0..facts.asked.needs.size {
+    (stroke.style is :near_miss | :worth_a_look) == any need in 0..facts.asked.needs.size {
       is_near_miss(facts.stock, facts.asked, stroke.part, need)
+    }
+  }
+
+  claim every stroke in result {
+    if stroke.style is :near_miss | :worth_a_look {
+      (stroke.style is :worth_a_look) == advised.has(stroke.part)
     }
   }
 
@@ -70,8 +78,13 @@ fn strokes(facts: Study) -> List<Stroke> {
   near_misses = facts.parts_where(judged => judged is :near_miss(_))
   beaten = facts.parts_where(judged => judged is :beaten)
   var found = unsuitable.map(part => Stroke { part, style: :unsuitable })
-    + near_misses.map(part => Stroke { part, style: :near_miss })
+    + near_misses
+      .filter(part => not advised.has(part))
+      .map(part => Stroke { part, style: :near_miss })
     + beaten.map(part => Stroke { part, style: :beaten })
+    + near_misses
+      .filter(part => advised.has(part))
+      .map(part => Stroke { part, style: :worth_a_look })
   for place, part in facts.finalists() { found.push(Stroke { part, style: :finalist(place) }) }
   found
 }
@@ -83,11 +96,11 @@ fn draw_line(facts: Study, geometry: Plot, stroke: Stroke) -> Html {
     """
 }
 
-pub fn draw(facts: Study, geometry: Plot) -> List<Html> {
+pub fn draw(facts: Study, geometry: Plot, advised: Set<Size>) -> List<Html> {
   proved require geometry.is_right_for(facts.stock, facts.asked)
 
   // No line is added, dropped or changed on its way into the picture.
-  claim identical(result, strokes(facts).map(stroke => draw_line(facts, geometry, stroke)))
+  claim identical(result, strokes(facts, advised).map(stroke => draw_line(facts, geometry, stroke)))
 
-  strokes(facts).map(stroke => draw_line(facts, geometry, stroke))
+  strokes(facts, advised).map(stroke => draw_line(facts, geometry, stroke))
 }

@@ -531,7 +531,8 @@ test "--advise adds its two tables to the chart, and nothing to the CSV" with sc
     ]
     expect rows(svg, "Beaten") == [["C", "2"], ["J", "1"]]
     expect texts(svg, "miss") == ["G", "D", "E", "I"]
-    expect texts(svg, "key").has("2 unsuitable")
+    expect texts(svg, "key")[..5]
+      == ["2 finalists", "2 suitable but beaten", "4 near misses", "2 worth a look", "2 unsuitable"]
     expect texts(run_command("in.csv {shaft}").stdout, "section") == ["Finalists", "Near misses"]
     expect run_command("in.csv {shaft} --csv --advise") == run_command("in.csv {shaft} --csv")
   })

@@ -7,9 +7,9 @@ import ./picture { between, texts }
 import ./study { Study }
 import ./survey { Need, Survey, any_survey, name_of }
 
-fn drawn(asked: Survey) -> Text {
+fn drawn(asked: Survey, advises: Bool = false) -> Text {
   stock = catalog.parse(asked.csv(), asked.own_marks)
-  chart.draw("Parts", Study(stock, brief.parse(stock, asked.request())))
+  chart.draw("Parts", Study(stock, brief.parse(stock, asked.request())), advises)
 }
 
 fn Survey.failing_value(self, part: Int, need: Need) -> Text {
@@ -44,6 +44,33 @@ test "each part is one line, in the style that the rules call for" (seed: u64) {
     .is_sorted()
   expect texts(svg, "key")[..4].map(key => copy key.cut(' ').0)
     == kinds.map(kind => "{wanted.count(line => line.0.starts_with(kind))}")
+}
+
+test "advice makes the lines that are worth a look stand out, and the key counts them" (seed: u64) {
+  asked = any_survey(seed)
+  (plain, svg) = (drawn(asked), drawn(asked, advises: true))
+  advised = asked.worth_a_look()
+  wanted = asked.parts().map(part => {
+    (class, title) = asked.line(part)
+    (if advised.has(part) { "near-miss worth-a-look" } else { class }, title)
+  })
+
+  lines = picture.lines(svg)
+  expect lines.map(line => (line.class, line.title)).sorted() == wanted.sorted()
+
+  // Only the finalists are drawn over them, and no line moves.
+  expect lines
+    .map(line => (line.class.starts_with("finalist"), line.class.ends_with("look")))
+    .is_sorted()
+  for part in asked.parts() {
+    expect line_of(lines, part).ys == line_of(picture.lines(plain), part).ys
+  }
+
+  var keys = texts(plain, "key")
+  keys.insert(3, "{advised.size} worth a look")
+  expect texts(svg, "key") == keys
+  expect svg.contains(`<line class="near-miss worth-a-look sample"`)
+  expect not plain.contains("worth")
 }
 
 test "the table has the finalists and no others, numbered from the best" (seed: u64) {

@@ -96,7 +96,11 @@ fn places_beaten_by(facts: Study, finalists: [Size], part: Size) -> List<Size> {
 }
 
 pub fn prospects(facts: Study) -> List<Prospect> {
-  claim result.map(prospect => prospect.part) == worth_a_look(facts)
+  claim every prospect in result { is_worth_a_look(facts.stock, facts.asked, prospect.part) }
+  claim every part in 0..facts.stock.parts.size {
+    result.count(prospect => prospect.part == part)
+      == Int(is_worth_a_look(facts.stock, facts.asked, part))
+  }
 
   // Each is said to beat just the finalists that it does.
   claim every prospect in result {
@@ -109,6 +113,14 @@ pub fn prospects(facts: Study) -> List<Prospect> {
   finalists = facts.finalists()
   worth_a_look(facts)
     .map(part => Prospect { part, outdone: places_beaten_by(facts, finalists, part) })
+}
+
+pub fn parts_of(all: [Prospect]) -> Set<Size> {
+  claim every part: Size {
+    result.has(part) == (all.count(prospect => prospect.part == part) > 0)
+  }
+
+  Set.of(all.map(prospect => prospect.part))
 }
 
 // Returns the beaten parts in the catalog's order.

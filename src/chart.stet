@@ -52,14 +52,13 @@ pub fn draw(title: Str, facts: Study, advises: Bool = false) -> Text {
   height = below.height + 56
   density = if finalists.is_crowded(facts) { "crowded" } else { "sparse" }
   styles: List<Html> = if advises { [style, advice_style] } else { [style] }
-  standouts = Set.of(prospects.map(prospect => prospect.part))
   picture: Html = """
     <svg xmlns="http://www.w3.org/2000/svg" width="{width}" height="{height}" viewBox="0 0 {width} {height}" class="{density}">
     <title>{title}</title>
     {styles}<rect class="paper" width="{width}" height="{height}"/>
     <text class="title" x="{margin}" y="50">{title}</text>
     {key.rows}
-    {lines.draw(facts, geometry, standouts)}{finalists.draw_labels(facts, geometry)}
+    {lines.draw(facts, geometry, advice.parts_of(prospects))}{finalists.draw_labels(facts, geometry)}
     {List.filled_by(count, position => axes.draw(facts, geometry, position))}
     {below.rows}
     <text class="footer" x="{margin}" y="{height - 20}">{describe_crossings(geometry)}</text>

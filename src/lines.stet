@@ -3,7 +3,7 @@ import markup
 import ./layout { overhang, y_at }
 import ./plot { Plot }
 import ./study { Study, is_finalist, is_near_miss }
-import ./verdict { is_suitable }
+import ./verdict { Verdict, is_suitable }
 
 // This many classes in style.html give a finalist its color.
 const color_count = 10
@@ -45,6 +45,49 @@ fn Style.class(self) -> Text {
   }
 }
 
+// Returns none for a finalist, whose style depends on its place.
+fn style_for(judged: Verdict, is_advised: Bool) -> Style? {
+  match judged {
+    :unsuitable => :unsuitable
+    :near_miss(_) => if is_advised { :worth_a_look } else { :near_miss }
+    :beaten => :beaten
+    :finalist => none
+  }
+}
+
+fn in_style(facts: Study, advised: Set<Size>, style: Style) -> List<Stroke> {
+  claim every part, judged in facts.verdicts {
+    result.count(stroke => stroke.part == part)
+      == Int(style_for(judged, advised.has(part)) == style)
+  }
+
+  claim every stroke in result {
+    stroke.part < facts.verdicts.size
+      and style_for(facts.verdicts[stroke.part], advised.has(stroke.part)) == stroke.style
+  }
+
+  var found = List<Stroke>()
+  for part, judged in facts.verdicts {
+    if style_for(judged, advised.has(part)) == style { found.push(Stroke { part, style }) }
+  }
+
+  found
+}
+
+fn finalist_strokes(facts: Study) -> List<Stroke> {
+  claim every part, judged in facts.verdicts {
+    result.count(stroke => stroke.part == part) == Int(judged is :finalist)
+  }
+
+  claim every stroke in result {
+    stroke.style is :finalist(_) and facts.verdicts.get(stroke.part) is some(:finalist)
+  }
+
+  var found = List<Stroke>()
+  for place, part in facts.finalists() { found.push(Stroke { part, style: :finalist(place) }) }
+  found
+}
+
 // Returns the lines to draw. The faintest come first, so that the finalists lie on top.
 // `advised` has the near misses that should stand out.
 fn strokes(facts: Study, advised: Set<Size>) -> List<Stroke> {
@@ -74,19 +117,11 @@ fn strokes(facts: Study, advised: Set<Size>) -> List<Stroke> {
     }
   }
 
-  unsuitable = facts.parts_where(judged => judged is :unsuitable)
-  near_misses = facts.parts_where(judged => judged is :near_miss(_))
-  beaten = facts.parts_where(judged => judged is :beaten)
-  var found = unsuitable.map(part => Stroke { part, style: :unsuitable })
-    + near_misses
-      .filter(part => not advised.has(part))
-      .map(part => Stroke { part, style: :near_miss })
-    + beaten.map(part => Stroke { part, style: :beaten })
-    + near_misses
-      .filter(part => advised.has(part))
-      .map(part => Stroke { part, style: :worth_a_look })
-  for place, part in facts.finalists() { found.push(Stroke { part, style: :finalist(place) }) }
-  found
+  in_style(facts, advised, :unsuitable)
+    + in_style(facts, advised, :near_miss)
+    + in_style(facts, advised, :beaten)
+    + in_style(facts, advised, :worth_a_look)
+    + finalist_strokes(facts)
 }
 
 fn draw_line(facts: Study, geometry: Plot, stroke: Stroke) -> Html {

@@ -48,7 +48,14 @@ pub fn in_order(facts: Study) -> List<Size> {
   }
 
   var found = List<Size>()
-  for need in 0..facts.asked.needs.size { found.append(failing_only(facts, need)) }
+  for need in 0..facts.asked.needs.size {
+    invariant every part, judged in facts.verdicts {
+      found.count_of(part) == Int(judged is :near_miss(failed) and failed < need)
+    }
+
+    found.append(failing_only(facts, need))
+  }
+
   found
 }
 

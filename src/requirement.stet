@@ -13,6 +13,7 @@ pub type Condition =
 
 // A firm requirement never gives way, so a part that fails it isn't a near miss.
 pub data Requirement { column: Size, condition: Condition, is_firm: Bool = false }
+  where if condition is :between(low, high) { low <= high }
 
 pub spec fn meets(part: Part, need: Requirement) -> Bool {
   value = value_of(part, need.column)

@@ -40,21 +40,81 @@ spec fn is_true(row: Row, facts: Study, finalists: [Size]) -> Bool {
   }
 }
 
-fn rows(facts: Study) -> List<Row> {
-  claim every part in 0..facts.stock.parts.size { result.count(row => row.part == part) == 1 }
+spec fn count_for(rows: [Row], part: Int) -> Int { rows.count(row => row.part == part) }
+
+fn finalist_rows(facts: Study) -> List<Row> {
+  claim every part, judged in facts.verdicts { count_for(result, part) == Int(judged is :finalist) }
   claim every row in result { is_true(row, facts, facts.finalists()) }
 
-  var finalists = List<Row>()
-  for place, part in facts.finalists() { finalists.push(Row { part, standing: :finalist(place) }) }
+  var found = List<Row>()
+  for place, part in facts.finalists() { found.push(Row { part, standing: :finalist(place) }) }
+  found
+}
+
+fn beaten_rows(facts: Study) -> List<Row> {
+  claim every part, judged in facts.verdicts { count_for(result, part) == Int(judged is :beaten) }
+  claim every row in result { is_true(row, facts, facts.finalists()) }
+
+  advice.losses(facts).map(loss => Row { part: loss.part, standing: :beaten(loss.winner) })
+}
+
+// Those that are worth a look come first.
+fn near_miss_rows(facts: Study) -> List<Row> {
+  claim every part, judged in facts.verdicts {
+    count_for(result, part) == Int(judged is :near_miss(_))
+  }
+
+  claim every row in result { is_true(row, facts, facts.finalists()) }
+
   prospects = advice.prospects(facts)
-  advised = Set.of(prospects.map(prospect => prospect.part))
-  other_misses = near_misses.in_order(facts).filter(part => not advised.has(part))
-  unsuitable = facts.parts_where(judged => judged is :unsuitable)
-  finalists
-    + advice.losses(facts).map(loss => Row { part: loss.part, standing: :beaten(loss.winner) })
-    + prospects.map(it => Row { part: it.part, standing: :worth_a_look(it.outdone) })
-    + other_misses.map(part => Row { part, standing: :near_miss })
-    + unsuitable.map(part => Row { part, standing: :unsuitable })
+  first = prospects.map(prospect => Row {
+    part: prospect.part,
+    standing: :worth_a_look(prospect.outdone),
+  })
+
+  prove every row in first { is_true(row, facts, facts.finalists()) }
+  prove every part in 0..facts.stock.parts.size {
+    count_for(first, part) == Int(is_worth_a_look(facts.stock, facts.asked, part))
+  }
+
+  advised = advice.parts_of(prospects)
+  prove every part in 0..facts.stock.parts.size {
+    advised.has(part) == is_worth_a_look(facts.stock, facts.asked, part)
+  }
+
+  others = near_misses.in_order(facts).filter(part => not advised.has(part))
+  prove every part, judged in facts.verdicts {
+    others.count_of(part) == Int(judged is :near_miss(_) and not advised.has(part))
+  }
+
+  rest = others.map(part => Row { part, standing: :near_miss })
+  prove every row in rest { is_true(row, facts, facts.finalists()) }
+  prove every part in 0..facts.stock.parts.size { count_for(rest, part) == others.count_of(part) }
+  prove every part, judged in facts.verdicts {
+    if advised.has(part) { judged is :near_miss(_) }
+  }
+
+  first + rest
+}
+
+fn unsuitable_rows(facts: Study) -> List<Row> {
+  claim every part, judged in facts.verdicts {
+    count_for(result, part) == Int(judged is :unsuitable)
+  }
+
+  claim every row in result { is_true(row, facts, facts.finalists()) }
+
+  facts
+    .parts_where(judged => judged is :unsuitable)
+    .map(part => Row { part, standing: :unsuitable })
+}
+
+fn rows(facts: Study) -> List<Row> {
+  // Every part has exactly one row, and what it says is true.
+  claim every part in 0..facts.stock.parts.size { count_for(result, part) == 1 }
+  claim every row in result { is_true(row, facts, facts.finalists()) }
+
+  finalist_rows(facts) + beaten_rows(facts) + near_miss_rows(facts) + unsuitable_rows(facts)
 }
 
 const headings: List<Text> = ["Part", "Verdict", "Number", "Fails", "Beaten by", "Beats"]

@@ -123,6 +123,16 @@ pub fn parts_of(all: [Prospect]) -> Set<Size> {
   Set.of(all.map(prospect => prospect.part))
 }
 
+// So `losses` always has a finalist to name.
+pub proof fn a_finalist_beats_each_beaten_part(facts: Study, part: Size) {
+  require facts.verdicts.get(part) is some(:beaten)
+  claim any other, judged in facts.verdicts {
+    judged is :finalist and wins_over(facts, other, part)
+  }
+
+  verdict.some_finalist_beats(facts.stock, facts.asked.needs, facts.asked.counts, part)
+}
+
 // Returns the beaten parts in the catalog's order.
 pub fn losses(facts: Study) -> List<Loss> {
   claim every loss in result { loss.part < facts.stock.parts.size }

@@ -80,3 +80,32 @@ pub proof fn no_good_buy_is_missed(
 
   best_is_unbeaten(index, stock.parts.size, stock.parts, needs, counts)
 }
+
+// If any suitable part beats this one, then a finalist does.
+pub proof fn some_finalist_beats(
+  stock: Catalog,
+  needs: [Requirement],
+  counts: [Preference],
+  index: Size,
+) {
+  require index < stock.parts.size, is_suitable(stock.parts[index], needs)
+  require is_outdone(stock.parts[index], stock.parts, needs, counts)
+  claim any best in stock.parts {
+    is_suitable(best, needs)
+      and not is_outdone(best, stock.parts, needs, counts)
+      and dominates(counts, best, stock.parts[index])
+  }
+
+  best_is_unbeaten(index, stock.parts.size, stock.parts, needs, counts)
+  (part, best) = (
+    stock.parts[index],
+    stock.parts[best_from(index, stock.parts.size, stock.parts, needs, counts)],
+  )
+  prove every rival in stock.parts {
+    if is_as_good(counts, part, best) and dominates(counts, rival, part) {
+      dominates(counts, rival, best)
+    }
+  } by {
+    beating_carries_over(counts, rival, part, best)
+  }
+}

@@ -1,5 +1,6 @@
 #!/usr/bin/env python3
 """Runs the built program on large catalogs, reads its SVG as XML, and checks it against the data."""
+import csv
 import os
 import random
 import subprocess
@@ -45,15 +46,18 @@ def crossings(lines):
     return total
 
 
+def run(parts, options):
+    rows = [["Part"] + [f"c{i}" for i in range(len(next(iter(parts.values()))))]]
+    rows += [[name] + ["" if v is None else str(v) for v in values] for name, values in parts.items()]
+    text = "".join(",".join(row) + "\n" for row in rows).encode()
+    return subprocess.check_output([os.environ["PROGRAM"]] + options, input=text, timeout=60)
+
+
 def check(part_count, column_count):
     parts = make_catalog(part_count, column_count)
     headings = [f"c{i}" for i in range(column_count)]
-    rows = [["Part"] + headings]
-    rows += [[name] + ["" if v is None else str(v) for v in values] for name, values in parts.items()]
     options = "--need c0>=48 --need c1!=50 --high c2 --low c3 --high c4".split()
-    csv = "".join(",".join(row) + "\n" for row in rows).encode()
-    output = subprocess.check_output([os.environ["PROGRAM"]] + options, input=csv, timeout=60)
-    svg = ElementTree.fromstring(output)
+    svg = ElementTree.fromstring(run(parts, options))
 
     def texts(kind):
         return sorted(text.text for text in svg.iter(SVG + "text") if text.get("class") == kind)
@@ -71,5 +75,44 @@ def check(part_count, column_count):
     assert texts("footer") == [f"Crossings: {drawn:,} as drawn, and {original:,} in the catalog's order."]
 
 
+def check_advice(part_count):
+    parts = make_catalog(part_count, 6)
+    options = "--must c1>=45 --high c2 --low c3 --high c4".split()
+
+    def table(limit):
+        output = run(parts, options + ["--need", f"c0>={limit}", "--csv"])
+        return list(csv.DictReader(output.decode().splitlines()))
+
+    def named(rows, *verdicts):
+        return [row["Part"] for row in rows if row["Verdict"] in verdicts]
+
+    def beats(name, rival):
+        own, other = merits(parts[name]), merits(parts[rival])
+        return own != other and all(a >= b for a, b in zip(own, other))
+
+    rows = table(52)
+    best, advised = named(rows, "finalist"), named(rows, "worth a look")
+    misses = named(rows, "worth a look", "near miss")
+    assert sorted(row["Part"] for row in rows) == sorted(parts)
+    assert all(parts[name][1] >= 45 for name in best + misses + named(rows, "beaten"))
+    assert 0 < len(advised) < len(misses)
+
+    # This eases the requirement and runs the program again, as the buyer used to.
+    eased = {limit: named(table(limit), "finalist") for limit in {parts[name][0] for name in misses} - {None}}
+    assert set(advised) == {name for name in misses if name in eased.get(parts[name][0], [])}
+
+    for row in rows:
+        name, verdict = row["Part"], row["Verdict"]
+        winners = [str(i + 1) for i, other in enumerate(best) if verdict == "beaten" and beats(other, name)]
+        losers = [str(i + 1) for i, other in enumerate(best) if verdict == "worth a look" and beats(name, other)]
+        assert (row["Beaten by"], row["Beats"]) == ("".join(winners[:1]), " ".join(losers))
+
+    svg = ElementTree.fromstring(run(parts, options + ["--need", "c0>=52", "--advise"]))
+    tabled = [text.text for text in svg.iter(SVG + "text") if text.get("class") == "part"]
+    assert tabled == advised + named(rows, "beaten")
+    assert sum("worth-a-look" in line.get("class") for line in svg.iter(SVG + "polyline")) == len(advised)
+
+
+check_advice(2000)
 check(2000, 16)  # The widest catalog that gets the exact search.
 check(500, 60)

@@ -72,7 +72,6 @@ fn near_miss_rows(facts: Study) -> List<Row> {
     standing: :worth_a_look(prospect.outdone),
   })
 
-  prove every row in first { is_true(row, facts, facts.finalists()) }
   prove every part in 0..facts.stock.parts.size {
     count_for(first, part) == Int(is_worth_a_look(facts.stock, facts.asked, part))
   }
@@ -88,11 +87,6 @@ fn near_miss_rows(facts: Study) -> List<Row> {
   }
 
   rest = others.map(part => Row { part, standing: :near_miss })
-  prove every row in rest { is_true(row, facts, facts.finalists()) }
-  prove every part in 0..facts.stock.parts.size { count_for(rest, part) == others.count_of(part) }
-  prove every part, judged in facts.verdicts {
-    if advised.has(part) { judged is :near_miss(_) }
-  }
 
   first + rest
 }

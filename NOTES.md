@@ -34,6 +34,7 @@
 - The chart lists firm requirements first, as the CSV does. One that's given both ways has the place
   and the wording of its `--must`.
 - With `--advise`, the key counts the parts that are worth a look even if there are none.
+  A part that beats no finalist has `none` in the table, and an empty field in the CSV.
 - The CSV's first heading is always `Part`, and `--title` does nothing to it. A cell that starts with
   `=` is written as it is, so a spreadsheet may take it for a formula.
 - A `--missing` word that matches no attribute's cell gets one warning, even if it's a part's name

@@ -48,7 +48,7 @@ finalists or worth a look, `--csv` takes 7 s, and `--advise` 15 s.
 
 ## Which near misses are worth a look
     tmp/main examples/bearings.csv -o tmp/shaft.svg --advise \
-      --must 'bore=25' --need 'load>=12' --need 'speed>=9000' --high load --low price
+      --must 'bore=25' --need 'load>=12' --need 'speed>=10000' --high load --low price
 
 A near miss is *worth a look* if it would be a finalist, were its failed requirement eased just
 enough to let it in, with all else unchanged. A limit, or a range's nearer end, moves to the part's
@@ -63,7 +63,7 @@ they're empty:
 
 ## A table for purchasing
     tmp/main examples/bearings.csv -o tmp/shaft.csv --csv \
-      --must 'bore=25' --need 'load>=12' --need 'speed>=9000' --high load --low price
+      --must 'bore=25' --need 'load>=12' --need 'speed>=10000' --high load --low price
 
 `--csv` writes a row for each part in place of the SVG, with or without `--advise`.
 

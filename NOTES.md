@@ -1,11 +1,11 @@
 # Notes
 
 ## Open questions about the spec
-- **Does the key's count of near misses include those that are worth a look?** Here it does, since
-  they stay in the near-miss lists. So `4 near misses` and `2 worth a look` are four parts, which
-  the CSV gives as two of each verdict.
-- **Is a `--missing` word warned of if it's only in a row that's skipped?** Here it is, just as if
-  that row were blank, though the catalog would be refused without the option.
+- **Should `--better-up` be allowed more crossings than the catalog's order?** It can need them. If
+  price rises with load, `--high load --low price` has none as it stands, and every pair of lines
+  crosses once Price is flipped. SPEC.md and rule 6 forbid that, and the ticket doesn't lift them. So
+  here the option gives way in just that case: you get the chart that you'd get without it, and a
+  warning. The catalog's order still means with no axis flipped, as the ticket's footers have it.
 
 ## Rules that must always hold
 1. A highlighted part meets every one of my requirements.
@@ -14,13 +14,16 @@
 4. A missing value never satisfies a requirement, not even "anything but plastic". That goes for
    any cell with a mark for missing, built in or named by `--missing`.
 5. A near miss fails exactly one requirement, and that's the one that the chart shows.
-6. The chart never has more crossings than the catalog's own column order would.
+6. The chart never has more crossings than the catalog's own column order would, even with
+   `--better-up`.
 7. Every attribute is drawn as exactly one axis, and every part as exactly one line.
 8. The chart is exactly the one that I'd get if every cell with such a mark were blank.
 9. A near miss is worth a look exactly when easing its one requirement just enough to let it in
    would make it a finalist.
 10. A part that fails a firm requirement is never offered, even as a near miss.
 11. The chart and the CSV agree on every part, and whatever is said to beat a part really does.
+12. `--better-up` changes no part's verdict or number.
+13. An axis's `better` label is always at the end that really is better.
 
 ## Other rules that a user would notice
 - The buyer says which way is better, with `--high`, `--low` and `--rank`, and "everywhere" means on
@@ -33,12 +36,13 @@
   one that's worth a look may be beaten by another, and may beat none of today's finalists.
 - The chart lists firm requirements first, as the CSV does. One that's given both ways has the place
   and the wording of its `--must`.
+- The key's count of near misses includes those that are worth a look.
 - With `--advise`, the key counts the parts that are worth a look even if there are none.
   A part that beats no finalist has `none` in the table, and an empty field in the CSV.
 - The CSV's first heading is always `Part`, and `--title` does nothing to it. A cell that starts with
   `=` is written as it is, so a spreadsheet may take it for a formula.
 - A `--missing` word that matches no attribute's cell gets one warning, even if it's a part's name
-  or a heading. One that's empty or only spaces is refused.
+  or a heading, or is only in a skipped row. One that's empty or only spaces is refused.
 - For `--missing`, `ß` is `SS` in another case, and it doesn't matter how an accent was typed.
 - A requirement or a ranking may name a mark, but no part has it. So it gets a warning in a column
   of words, and in a column of numbers it's refused unless it's a number.
@@ -70,7 +74,9 @@
 - Crossings are counted as drawn, to a thousandth of a pixel. That includes faded lines and those
   that go to a missing value, but not lines that only meet on an axis.
 - The catalog's order stays unless another has fewer crossings. The exact search breaks other ties
-  by the fewest flips.
+  by the fewest flips. With `--better-up`, the order that stays has its `--low` axes flipped.
+- `--better-up` holds for every compared axis, or gives way altogether. It holds if it has just as
+  many crossings as the catalog's order.
 - An axis is logarithmic if its values are positive and the largest is at least 30 times the least.
 - Words go up an upright axis from worst to best if they're ranked, and otherwise in Unicode order.
 - `-o` won't overwrite a file that holds the very catalog that was read, however it arrived. It

@@ -3,6 +3,16 @@
 // A flipped axis has its lowest value at the top.
 pub data Axis { column: Size, flipped: Bool = false }
 
+// Which way a column's axis has to point.
+pub type Pin = free | upright | flipped
+
+pub table Pin.allows(self, flipped: Bool) -> Bool {
+  :free    | _     => true
+  :upright | false => true
+  :flipped | true  => true
+  _        | _     => false
+}
+
 // The height at which each part's line meets one column's axis, for both of its directions.
 pub data Heights { upright: List<Int>, flipped: List<Int> }
 

@@ -80,7 +80,7 @@ pub fn Plot.new(stock: Catalog, asked: Brief) -> Plot {
     )
   }
 
-  axes = arrangement.choose(columns, search.propose(columns))
+  axes = arrangement.choose(columns, search.Costs(columns).propose())
   Plot { scales, columns, axes }
 }
 

@@ -1,5 +1,5 @@
 // Looks for the order and direction of the axes with the fewest crossings.
-import ./arrangement { Axis, Heights, crossings_between, heights_on }
+import ./arrangement { Axis, Heights, Pin, crossings_between, heights_on }
 
 // The exact search takes twice the time and memory with each column more.
 const max_columns_for_exact_search = 16
@@ -8,10 +8,10 @@ const max_columns_for_exact_search = 16
 // flipped.
 fn axis_of(choice: Size) -> Axis { Axis { column: choice / 2, flipped: choice % 2 == 1 } }
 
-// `crossings[a][b]` is how often lines cross between the choices a and b.
-data Costs { crossings: List<List<Int>> }
+// `crossings[a][b]` is how often lines cross between the choices a and b. Each column has a pin.
+pub type Costs { crossings: List<List<Int>>, pins: List<Pin> }
 
-fn Costs.new(columns: [Heights]) -> Costs {
+pub fn Costs.new(columns: [Heights]) -> Costs {
   count = 2 * columns.size
   var crossings = List.filled(count, List.filled(count, 0))
   for a in 0..count {
@@ -22,7 +22,21 @@ fn Costs.new(columns: [Heights]) -> Costs {
     }
   }
 
-  Costs { crossings }
+  Costs { crossings, pins: List.filled(columns.size, Pin.free) }
+}
+
+// Counting the crossings is the slow part, so a search with pins shares the counts.
+pub fn Costs.pinned(self, pins: [Pin]) -> Costs {
+  require pins.size == @pins.size
+
+  Costs { ..self, pins }
+}
+
+fn Costs.allows(self, choice: Size) -> Bool { @pins[choice / 2].allows(axis_of(choice).flipped) }
+
+// Returns the choice, or its column's other one if a pin rules it out.
+fn Costs.obeying_pin(self, choice: Size) -> Size {
+  if @allows(choice) { choice } else { choice ^ 1 }
 }
 
 fn Costs.choice_count(self) -> Size { @crossings.size }
@@ -42,7 +56,7 @@ fn column_bit(choice: Size) -> Int { 1 << (choice / 2) }
 fn Costs.best_next(self, remaining: [List<Int>], placed: Size, last: Size?) -> (Size, Int)? {
   var best: (Size, Int)? = none
   for next in 0..@choice_count() {
-    if (placed & column_bit(next)) != 0 { continue }
+    if (placed & column_bit(next)) != 0 or not @allows(next) { continue }
     cost = @step(last, next) + remaining[placed | column_bit(next)][next]
     if best is some((_, lowest)) and lowest <= cost { continue }
     best = (next, cost)
@@ -78,10 +92,14 @@ fn Costs.total(self, choices: [Size]) -> Int {
   total
 }
 
+fn Costs.allowed_choices(self) -> List<Size> {
+  List.filled_by(@choice_count(), choice => Size(choice)).filter(choice => @allows(choice))
+}
+
 // Starts from one choice, and keeps adding whichever is cheapest to put next.
 fn Costs.greedy(self, first: Size) -> List<Size> {
   var choices: List<Size> = [first]
-  var unused = List.filled_by(@choice_count(), choice => choice)
+  var unused = @allowed_choices()
   loop {
     last = choices[choices.size - 1]
     unused.retain(choice => choice / 2 != last / 2)
@@ -97,10 +115,10 @@ table Move | reverses: Bool | flips: Bool {
   both     | true           | true
 }
 
-fn Move.apply(self, edit run: [Size]) {
+fn Move.apply(self, edit run: [Size], costs: Costs) {
   if @reverses { run.reverse() }
   if @flips {
-    for edit choice in run { choice = choice ^ 1 }
+    for edit choice in run { choice = costs.obeying_pin(choice ^ 1) }
   }
 }
 
@@ -114,7 +132,7 @@ fn Costs.improve(self, take choices: List<Size>) -> List<Size> {
       for end in start + 1..=best.size {
         for move in Move.all {
           var changed = best
-          move.apply(edit changed[start..end])
+          move.apply(edit changed[start..end], self)
           cost = @total(changed)
           if cost >= lowest { continue }
           best = changed
@@ -129,17 +147,11 @@ fn Costs.improve(self, take choices: List<Size>) -> List<Size> {
 
 // Finds a cheap arrangement, which may not be the cheapest.
 fn Costs.cheap(self) -> List<Size> {
-  starts = List.filled_by(@choice_count(), first => @greedy(first))
+  starts = @allowed_choices().map(first => @greedy(first))
   @improve(starts.min_by(choices => @total(choices)) else [])
 }
 
-pub fn propose(columns: [Heights]) -> List<Axis> {
-  costs = Costs(columns)
-  choices = if columns.size <= max_columns_for_exact_search {
-    costs.cheapest()
-  } else {
-    costs.cheap()
-  }
-
+pub fn Costs.propose(self) -> List<Axis> {
+  choices = if @pins.size <= max_columns_for_exact_search { @cheapest() } else { @cheap() }
   choices.map(axis_of)
 }

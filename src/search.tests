@@ -11,8 +11,16 @@ fn column_of(levels: [Int]) -> Heights {
   }
 }
 
+fn directions(pin: Pin) -> List<Bool> {
+  match pin {
+    :free => [false, true]
+    :upright => [false]
+    :flipped => [true]
+  }
+}
+
 // Tries every way to finish an arrangement, and returns the fewest crossings and then flips.
-fn best_by_trying_all(columns: [Heights], start: [Axis]) -> (Int, Int) {
+fn best_by_trying_all(columns: [Heights], pins: [Pin], start: [Axis]) -> (Int, Int) {
   if start.size == columns.size {
     return (count_crossings(columns, start), start.count(axis => axis.flipped))
   }
@@ -20,8 +28,8 @@ fn best_by_trying_all(columns: [Heights], start: [Axis]) -> (Int, Int) {
   var scores = List<(Int, Int)>()
   for column in 0..columns.size {
     if start.any(axis => axis.column == column) { continue }
-    for flipped in [false, true] {
-      scores.push(best_by_trying_all(columns, start + [Axis { column, flipped }]))
+    for flipped in directions(pins[column]) {
+      scores.push(best_by_trying_all(columns, pins, start + [Axis { column, flipped }]))
     }
   }
 
@@ -30,16 +38,28 @@ fn best_by_trying_all(columns: [Heights], start: [Axis]) -> (Int, Int) {
 
 test "no arrangement has fewer crossings, or as few with fewer flips" (rows: [[Level; 4]; 7]) {
   columns = List.filled_by(each(1..=4), column => column_of(rows.map(row => Int(row[column]))))
-  axes = propose(columns)
+  axes = Costs(columns).propose()
   expect axes.map(axis => Int(axis.column)).sorted()
     == List.filled_by(columns.size, column => Int(column))
   expect (count_crossings(columns, axes), axes.count(axis => axis.flipped))
-    == best_by_trying_all(columns, [])
+    == best_by_trying_all(columns, List.filled(columns.size, Pin.free), [])
+}
+
+test "pinned axes point their way, and no such arrangement is better" (
+  rows: [[Level; 4]; 7],
+  pins: [Pin; 4],
+) {
+  columns = List.filled_by(each(1..=4), column => column_of(rows.map(row => Int(row[column]))))
+  axes = Costs(columns).pinned(pins[..columns.size]).propose()
+  expect arrangement.has_each_column_once(axes, columns.size)
+  expect axes.all(axis => directions(pins[axis.column]).has(axis.flipped))
+  expect (count_crossings(columns, axes), axes.count(axis => axis.flipped))
+    == best_by_trying_all(columns, pins, [])
 }
 
 test "a column that runs against the others is flipped" {
   columns = [column_of([1, 2, 3]), column_of([3, 2, 1]), column_of([1, 2, 3])]
-  expect propose(columns)
+  expect Costs(columns).propose()
     == [Axis { column: 0 }, Axis { column: 1, flipped: true }, Axis { column: 2 }]
 }
 
@@ -56,6 +76,23 @@ test "the quick search uses each column once, and no single flip improves on it"
   }
 }
 
+test "the quick search obeys the pins, and no flip of a free axis improves on it" (
+  rows: [[Level; 6]; 7],
+  pins: [Pin; 6],
+) {
+  columns = List.filled_by(6, column => column_of(rows.map(row => Int(row[column]))))
+  axes = Costs(columns).pinned(pins).cheap().map(axis_of)
+  expect arrangement.has_each_column_once(axes, 6)
+  for position, axis in axes {
+    expect directions(pins[axis.column]).has(axis.flipped)
+    for flipped in directions(pins[axis.column]) {
+      var changed = copy axes
+      changed[position].flipped = flipped
+      expect count_crossings(columns, changed) >= count_crossings(columns, axes)
+    }
+  }
+}
+
 test "a wide catalog whose columns were shuffled and flipped is untangled" {
   // Each column swaps one more pair of lines than the one before, so 39 crossings is the least.
   var columns = List<Heights>(), levels = List.filled_by(80, part => part + 1)
@@ -66,5 +103,5 @@ test "a wide catalog whose columns were shuffled and flipped is untangled" {
 
   var rng = random.new(1)
   rng.shuffle(edit columns)
-  expect count_crossings(columns, propose(columns)) == 39
+  expect count_crossings(columns, Costs(columns).propose()) == 39
 }

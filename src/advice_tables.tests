@@ -3,6 +3,7 @@ import ./brief { Request }
 import ./catalog
 import ./chart
 import ./picture { texts }
+import ./plot { Plot }
 import ./sheet
 import ./survey { any_survey, name_of }
 
@@ -11,11 +12,15 @@ fn studied(text: Str, request: Request, own_marks: [Text] = []) -> Study {
   Study(stock, brief.parse(stock, request))
 }
 
+fn drawn(facts: Study) -> Text {
+  chart.draw("Parts", facts, Plot(facts.stock, facts.asked), advises: true)
+}
+
 fn spaced(numbers: [Int]) -> Text { numbers.map(number => "{number}").join(" ") }
 
 test "the two tables match a plain model, and an empty one is left out" (seed: u64) {
   asked = any_survey(seed)
-  svg = chart.draw("Parts", studied(asked.csv(), asked.request(), asked.own_marks), advises: true)
+  svg = drawn(studied(asked.csv(), asked.request(), asked.own_marks))
   expect picture.rows(svg, "Worth a look") == asked.worth_a_look().map(part => {
     outdone = asked.outdone_by(part)
     [name_of(part)]
@@ -40,7 +45,7 @@ test "the two tables match a plain model, and an empty one is left out" (seed: u
 test "the chart and the CSV agree on every part" (seed: u64) {
   asked = any_survey(seed)
   facts = studied(asked.csv(), asked.request(), asked.own_marks)
-  svg = chart.draw("Parts", facts, advises: true)
+  svg = drawn(facts)
   rows = csv.rows(sheet.write(facts), ',')[1..]
   expect rows.filter(row => row[1] == "finalist").map(row => "{row[2]} {row[0]}")
     == picture.rows(svg, "Finalists").map(row => "{row[0]} {row[1]}")
@@ -70,7 +75,7 @@ test "long lists wrap, and nothing in the tables overlaps or leaves the page" {
     + "{long_name},fit0,3\n".repeat(count)
     + "{long_name},other,1\n".repeat(3)
   facts = studied(text, Request { need: ["fit={fits.join("|")}"], low: ["price"] })
-  svg = chart.draw("Parts", facts, advises: true)
+  svg = drawn(facts)
   outdone = spaced(List.filled_by(count, place => place + 1))
   expect picture.rows(svg, "Worth a look").map(row => row.join(","))
     == List.filled(3, "{long_name},other,1,Fit {fits.join(" or ")},{outdone}")

@@ -33,7 +33,9 @@ fn stack(sections: [Section]) -> Section {
   all
 }
 
-pub fn draw(title: Str, facts: Study, advises: Bool = false) -> Text {
+pub fn draw(title: Str, facts: Study, geometry: Plot, advises: Bool = false) -> Text {
+  proved require geometry.is_right_for(facts.stock, facts.asked)
+
   // The lines that stand out are just those that are worth a look, and only if that's asked for.
   claim before lines.draw(_, _, advised) {
     every part in 0..facts.stock.parts.size {
@@ -41,7 +43,6 @@ pub fn draw(title: Str, facts: Study, advises: Bool = false) -> Text {
     }
   }
 
-  geometry = Plot(facts.stock, facts.asked)
   count = geometry.axes.size
   prospects = if advises { advice.prospects(facts) } else { [] }
   tables = if advises { advice_tables.draw(facts, prospects) } else { [] }

@@ -4,7 +4,8 @@ import ./picture { texts }
 
 fn drawn(csv: Str, request: Request = Request {}, advises: Bool = false) -> Text {
   stock = catalog.parse(csv)
-  draw("Parts", Study(stock, brief.parse(stock, request)), advises)
+  facts = Study(stock, brief.parse(stock, request))
+  draw("Parts", facts, Plot(facts.stock, facts.asked), advises)
 }
 
 test "each attribute is an axis, and each part is a line across them" {

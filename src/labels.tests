@@ -4,11 +4,13 @@ import ./brief { Request }
 import ./catalog
 import ./chart
 import ./picture { texts }
+import ./plot { Plot }
 import ./study { Study }
 
 fn drawn(csv: Str, request: Request = Request {}) -> Text {
   stock = catalog.parse(csv)
-  chart.draw("Parts", Study(stock, brief.parse(stock, request)))
+  facts = Study(stock, brief.parse(stock, request))
+  chart.draw("Parts", facts, Plot(facts.stock, facts.asked))
 }
 
 // Returns up to six different names, which tend to share their starts and their ends.

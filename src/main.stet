@@ -6,6 +6,7 @@ import unicode
 import ./brief
 import ./catalog { BadInput }
 import ./chart
+import ./plot { Plot }
 import ./sheet
 import ./study { Study }
 
@@ -61,7 +62,7 @@ fn warn(message: Str) { Log.line("axes: warning: {system.unquoted_line(message)}
 fn run(options: Options) {
   // What's shown is the catalog and the brief just as they were parsed. That those come from the
   // whole input and all the options is only tested.
-  claim before chart.draw(_, facts, _) {
+  claim before chart.draw(_, facts, _, _) {
     any catalog.parse(_, _) returned stock { identical(facts.stock, stock) }
       and any brief.parse(_, _) returned asked { identical(facts.asked, asked) }
   }
@@ -98,7 +99,8 @@ fn run(options: Options) {
   output = if options.csv {
     sheet.write(facts)
   } else {
-    chart.draw(options.title, facts, options.advise)
+    geometry = Plot(facts.stock, facts.asked)
+    chart.draw(options.title, facts, geometry, options.advise)
   }
 
   io.save_or_print(options.out?.path(), add => add(output))

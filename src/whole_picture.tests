@@ -4,12 +4,14 @@ import ./brief
 import ./catalog
 import ./chart
 import ./picture { between, texts }
+import ./plot { Plot }
 import ./study { Study }
 import ./survey { Need, Survey, any_survey, name_of }
 
 fn drawn(asked: Survey, advises: Bool = false) -> Text {
   stock = catalog.parse(asked.csv(), asked.own_marks)
-  chart.draw("Parts", Study(stock, brief.parse(stock, asked.request())), advises)
+  facts = Study(stock, brief.parse(stock, asked.request()))
+  chart.draw("Parts", facts, Plot(facts.stock, facts.asked), advises)
 }
 
 fn Survey.failing_value(self, part: Int, need: Need) -> Text {

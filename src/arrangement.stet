@@ -28,6 +28,14 @@ pub fn original(column_count: Size) -> List<Axis> {
   List.filled_by(column_count, column => Axis { column })
 }
 
+// Returns the axes in the catalog's own order, with only those flipped that have to be.
+pub fn original_with(pins: [Pin]) -> List<Axis> {
+  claim result.size == pins.size
+  claim every i, axis in result { axis.column == i and axis.flipped == (pins[i] is :flipped) }
+
+  List.filled_by(pins.size, column => Axis { column, flipped: pins[column] is :flipped })
+}
+
 // Two lines cross if one is above the other on the left, and below it on the right. Lines that
 // only meet on an axis don't cross.
 spec fn cross(left: [Int], right: [Int], a: Int, b: Int) -> Bool {
@@ -119,4 +127,20 @@ pub fn choose(columns: [Heights], take proposed: List<Axis>) -> List<Axis> {
   unchanged = original(columns.size)
   is_better = count_crossings(columns, proposed) < count_crossings(columns, unchanged)
   if is_better { proposed } else { unchanged }
+}
+
+pub fn obeys(axes: [Axis], pins: [Pin]) -> Bool {
+  axes.all(axis => pins.get(axis.column) is some(pin) and pin.allows(axis.flipped))
+}
+
+// Chooses as `choose` does, among axes that obey the pins. Returns none if even the better ones
+// have more crossings than the original axes, which no chart may.
+pub fn choose_pinned(columns: [Heights], pins: [Pin], take proposed: List<Axis>) -> List<Axis>? {
+  require pins.size == columns.size
+  require has_each_column_once(proposed, columns.size) and obeys(proposed, pins)
+
+  unmoved = original_with(pins)
+  (found, kept) = (count_crossings(columns, proposed), count_crossings(columns, unmoved))
+  if min(found, kept) > count_crossings(columns, original(columns.size)) { return none }
+  if found < kept { proposed } else { unmoved }
 }

@@ -18,5 +18,17 @@ test "a proposal is taken only if it's better" {
   expect choose([rising, rising], flipped) == original(2)
 }
 
+test "pinned axes keep their order in a tie, and are refused if they cross more than the original" {
+  rising = Heights { upright: [1, 2], flipped: [2, 1] }
+  falling = Heights { upright: [2, 1], flipped: [1, 2] }
+  unmoved = [Axis { column: 0 }, Axis { column: 1, flipped: true }]
+  both = [Axis { column: 0, flipped: true }, Axis { column: 1, flipped: true }]
+  expect choose_pinned([rising, falling], [:free, :flipped], unmoved.reversed()) == unmoved
+  expect choose_pinned([rising, rising], [:free, :flipped], both) == both
+  expect choose_pinned([rising, rising], [:upright, :flipped], unmoved) is none
+}
+
+expect not obeys([Axis { column: 0 }], [:flipped])
+expect not obeys([Axis { column: 0, flipped: true }], [:upright])
 expect not has_each_column_once([Axis { column: 0 }], 2)
 expect not has_each_column_once([Axis { column: 0 }, Axis { column: 0, flipped: true }], 2)

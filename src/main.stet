@@ -21,6 +21,7 @@ data Options {
   rank: List<Text>,  // words from best to worst, as in 'material=ceramic>steel'
   missing: List<cli.AnyText>,  // a word that this catalog uses for no value, such as POA
   title: Text = "Parts on parallel axes",  // the chart's title
+  better_up: Bool,  // put better at the top, unless more lines cross than in the catalog's order
   advise: Bool,  // show which near misses are worth a look, and what beats each beaten part
   csv: Bool,  // write a table of the verdicts in place of the chart
   out: cli.File?,  // where to save the SVG or the table, or else standard output
@@ -99,7 +100,11 @@ fn run(options: Options) {
   output = if options.csv {
     sheet.write(facts)
   } else {
-    geometry = Plot(facts.stock, facts.asked)
+    geometry = Plot(facts.stock, facts.asked, options.better_up)
+    if options.better_up and not geometry.has_better_up(facts.asked) {
+      warn("--better-up is ignored, since it gave more crossings than the catalog's order")
+    }
+
     chart.draw(options.title, facts, geometry, options.advise)
   }
 

@@ -537,3 +537,129 @@ test "--advise adds its two tables to the chart, and nothing to the CSV" with sc
     expect run_command("in.csv {shaft} --csv --advise") == run_command("in.csv {shaft} --csv")
   })
 }
+
+// Returns the axes from left to right, as in "Load, Price flipped", and the footer.
+fn arrangement_in(svg: Str) -> (Text, Text) {
+  (headings, axes) = (texts(svg, "heading"), picture.axes(svg))
+  names = List.filled_by(
+    axes.size,
+    i => headings[i] + if axes[i].notes.contains("flipped") { " flipped" } else { "" },
+  )
+  (names.join(", "), texts(svg, "footer")[0])
+}
+
+fn footer(drawn: Int, unchanged: Int) -> Text {
+  "Crossings: {drawn} as drawn, and {unchanged} in the catalog's order."
+}
+
+// Saves a chart that gets no warning, and returns it.
+fn saved_chart(arguments: Str, input: Str = "") -> Text {
+  expect run_command("{arguments} -o chart.svg", input: input) == CommandResult {}
+  read_file("chart.svg") else panic("the chart was saved")
+}
+
+const five_parts = """
+  Part,Load (kN),Speed (rpm),Bore (mm),Price (EUR)
+  A,10,15000,20,8
+  B,14,12000,25,7
+  C,20,13000,30,15
+  D,28,9000,35,12
+  E,35,7000,40,30
+  """
+
+const three_wishes = "--need load>=12 --high load --high speed --low price"
+
+test "--better-up puts each better end at the top, and works with --advise" with scenarios {
+  with_tool(() => {
+    write_file("parts.csv", five_parts)
+    svg = saved_chart("parts.csv {three_wishes} --better-up --advise")
+    expect arrangement_in(svg) == ("Load, Bore, Price flipped, Speed", footer(11, 20))
+    expect texts(svg, "better halo") == List.filled(3, "▲ better")
+    expect rows(svg, "Worth a look").map(row => row[0]) == ["A"]
+  })
+}
+
+test "--better-up flips an axis even if that saves no crossing, and the slot stays below"
+    with scenarios {
+  with_tool(() => {
+    svg = saved_chart("--low price --better-up", "Part,Price\na,5\nb,9\nc,TBD\n")
+    expect arrangement_in(svg) == ("Price flipped", footer(0, 0))
+    expect lines(svg).map(line => (line.title, line.ys)).sorted_by(line => line.0)
+      == [("a", [190.0]), ("b", [650.0]), ("c", [696.0])]
+  })
+}
+
+test "--better-up keeps a ranked axis upright, and flips the others to suit it" with scenarios {
+  with_tool(() => {
+    input = "Part,Price,Seal,Noise\na,10,2RS,40\nb,20,ZZ,50\nc,30,open,60\nd,25,open,55\n"
+    expect arrangement_in(saved_chart("--better-up --rank seal=2RS>ZZ>open", input))
+      == ("Price flipped, Seal, Noise flipped", footer(0, 10))
+  })
+}
+
+test "--better-up does nothing to the CSV" with scenarios {
+  with_tool(() => {
+    wanted = """
+      Part,Verdict,Number,Fails,Beaten by,Beats,Load (kN),Speed (rpm),Bore (mm),Price (EUR)
+      E,finalist,1,,,,35,7000,40,30
+      D,finalist,2,,,,28,9000,35,12
+      C,finalist,3,,,,20,13000,30,15
+      B,finalist,4,,,,14,12000,25,7
+      A,worth a look,,Load ≥ 12 kN,,,10,15000,20,8
+      """
+    check_csv("{three_wishes} --better-up", five_parts, wanted)
+  })
+}
+
+test "--better-up does nothing if no column is compared, or if better is up already"
+    with scenarios {
+  with_tool(() => {
+    (options, input, axes) = each(
+      (
+        "--need load>=15",
+        "Part,Load,Speed\na,10,9000\nb,20,7000\nc,30,5000\n",
+        "Load, Speed flipped",
+      ),
+      (
+        "--high load --low price",
+        "Part,Load,Price\na,10,30\nb,20,20\nc,30,10\n",
+        "Load, Price flipped",
+      ),
+    )
+    run = run_command("{options} --better-up", input: input)
+    expect run == CommandResult { stdout: run_command(options, input: input).stdout }
+    expect arrangement_in(run.stdout) == (axes, footer(0, 3))
+  })
+}
+
+test "--better-up doesn't settle preferences that disagree" with scenarios {
+  with_tool(() => {
+    expect run_command(
+      "--better-up --high price --low price",
+      input: "Part,Price\na,5\nb,9\nc,TBD\n",
+    ) == refused("the preferences for Price disagree")
+  })
+}
+
+const gave_way =
+  "axes: warning: --better-up is ignored, since it gave more crossings than the catalog's order\n"
+
+test "--better-up gives way, with a warning, if it needs more crossings than the catalog's order"
+    with scenarios {
+  with_tool(() => {
+    write_file("in.csv", "Part,Load,Price\na,10,10\nb,20,20\nc,30,30\n")
+    asked = "in.csv --high load --low price"
+    run = run_command("{asked} --better-up")
+    expect run == CommandResult { stdout: run_command(asked).stdout, stderr: gave_way }
+    expect arrangement_in(run.stdout) == ("Load, Price", footer(0, 0))
+    expect texts(run.stdout, "better halo") == ["▲ better", "▼ better"]
+    expect run_command("{asked} --better-up --csv") == run_command("{asked} --csv")
+  })
+}
+
+test "--better-up holds if it has just as many crossings as the catalog's order" with scenarios {
+  with_tool(() => {
+    svg = saved_chart("--high load --high speed --better-up", "Part,Load,Speed\na,1,2\nb,2,1\n")
+    expect arrangement_in(svg) == ("Load, Speed", footer(1, 1))
+  })
+}

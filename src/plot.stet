@@ -1,13 +1,13 @@
 // The geometry of a chart: its axes from left to right, and where every line meets them.
 part proofs/plot
 
-import ./arrangement { Axis, Heights, chart_crossings, original, spec_heights }
+import ./arrangement { Axis, Heights, Pin, chart_crossings, original, spec_heights }
 import ./brief { Brief }
 import ./catalog { Catalog, Value, values_in }
 import ./faithful { ranking_for }
-import ./preference { place_in }
+import ./preference { Better, place_in }
 import ./scale { Scale }
-import ./search
+import ./search { Costs }
 
 // `scales` and `columns` are in the catalog's order.
 pub data Plot { scales: List<Scale>, columns: List<Heights>, axes: List<Axis> }
@@ -61,7 +61,30 @@ fn measure(values: [Value], column_scale: Scale) -> Heights {
   }
 }
 
-pub fn Plot.new(stock: Catalog, asked: Brief) -> Plot {
+// Upright, an axis has its highest number or best word on top.
+table pin_for(better: Better?) -> Pin {
+  none                              => :free
+  some(:higher) or some(:ranked(_)) => :upright
+  some(:lower)                      => :flipped
+}
+
+// Returns the pins that put each compared column's better end at the top.
+fn better_up_pins(asked: Brief, column_count: Size) -> List<Pin> {
+  List.filled_by(column_count, column => pin_for(asked.preference_for(column)?.better))
+}
+
+// The pins give way if they would tangle the lines more than the catalog's order does.
+fn arrange(columns: [Heights], pins: List<Pin>?) -> List<Axis> {
+  costs = Costs(columns)
+  if pins is some(wanted) {
+    proposed = costs.pinned(wanted).propose()
+    if arrangement.choose_pinned(columns, wanted, proposed) is some(axes) { return axes }
+  }
+
+  arrangement.choose(columns, costs.propose())
+}
+
+pub fn Plot.new(stock: Catalog, asked: Brief, better_up: Bool = false) -> Plot {
   claim result.shows(stock, asked)
   claim result.has_each_axis_once(stock.attributes.size)
   claim result.is_no_more_tangled(stock.attributes.size)
@@ -80,8 +103,12 @@ pub fn Plot.new(stock: Catalog, asked: Brief) -> Plot {
     )
   }
 
-  axes = arrangement.choose(columns, search.Costs(columns).propose())
+  axes = arrange(columns, if better_up { better_up_pins(asked, count) } else { none })
   Plot { scales, columns, axes }
+}
+
+pub fn Plot.has_better_up(self, asked: Brief) -> Bool {
+  arrangement.obeys(@axes, better_up_pins(asked, @columns.size))
 }
 
 // Returns the height of every part's line on the axis at this position from the left.

@@ -147,7 +147,15 @@ fn Costs.improve(self, take choices: List<Size>) -> List<Size> {
 
 // Finds a cheap arrangement, which may not be the cheapest.
 fn Costs.cheap(self) -> List<Size> {
-  starts = @allowed_choices().map(first => @greedy(first))
+  var starts = @allowed_choices().map(first => @greedy(first))
+
+  // Pins give way unless they can match the catalog's order, so try that too, both ways up.
+  if @pins.any(pin => pin is not :free) {
+    for flip in 0..2 {
+      starts.push(List.filled_by(@pins.size, column => @obeying_pin(2 * column + flip)))
+    }
+  }
+
   @improve(starts.min_by(choices => @total(choices)) else [])
 }
 

@@ -105,3 +105,24 @@ test "a wide catalog whose columns were shuffled and flipped is untangled" {
   rng.shuffle(edit columns)
   expect count_crossings(columns, Costs(columns).propose()) == 39
 }
+
+// Each column is much like the one before, so the catalog's own order is hard to match.
+fn drifting_columns(seed: u64, count: Size) -> List<Heights> {
+  var rng = random.new(seed), columns = List<Heights>()
+  var levels = List.filled_by(14, _ => rng.between(30, 70))
+  for _ in 0..count {
+    for edit level in levels { level = (level + rng.between(-8, 8)).clamp(1, 99) }
+    columns.push(column_of(levels))
+  }
+
+  columns
+}
+
+test "with no gaps, one flipped pin never costs a wide catalog more than its own order" {
+  (seed, count) = (each(0..60), 20)
+  columns = drifting_columns(u64(seed), count)
+  var pins = List.filled(count, Pin.free)
+  pins[seed % count] = :flipped
+  expect count_crossings(columns, Costs(columns).pinned(pins).propose())
+    <= count_crossings(columns, arrangement.original(count))
+}

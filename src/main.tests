@@ -256,7 +256,7 @@ fn repeated(option: Str, values: [Text]) -> Text {
   values.map(value => " --{option} '{value}'").join("")
 }
 
-fn run_survey(asked: Survey) -> CommandResult {
+fn run_survey(asked: Survey, flags: Str = "") -> CommandResult {
   request = asked.request()
   options = repeated("rank", request.rank)
     + repeated("need", request.need)
@@ -264,7 +264,7 @@ fn run_survey(asked: Survey) -> CommandResult {
     + repeated("low", request.low)
     + repeated("high", request.high)
     + repeated("missing", asked.own_marks)
-  run_command(options.trim(), input: asked.csv())
+  run_command("{flags}{options}".trim(), input: asked.csv())
 }
 
 test "every option counts, however often it's repeated" (seed: u64) with scenarios {
@@ -661,5 +661,23 @@ test "--better-up holds if it has just as many crossings as the catalog's order"
   with_tool(() => {
     svg = saved_chart("--high load --high speed --better-up", "Part,Load,Speed\na,1,2\nb,2,1\n")
     expect arrangement_in(svg) == ("Load, Speed", footer(1, 1))
+  })
+}
+
+// Returns all that's below the axes but for the footer, and each line's style and tooltip.
+fn verdicts_in(svg: Str) -> (Text, List<(Text, Text)>) {
+  tables = picture.between(svg, ">Finalists</text>", `<text class="footer"`)[0]
+  (tables, lines(svg).map(line => (line.class, line.title)))
+}
+
+test "--better-up changes no verdict or number, and warns just when it gives way" (seed: u64)
+    with scenarios {
+  asked = Survey(seed, has_firm: true)
+  with_tool(() => {
+    (plain, run) = (run_survey(asked, "--advise"), run_survey(asked, "--advise --better-up"))
+    expect run.exit_code == 0 and verdicts_in(run.stdout) == verdicts_in(plain.stdout)
+    is_clash = asked.best_with_better_up().0 > asked.crossings_in_column_order()
+    expect run.stderr == plain.stderr + if is_clash { gave_way } else { "" }
+    expect texts(run.stdout, "better halo").has("▼ better") == is_clash
   })
 }

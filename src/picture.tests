@@ -67,6 +67,7 @@ pub data Axis {
   needs: Text,
   has_slot: Bool,
   better: List<Text>,
+  better_ys: List<F64>,
   ticks: List<(Text, F64)>,
   crosses: List<F64>,
   bands: List<(F64, F64)>,
@@ -84,6 +85,8 @@ pub fn axes(svg: Str) -> List<Axis> {
       needs: texts(group, "need")[0],
       has_slot: group.contains(`class="slot"`),
       better: texts(group, "better halo"),
+      better_ys: between(group, `<text class="better halo"`, ">")
+        .map(label => number_of(label, "y")),
       ticks: List.filled_by(labels.size, i => (labels[i], number_of(rules[i + 1], "y1"))),
       crosses: between(group, `class="cross" d="M`, " ").map(corner => y_of(corner) + 3.0),
       bands: between(group, `<rect class="band"`, "/>")

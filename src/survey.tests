@@ -382,3 +382,40 @@ pub fn Survey.crossings_in_column_order(self) -> Int {
 
   count
 }
+
+// An axis is a column, and whether it's flipped.
+fn Survey.crossings_between(self, left: (Int, Bool), right: (Int, Bool)) -> Int {
+  lines = @rows.map(row => (@y(left.0, row[left.0], left.1), @y(right.0, row[right.0], right.1)))
+  lines.sum(a => lines.count(b => a.0 < b.0 and a.1 > b.1))
+}
+
+// Tries every arrangement with better at the top, and returns the best one with its crossings. Ties
+// go to the fewest flips, and then to the earlier columns.
+pub fn Survey.best_with_better_up(self) -> (Int, List<(Int, Bool)>) {
+  var allowed = List<(Int, Bool)>()
+  for column in 0..@columns.size {
+    for flipped in [false, true] {
+      if @way(column) is some(way) and flipped != (way is :low) { continue }
+      allowed.push((column, flipped))
+    }
+  }
+
+  crossings = allowed.map(left => allowed.map(right => @crossings_between(left, right)))
+  var tried: List<(Int, List<Int>)> = [(0, [])]
+  for _ in @columns {
+    var longer = List<(Int, List<Int>)>()
+    for (count, picks) in tried {
+      for next, axis in allowed {
+        if picks.any(pick => allowed[pick].0 == axis.0) { continue }
+        added = if picks.last() is some(last) { crossings[last][next] } else { 0 }
+        longer.push((count + added, picks + [next]))
+      }
+    }
+
+    tried = longer
+  }
+
+  scored = tried.map(((count, picks)) => (count, picks.count(pick => allowed[pick].1), picks))
+  (fewest, _, best) = scored.min() else panic("there's an arrangement")
+  (fewest, best.map(pick => allowed[pick]))
+}

@@ -8,11 +8,14 @@ import ./plot { Plot }
 import ./study { Study }
 import ./survey { Need, Survey, any_survey, name_of }
 
-fn drawn(asked: Survey, advises: Bool = false) -> Text {
+fn drawn(asked: Survey, advises: Bool = false, better_up: Bool = false) -> Text {
   stock = catalog.parse(asked.csv(), asked.own_marks)
   facts = Study(stock, brief.parse(stock, asked.request()))
-  chart.draw("Parts", facts, Plot(facts.stock, facts.asked), advises)
+  chart.draw("Parts", facts, Plot(facts.stock, facts.asked, better_up), advises)
 }
+
+// Tries the chart both with --better-up and without it.
+fn drawn_either_way(asked: Survey) -> Text { drawn(asked, better_up: each(false, true)) }
 
 fn Survey.failing_value(self, part: Int, need: Need) -> Text {
   (column, level) = (@columns[need.column], @rows[part][need.column])
@@ -33,7 +36,7 @@ fn Survey.line(self, part: Int) -> (Text, Text) {
 
 test "each part is one line, in the style that the rules call for" (seed: u64) {
   asked = any_survey(seed)
-  svg = drawn(asked)
+  svg = drawn_either_way(asked)
   wanted = asked.parts().map(part => asked.line(part))
   shown = picture.lines(svg).map(line => (line.class, line.title))
   expect shown.sorted() == wanted.sorted()
@@ -78,7 +81,7 @@ test "advice makes the lines that are worth a look stand out, and the key counts
 test "the table has the finalists and no others, numbered from the best" (seed: u64) {
   asked = any_survey(seed)
   best = asked.finalists()
-  table_rows = between(drawn(asked), ">Finalists</text>", ">Near misses</text>")[0]
+  table_rows = between(drawn_either_way(asked), ">Finalists</text>", ">Near misses</text>")[0]
   expect texts(table_rows, "name") == best.map(name_of)
   expect texts(table_rows, "number") == List.filled_by(best.size, place => "{place + 1}")
   expect texts(table_rows, "cell") == best.flat_map(part => {
@@ -123,7 +126,8 @@ test "each near miss is listed once, under the requirement that it fails" (seed:
       .sorted(),
   })
 
-  expect near_misses_in(drawn(asked)) == wanted.filter(group => not group.parts.is_empty())
+  expect near_misses_in(drawn_either_way(asked))
+    == wanted.filter(group => not group.parts.is_empty())
 }
 
 test "the near misses of a limit are listed closest first, and those with no value last" (
@@ -161,7 +165,7 @@ fn is_near(y: F64, wanted: F64) -> Bool { (y - wanted).abs() <= 0.00051 }
 
 test "each column is one axis, and each line meets it at the part's value" (seed: u64) {
   asked = any_survey(seed)
-  svg = drawn(asked)
+  svg = drawn_either_way(asked)
   (axes, lines) = (picture.axes(svg), picture.lines(svg))
   expect axes.map(axis => axis.heading).sorted() == asked.columns.map(it => it.heading()).sorted()
   expect axes.map(axis => axis.x).is_sorted()
@@ -177,7 +181,7 @@ test "each column is one axis, and each line meets it at the part's value" (seed
 
 test "the ticks and the better end agree with the lines" (seed: u64) {
   asked = any_survey(seed)
-  for axis in picture.axes(drawn(asked)) {
+  for axis in picture.axes(drawn_either_way(asked)) {
     (column, flipped) = (asked.column_of(axis), axis.notes.contains("flipped"))
     kind = asked.columns[column].kind
     for (label, y) in axis.ticks {
@@ -211,7 +215,7 @@ test "an axis has its own requirements, and a slot if a value is missing" (seed:
 
 test "a band covers the values that pass, and a cross is where a near miss fails" (seed: u64) {
   asked = any_survey(seed)
-  svg = drawn(asked)
+  svg = drawn_either_way(asked)
   lines = picture.lines(svg)
   for position, axis in picture.axes(svg) {
     column = asked.column_of(axis)
@@ -231,7 +235,7 @@ test "a band covers the values that pass, and a cross is where a near miss fails
 
 test "each finalist's label leads to its own line, with its number and color" (seed: u64) {
   asked = any_survey(seed)
-  svg = drawn(asked)
+  svg = drawn_either_way(asked)
   labels = picture.labels(svg)
   expect labels.size == asked.finalists().size
   for place, part in asked.finalists() {
@@ -258,6 +262,45 @@ test "the lines cross no more than in the catalog's order, which stays if they t
   }
 }
 
+test "no known value is nearer to a better label than one that's better" (seed: u64) {
+  asked = any_survey(seed)
+  svg = drawn_either_way(asked)
+  lines = picture.lines(svg)
+  for position, axis in picture.axes(svg) {
+    column = asked.column_of(axis)
+    way = asked.way(column) else continue
+    known = asked.parts().filter(part => asked.rows[part][column] != 0)
+    label_y = axis.better_ys[0]
+    for part in known {
+      for rival in known {
+        if way.merit(asked.rows[part][column]) <= way.merit(asked.rows[rival][column]) { continue }
+        (y, rival_y) = (line_of(lines, part).ys[position], line_of(lines, rival).ys[position])
+        expect if label_y < 420.0 { y < rival_y } else { y > rival_y }
+      }
+    }
+  }
+}
+
+test "--better-up gets the best axes with better on top, unless the catalog's order is less tangled" (
+  seed: u64,
+) {
+  asked = Survey(seed)
+  svg = drawn(asked, better_up: true)
+  (shown, unchanged) = (picture.crossings(svg), asked.crossings_in_column_order())
+  expect shown <= unchanged
+  expect texts(svg, "footer")
+    == ["Crossings: {shown} as drawn, and {unchanged} in the catalog's order."]
+
+  (fewest, wanted) = asked.best_with_better_up()
+  if fewest > unchanged {
+    expect svg == drawn(asked)
+  } else {
+    expect picture.axes(svg).map(axis => (asked.column_of(axis), axis.notes.contains("flipped")))
+      == wanted
+    expect texts(svg, "better halo") == List.filled(asked.wishes.size, "▲ better")
+  }
+}
+
 test "the surveys ask about every kind of thing, and have every kind of answer" {
   all = List.filled_by(200, seed => Survey(u64(seed)))
   for sign in ["≥ ", "> ", "≤ ", "< ", " to ", " or ", " and not "] {
@@ -276,4 +319,8 @@ test "the surveys ask about every kind of thing, and have every kind of answer" 
   expect contested.count(asked => asked.wishes.any(wish => wish.way is :low)) >= 20
   expect contested.count(asked => asked.wishes.any(wish => wish.way is :rank(_))) >= 20
   expect all.count(asked => asked.is_logarithmic(0)) >= 20
+
+  // --better-up sometimes has to give way, and sometimes only just holds.
+  spare = all.map(asked => asked.crossings_in_column_order() - asked.best_with_better_up().0)
+  expect [-1, 0, 1].all(sign => spare.count(count => count.sign() == sign) >= 10)
 }

@@ -46,18 +46,18 @@ def crossings(lines):
     return total
 
 
-def run(parts, options):
+def run(parts, options, stderr=None):
     rows = [["Part"] + [f"c{i}" for i in range(len(next(iter(parts.values()))))]]
     rows += [[name] + ["" if v is None else str(v) for v in values] for name, values in parts.items()]
     text = "".join(",".join(row) + "\n" for row in rows).encode()
-    return subprocess.check_output([os.environ["PROGRAM"]] + options, input=text, timeout=60)
+    return subprocess.check_output([os.environ["PROGRAM"]] + options, input=text, stderr=stderr, timeout=60)
 
 
-def check(part_count, column_count):
+def check(part_count, column_count, better_up=False):
     parts = make_catalog(part_count, column_count)
     headings = [f"c{i}" for i in range(column_count)]
     options = "--need c0>=48 --need c1!=50 --high c2 --low c3 --high c4".split()
-    svg = ElementTree.fromstring(run(parts, options))
+    svg = ElementTree.fromstring(run(parts, options + ["--better-up"] * better_up))
 
     def texts(kind):
         return sorted(text.text for text in svg.iter(SVG + "text") if text.get("class") == kind)
@@ -66,6 +66,9 @@ def check(part_count, column_count):
     assert texts("name") == sorted(finalists(parts))
     assert texts("miss") == sorted(name for name, values in parts.items() if failures(values) == 1)
 
+    if better_up:
+        assert texts("better halo") == ["▲ better"] * 3
+
     # A line's first and last points only overhang the outer axes.
     points = [line.get("points").split()[1:-1] for line in svg.iter(SVG + "polyline")]
     assert len(points) == part_count
@@ -73,6 +76,14 @@ def check(part_count, column_count):
     original = crossings([[-999 if v is None else v for v in values] for values in parts.values()])
     assert drawn < original
     assert texts("footer") == [f"Crossings: {drawn:,} as drawn, and {original:,} in the catalog's order."]
+
+
+def check_giving_way(part_count, column_count):
+    parts = {f"p{index}": [index] * column_count for index in range(part_count)}
+    options = "--high c0 --low c1".split()
+    warning, _, svg = run(parts, options + ["--better-up"], stderr=subprocess.STDOUT).partition(b"\n")
+    assert warning.startswith(b"axes: warning: --better-up is ignored")
+    assert svg == run(parts, options)
 
 
 def check_advice(part_count):
@@ -116,3 +127,6 @@ def check_advice(part_count):
 check_advice(2000)
 check(2000, 16)  # The widest catalog that gets the exact search.
 check(500, 60)
+check(2000, 16, better_up=True)
+check(500, 60, better_up=True)
+check_giving_way(500, 60)

@@ -138,6 +138,21 @@ pub fn obeys(axes: [Axis], pins: [Pin]) -> Bool {
 pub fn choose_pinned(columns: [Heights], pins: [Pin], take proposed: List<Axis>) -> List<Axis>? {
   require pins.size == columns.size
   require has_each_column_once(proposed, columns.size) and obeys(proposed, pins)
+  spec limit = chart_crossings(columns, original(columns.size))
+  claim (result is none)
+    == (chart_crossings(columns, old proposed) > limit
+      and chart_crossings(columns, original_with(pins)) > limit)
+  claim if result is some(axes) {
+    obeys(axes, pins)
+      and chart_crossings(columns, axes) <= limit
+      and chart_crossings(columns, axes) <= chart_crossings(columns, old proposed)
+  }
+
+  claim if result is some(axes) {
+    axes.size == columns.size and every column in 0..columns.size {
+      any axis in axes { axis.column == column }
+    }
+  }
 
   unmoved = original_with(pins)
   (found, kept) = (count_crossings(columns, proposed), count_crossings(columns, unmoved))

@@ -1,11 +1,12 @@
 // Draws the axes, with their headings, ticks and marks.
 import markup
 import unicode
-import ./catalog { Attribute, Catalog, Value }
+import ./arrangement { spec_heights }
+import ./catalog { Attribute, Catalog, Value, values_in }
+import ./faithful
 import ./layout { axis_foot, axis_top, shorten, y_at }
 import ./marks
 import ./plot { Plot }
-import ./preference { Better }
 import ./scale { Scale }
 import ./study { Study }
 
@@ -53,14 +54,34 @@ fn subheading(stock: Catalog, attribute: Attribute, axis_scale: Scale, flipped: 
   shorten(attribute.unit, units, 26 - notes.char_count()) + notes
 }
 
-// Labels the better end of an axis. Upright, it has its highest number or best word on top.
-fn draw_better_end(x: Int, better: Better?, flipped: Bool) -> Html {
-  is_on_top = match better {
-    none => return ""
-    some(:higher) | some(:ranked(_)) => not flipped
-    some(:lower) => flipped
+// Returns none if the axis isn't compared. Upright, it has its highest number or best word on top.
+fn is_better_on_top(facts: Study, geometry: Plot, position: Size) -> Bool? {
+  proved require geometry.is_right_for(facts.stock, facts.asked)
+  proved require position < geometry.axes.size
+
+  // The end that's named really is the better one, going by the lines as they're drawn.
+  spec column = geometry.axes[position].column
+  claim (result is none) == facts.asked.counts.all(count => count.column != column)
+  claim if result is some(is_top)
+      and facts.asked.preference_for(column) is some(count)
+      and geometry.scales.get(column) is some(fitted)
+      and faithful.can_keep_order(values_in(facts.stock, column), fitted) {
+    faithful.is_better_end(
+      is_top,
+      spec_heights(geometry.columns, geometry.axes, position),
+      facts.stock.parts,
+      count,
+    )
   }
 
+  axis = geometry.axes[position]
+  match (try facts.asked.preference_for(axis.column)).better {
+    :higher | :ranked(_) => not axis.flipped
+    :lower => axis.flipped
+  }
+}
+
+fn draw_better_end(x: Int, is_on_top: Bool) -> Html {
   (y, text) = if is_on_top { (axis_top + 4, "▲ better") } else { (axis_foot + 4, "▼ better") }
   "<text class=\"better halo\" x=\"{x + 12}\" y=\"{y}\">{text}</text>\n"
 }
@@ -72,7 +93,12 @@ pub fn draw(facts: Study, geometry: Plot, position: Size) -> Html {
   attribute = facts.stock.attributes[axis.column]
   axis_scale = geometry.scales[axis.column]
   x = layout.axis_x(position, geometry.axes.size)
-  better = facts.asked.preference_for(axis.column)?.better
+  better: Html = if is_better_on_top(facts, geometry, position) is some(is_on_top) {
+    draw_better_end(x, is_on_top)
+  } else {
+    ""
+  }
+
   heading = shorten(attribute.name, facts.stock.attributes.map(other => other.name), 18)
   notes = subheading(facts.stock, attribute, axis_scale, axis.flipped)
   needs = facts.asked.needs_for(axis.column).map(need => need.condition.describe()).join(", ")
@@ -84,7 +110,7 @@ pub fn draw(facts: Study, geometry: Plot, position: Size) -> Html {
     <text class="note" x="{x}" y="{axis_top - 34}">{notes}</text>
     <text class="need" x="{x}" y="{axis_top - 17}">{unicode.truncate(needs, 24)}</text>
     {marks.draw_bands(facts, geometry, position)}<line class="rule" x1="{x}" y1="{axis_top}" x2="{x}" y2="{axis_foot}"/>
-    {draw_better_end(x, better, axis.flipped)}{slot}{marks.draw_crosses(facts, geometry, position)}{draw_ticks(x, axis_scale, axis.flipped)}</g>
+    {better}{slot}{marks.draw_crosses(facts, geometry, position)}{draw_ticks(x, axis_scale, axis.flipped)}</g>
 
     """
 }

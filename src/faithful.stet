@@ -2,8 +2,8 @@
 // this module.
 import ./arrangement { Heights }
 import ./brief { Brief }
-import ./catalog { Value }
-import ./preference { ranks_above }
+import ./catalog { Part, Value, value_of }
+import ./preference { Preference, is_better_at, ranks_above }
 import ./scale { Scale, is_in_proportion, missing_height, top }
 
 // Missing values are in the slot below the axis. The others are on it, and a flip mirrors them.
@@ -76,4 +76,27 @@ pub spec fn shows(heights: Heights, values: [Value], fitted: Scale, ranking: [Te
     and has_numbers_in_order(heights.upright, values, fitted)
     and has_numbers_spread_out(heights.upright, values, fitted)
     and has_words_in_order(heights.upright, values, ranking)
+}
+
+// The axis has room to keep its words apart, and its logarithms, if any, rise with its numbers.
+pub spec fn can_keep_order(values: [Value], fitted: Scale) -> Bool {
+  values.size <= top and every a in 0..values.size {
+    every b in 0..values.size {
+      if values[a] is :number(x) and values[b] is :number(y) and x < y {
+        fitted.reading(x) <= fitted.reading(y)
+      }
+    }
+  }
+}
+
+// Of two parts with known values, the better one is never further from this end of the axis.
+pub spec fn is_better_end(is_top: Bool, heights: [Int], parts: [Part], count: Preference) -> Bool {
+  heights.size == parts.size and every a in 0..parts.size {
+    every b in 0..parts.size {
+      if is_better_at(count, parts[a], parts[b])
+          and value_of(parts[b], count.column) is not :missing {
+        if is_top { heights[a] >= heights[b] } else { heights[a] <= heights[b] }
+      }
+    }
+  }
 }

@@ -1,7 +1,7 @@
 // The geometry of a chart: its axes from left to right, and where every line meets them.
 part proofs/plot
 
-import ./arrangement { Axis, Heights, Pin, chart_crossings, original, spec_heights }
+import ./arrangement { Axis, Heights, Pin, chart_crossings, original, original_with, spec_heights }
 import ./brief { Brief }
 import ./catalog { Catalog, Value, values_in }
 import ./faithful { ranking_for }
@@ -30,6 +30,15 @@ pub spec fn Plot.has_each_axis_once(self, column_count: Size) -> Bool {
 // The lines cross no more often than they would in the catalog's order.
 pub spec fn Plot.is_no_more_tangled(self, column_count: Size) -> Bool {
   chart_crossings(@columns, @axes) <= chart_crossings(@columns, original(column_count))
+}
+
+// Of the compared columns, just those where less is better are flipped.
+pub spec fn Plot.is_better_up(self, asked: Brief) -> Bool {
+  every axis in @axes {
+    if asked.counts.first_where(count => count.column == axis.column) is some(count) {
+      axis.flipped == (count.better is :lower)
+    }
+  }
 }
 
 // Whatever draws on the axes requires this of the Plot that it's given.
@@ -89,6 +98,13 @@ pub fn Plot.new(stock: Catalog, asked: Brief, better_up: Bool = false) -> Plot {
   claim result.has_each_axis_once(stock.attributes.size)
   claim result.is_no_more_tangled(stock.attributes.size)
 
+  // Better is up at least whenever the catalog's order can have it so with no more crossings.
+  spec unmoved = original_with(better_up_pins(asked, stock.attributes.size))
+  claim if better_up
+      and Plot { ..result, axes: unmoved }.is_no_more_tangled(stock.attributes.size) {
+    result.is_better_up(asked)
+  }
+
   count = stock.attributes.size
   scales = List.filled_by(count, column => scale_for(stock, asked, column))
   columns = List.filled_by(count, column => measure(stock.values(column), scales[column]))
@@ -108,6 +124,8 @@ pub fn Plot.new(stock: Catalog, asked: Brief, better_up: Bool = false) -> Plot {
 }
 
 pub fn Plot.has_better_up(self, asked: Brief) -> Bool {
+  claim if @axes.all(axis => axis.column < @columns.size) { result == @is_better_up(asked) }
+
   arrangement.obeys(@axes, better_up_pins(asked, @columns.size))
 }
 

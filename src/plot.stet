@@ -79,6 +79,14 @@ table pin_for(better: Better?) -> Pin {
 
 // Returns the pins that put each compared column's better end at the top.
 fn better_up_pins(asked: Brief, column_count: Size) -> List<Pin> {
+  claim result.size == column_count
+  claim every column, pin in result {
+    match asked.counts.first_where(count => count.column == column) {
+      none => pin is :free
+      some(count) => if count.better is :lower { pin is :flipped } else { pin is :upright }
+    }
+  }
+
   List.filled_by(column_count, column => pin_for(asked.preference_for(column)?.better))
 }
 

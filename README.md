@@ -46,6 +46,22 @@ The exit code is 2 for a bad catalog or option, and 1 if the output can't be wri
 30,000 with six attributes take 9 s. With `--csv` they take 0.1 s. If nearly all of them are
 finalists or worth a look, `--csv` takes 7 s, and `--advise` 15 s.
 
+## Better at the top
+    tmp/main examples/bearings.csv -o tmp/shaft.svg --better-up \
+      --must 'bore=25' --need 'load>=12' --need 'speed>=10000' \
+      --high load --high speed --low diameter --low price
+
+`--better-up` puts each compared axis's better end at the top, so good parts run along it. A `--high`
+or `--rank` axis is upright, a `--low` one is flipped, and a missing value stays in the slot below.
+The order of the axes, and the direction of the others, are still chosen for the fewest crossings.
+It works with `--advise`, and does nothing with `--csv` or if no column is compared. A large chart
+takes up to half as long again.
+
+**A chart never has more crossings than the catalog's own order,** with no axis flipped. If better
+at the top would take more, as it can when price rises with load, you get a warning and the chart
+that you'd get without the option. With over 16 attributes the search doesn't try everything, so it
+may give way though some arrangement would have done.
+
 ## Which near misses are worth a look
     tmp/main examples/bearings.csv -o tmp/shaft.svg --advise \
       --must 'bore=25' --need 'load>=12' --need 'speed>=10000' --high load --low price
@@ -100,7 +116,14 @@ For any catalog, requirements and preferences, once they've been read:
   each of its near misses once, and neither has any other part. The near misses' lines that stand
   out are exactly those that are worth a look, and only with `--advise`.
 - The chosen axes never have more crossings than the catalog's own order with no axis flipped,
-  counting every pair of lines at the heights that were worked out for them.
+  counting every pair of lines at the heights that were worked out for them. That holds with
+  `--better-up` too.
+- With `--better-up`, every compared axis has better at the top, at least whenever the catalog's
+  order with just its `--low` axes flipped has no more crossings than with none flipped.
+- Just the compared axes are given a `better` end. Of two known values, the better one is never
+  further from that end.
+- Verdicts and numbers come from the catalog, the requirements and the preferences alone, so
+  `--better-up` changes none.
 - Those heights are true to the catalog. A missing value is in the slot below its axis, and a flip
   mirrors the others. On an upright axis:
   - A larger number is never lower. The least is at the foot, the greatest is at the top, and the
@@ -110,10 +133,11 @@ For any catalog, requirements and preferences, once they've been read:
 The proofs stop at those lists and heights, before they become SVG or CSV. On a logarithmic axis
 they go by the logarithms as computed, and it's only tested that those rise with the numbers. The
 proof of proportion leaves out a column whose numbers are all equal or over 1e308 apart, and that of
-the words' order leaves out a catalog of over 460,000 parts.
+the words' order leaves out a catalog of over 460,000 parts, as does that of the `better` end.
 
-Two things are checked on every run, which stops if either fails: that the search returns each
-attribute exactly once, and that each value has a place on its axis.
+Three things are checked on every run, which stops if any fails: that the search returns each
+attribute exactly once, that it keeps to the directions that `--better-up` asks for, and that each
+value has a place on its axis.
 
 ## What's only tested
 - Reading the CSV and the options, which includes recognizing a mark and which requirements are
@@ -131,3 +155,6 @@ attribute exactly once, and that each value has a place on its axis.
   the built program, for 2,000 parts.
 - The search, which finds the fewest crossings possible for up to 16 attributes (compared with
   trying every arrangement of up to four), and a good arrangement for more.
+- That `--better-up` gets the best arrangement with better at the top, and gives way with a warning
+  only if that one has too many crossings. It's compared with trying every arrangement of up to five
+  attributes.

@@ -122,8 +122,7 @@ For any catalog, requirements and preferences, once they've been read:
   order with just its `--low` axes flipped has no more crossings than with none flipped.
 - Just the compared axes are given a `better` end. Of two known values, the better one is never
   further from that end.
-- Verdicts and numbers come from the catalog, the requirements and the preferences alone, so
-  `--better-up` changes none.
+- The rules for verdicts hold however the axes are arranged, so `--better-up` changes no verdict.
 - Those heights are true to the catalog. A missing value is in the slot below its axis, and a flip
   mirrors the others. On an upright axis:
   - A larger number is never lower. The least is at the foot, the greatest is at the top, and the
@@ -157,4 +156,4 @@ value has a place on its axis.
   trying every arrangement of up to four), and a good arrangement for more.
 - That `--better-up` gets the best arrangement with better at the top, and gives way with a warning
   only if that one has too many crossings. It's compared with trying every arrangement of up to five
-  attributes.
+  attributes. Also that it leaves the finalists' numbers and the tables as they are.

@@ -96,47 +96,59 @@ they're empty:
 Finalists go by number, near misses as the chart lists them, and the others in the catalog's order.
 
 ## What's proved
-For any catalog, requirements and preferences, once they've been read:
+These hold for any catalog, requirements and preferences, once they've been read. Reading keeps
+about 15 significant digits of a number. The proofs cover the verdicts, lists and heights that the
+program works out. Writing those as SVG or CSV is only tested.
+
+**Verdicts**
 - The finalists are exactly the parts that meet every requirement, and for which no other such part
   is at least as good on every compared column and better on one.
 - For each suitable part, some finalist is at least as good on every compared column.
-- A missing value never meets a requirement. A cell is a missing value exactly when its text was
-  recognized as blank or a mark, built in or named, whatever else its column holds.
+- A missing value never meets a requirement. A cell is missing exactly when it's recognized as blank
+  or a mark, whatever else its column holds. Recognizing those is only tested.
 - The near misses are exactly the parts that fail one requirement, which isn't firm, and each is
   given that one. A part that fails a firm requirement is always unsuitable.
+- `--better-up` changes no verdict.
+
+**Advice**
 - The parts that are worth a look are exactly the near misses that would be finalists, were their
   one requirement eased as described above. No suitable part beats one, and none has a missing value
   where there's a requirement.
-- Each of those is given exactly the finalists that it beats. Some finalist beats each beaten part,
-  and the part is given the lowest-numbered one that does.
-- The CSV's rows have every part exactly once, with its verdict by those rules and a finalist's
-  number on the chart. Whatever a row says beats a part really does.
-- The lines to draw have every part exactly once, styled as a finalist, beaten, a near miss or
-  unsuitable by those rules. The table's rows name each finalist once, a requirement's list names
-  each of its near misses once, and neither has any other part. The near misses' lines that stand
-  out are exactly those that are worth a look, and only with `--advise`.
-- The chosen axes never have more crossings than the catalog's own order with no axis flipped,
-  counting every pair of lines at the heights that were worked out for them. That holds with
-  `--better-up` too.
-- With `--better-up`, every compared axis has better at the top, at least whenever the catalog's
-  order with just its `--low` axes flipped has no more crossings than with none flipped.
-- Just the compared axes are given a `better` end. Of two known values, the better one is never
-  further from that end.
-- The rules for verdicts hold however the axes are arranged, so `--better-up` changes no verdict.
-- Those heights are true to the catalog. A missing value is in the slot below its axis, and a flip
-  mirrors the others. On an upright axis:
-  - A larger number is never lower. The least is at the foot, the greatest is at the top, and the
-    rest are in proportion, to a thousandth of a pixel.
-  - Equal words are level. Different ones go up from worst to best, and otherwise in Unicode order.
+- The advice finds exactly the finalists that each of those parts beats, and the lowest-numbered
+  finalist that beats each beaten part. There always is one. That the CSV and the `--advise` tables
+  give those very numbers is only tested.
 
-The proofs stop at those lists and heights, before they become SVG or CSV. On a logarithmic axis
-they go by the logarithms as computed, and it's only tested that those rise with the numbers. The
-proof of proportion leaves out a column whose numbers are all equal or over 1e308 apart, and that of
-the words' order leaves out a catalog of over 460,000 parts, as does that of the `better` end.
+**Lines and lists**
+- Every part is exactly one line, in the style of its verdict. The near misses that stand out are
+  exactly those that are worth a look, and only with `--advise`.
+- The table of finalists names each one once, and each requirement's list names each of its near
+  misses once. Neither has any other part. That a finalist's label and color lead to its own line is
+  only tested.
+- The CSV has exactly one row for each part, with its verdict. A finalist has the same number as in
+  the chart's table. Whenever a row says that one part beats another, it really does.
 
-Three things are checked on every run, which stops if any fails: that the search returns each
-attribute exactly once, that it keeps to the directions that `--better-up` asks for, and that each
-value has a place on its axis.
+**Axes**
+- A chart never has more crossings than the catalog's own order with no axis flipped, even with
+  `--better-up`. Every pair of lines counts.
+- `--better-up` puts better at the top of every compared axis, if flipping the `--low` axes adds no
+  crossings to the catalog's order. That it does so in other cases is only tested.
+- Only the compared axes have a `better` end, and each of them has one. Of two known values, the
+  better one is never further from that end.
+- A missing value is in the slot below its axis. Flipping an axis mirrors the other values.
+- On an upright axis, a larger number is never lower. The least is at the foot, the greatest is at
+  the top, and the rest are in proportion, to a thousandth of a pixel.
+- On an upright axis, equal words are level. Different ones go up from worst to best, and otherwise
+  in Unicode order.
+
+The proofs about axes have three gaps:
+- On a logarithmic axis they go by the logarithms as computed. It's only tested that those rise with
+  the numbers.
+- Proportion isn't proved for a column whose numbers are all equal, or over 1e308 apart.
+- The order of words and the `better` end aren't proved for a catalog of over 460,000 parts.
+
+Three things are checked whenever a chart is drawn, and the program stops if any fails: that the
+search returns each attribute exactly once, that it keeps to the directions that `--better-up` asks
+for, and that each value has a place on its axis.
 
 ## What's only tested
 - Reading the CSV and the options, which includes recognizing a mark and which requirements are

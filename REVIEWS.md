@@ -43,3 +43,75 @@ README.md or NOTES.md names each of these gaps. Each was tried, and could hurt a
   `--low` is then refused, but with only `material!=plastic` that row is a finalist.
 - A file that's cut inside its last cell can't be told from a whole one, so `125.50` may read as `12`.
 - NOTES.md says that a blank heading is refused, but the first one may be blank. That does no harm.
+
+## 2027-01-09, at e2f3e9d: two bugs, both in how the chart is drawn
+
+No wrong verdict, panic or lost file was found. Both bugs show only in a browser. They were seen in
+Chromium with Liberation Sans, which has the widths of Helvetica and Arial.
+
+### Bugs
+1. **A value is printed on top of a part's name, if that's in Cyrillic or Greek capitals.**
+
+       Part,Load,Price
+       ПОДШИПНИК ШАРИКОВЫЙ 6205,14,5
+       ПОДШИПНИК ШАРИКОВЫЙ 6305,22,125
+
+   - Run with `--need 'price<=80'`.
+   - The near-miss list should give the name, and then `125`, as it does for Latin names. SPEC.md
+     has the SVG show the near misses, and README.md takes any UTF-8 catalog.
+   - `125` is drawn over `6305`, so neither the part's number nor its price can be read.
+     `ΡΟΥΛΕΜΑΝ ΒΑΘΙΑΣ ΑΥΛΑΚΩΣΗΣ 6207` is overprinted too. In the table of finalists,
+     `ПОДШИПНИК ШАРИКОВЫЙ РАДИАЛЬНЫЙ 6205` runs into its load.
+2. **An unrounded number at the end of an axis loses its minus sign, or hides a `better` label.**
+   A script writes such numbers when it converts units. These are 5, 10 and 40 µm in inches.
+
+       Part,Tolerance (in),Price
+       a,-0.0003937007874015748,5
+       b,-0.0001968503937007874,9
+
+   - Run with `--low price`.
+   - Both ends of Tolerance should read as negative. NOTES.md lets a label run off the edge only
+     where cutting it would make it look like another.
+   - Both run off the left edge, and read as positive: `.0003937007874015748` at the foot, and
+     `.0001968503937007874` at the top.
+
+   With six or more attributes, the number covers the label of the axis on its left:
+
+       Part,Price,Clearance (in),Load,Speed,Bore,Width
+       a,5,0.0001968503937007874,1,1,1,1
+       b,9,0.0015748031496062992,2,2,2,2
+
+   - Run with `--low price`.
+   - Price should show `▼ better`, as README.md gives each compared axis a `better` end.
+   - The word is hidden, and the foot of Clearance reads `▼0.0001968503937007874`. A longer number,
+     `0.0000016666666666666667`, hides the arrow as well.
+
+### What was tried
+- About 20 charts in Chromium, with every text measured for overlaps and for leaving the page: long
+  names, capitals, other alphabets, unrounded numbers, and 26 and 27 finalists. README.md's pump
+  chart, with `--advise`, is clean, and the pointer can reach each of its 240 lines.
+- 2,500 random catalogs of up to 80 parts, against a separate check of where the ticks, bands,
+  crosses and finalists' labels are drawn. All agreed.
+- The command line: mistyped operators, values that start with a dash, repeated and empty options,
+  and `-o` to a link, a folder or a standard stream. Each worked, warned or was clearly refused.
+- Exports with semicolons, tabs, inch marks, spaces before quotes or Latin-1, which are all refused.
+- 20,000 different words in a column, with a requirement that lists 200. It took under 5 s.
+
+### For the owner to decide
+These come on top of the six above.
+1. **A word with something added passes "anything but", with no warning.** NOTES.md says that words
+   match exactly. With `plastic*` at 1, `plastic (POM)` at 2, `plastic` at 3 and `steel` at 4,
+   `--must 'material!=plastic' --low price` makes `plastic*` the only finalist. Likewise `20 mm`
+   passes `bore!=20`.
+2. **Ditto marks can lose a part, with no warning.** The rows `b,",4` and `c,",3` are valid CSV for
+   one part with a line break in a cell. So `c` is gone, and `b` has its price.
+3. **A point between thousands is read as a decimal point.** With `--high speed`, `900` beats
+   `12.000`. `"12,000"` is refused.
+
+### Also noticed
+- Long headings in capitals overlap by about 10 pixels at six attributes, as `MAXIMUM_OPERATING…`
+  does `MINIMUM_OPERATING…`. They can still be read.
+- Finalists' labels that differ only in the middle run off the right edge, as NOTES.md says. The
+  table has their whole names.
+- Colors repeat after ten finalists, so labels 1 and 11 can lead to one point in one color.
+- A `Total` row is read as a part, and can be the only finalist.

@@ -1,11 +1,7 @@
 # Notes
 
 ## Open questions about the spec
-- **Should `--better-up` be allowed more crossings than the catalog's order?** It can need them. If
-  price rises with load, `--high load --low price` has none as it stands, and every pair of lines
-  crosses once Price is flipped. SPEC.md and rule 6 forbid that, and the ticket doesn't lift them. So
-  here the option gives way in just that case: you get the chart that you'd get without it, and a
-  warning. The catalog's order still means with no axis flipped, as the ticket's footers have it.
+None.
 
 ## Rules that must always hold
 1. A highlighted part meets every one of my requirements.

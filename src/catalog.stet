@@ -37,6 +37,12 @@ const missing_marks: List<Text> = ["", "?", "n/a", "#n/a", "null", "nan", "tbd",
 
 pub fn parse_number(text: Str) -> Number? { Number.of(try text.to_float()) }
 
+// As a number, a code would lose its leading zeros or its last digits, and so match another.
+fn is_code(text: Str) -> Bool {
+  text.bytes.all(byte => byte.is_digit())
+    and (text.size > 15 or (text.size >= 2 and text[0] == '0'))
+}
+
 // A hyphen, a dash of any length or a minus sign, which a reader can hardly tell apart.
 fn is_dash(text: Str) -> Bool {
   text.char_list() is ['-' | '\u{2010}'..='\u{2015}' | '\u{2212}' | '\u{ff0d}']
@@ -170,6 +176,17 @@ pub fn parse(text: Str, own_marks: [Text] = []) -> Catalog {
   claim if succeeds {
     every part in result.parts {
       every cell in part.cells { (cell.value is :missing) == is_missing(cell.text, own_marks) }
+    }
+  }
+
+  // A code that isn't a mark is a word, with all of its digits.
+  claim if succeeds {
+    every part in result.parts {
+      every cell in part.cells {
+        if is_code(cell.text) and cell.value is not :missing {
+          cell.value is :word(word) and word == cell.text
+        }
+      }
     }
   }
 

@@ -1,3 +1,5 @@
+import random
+
 const bearings = """
   Part,Load (kN),Material,Seal
   a,10,steel,
@@ -79,4 +81,21 @@ expect described("material!=plastic|steel") == "Material not plastic and not ste
 
 test "any text is either understood or refused" (text: Text) {
   _ = matching(each("", "load", "load=", "material!=") + text)
+}
+
+// Returns two runs of digits that differ only in their leading zeros or their last digit.
+fn similar_digits(seed: u64) -> (Text, Text) {
+  var rng = random.new(seed), start = ""
+  for _ in 0..rng.between(0, 24) { start.add_int(rng.below(10)) }
+  (last, zeros) = (rng.below(9), "0".repeat(rng.between(1, 3)))
+  ("{start}{last}", if rng.chance(0.5) { "{start}{last + 1}" } else { "{zeros}{start}{last}" })
+}
+
+test "asking for one part's digits never finds a part with other digits" (seed: u64) {
+  (one, other) = similar_digits(seed)
+  stock = catalog.parse("Part,Code\n{one},{one}\n{other},{other}\n")
+  (typed, wanted) =
+    each(("={one}", one), ("={other}", other), ("!={one}", other), ("!={other}", one))
+  need = parse(stock, "code{typed}")
+  expect stock.parts.filter(part => need.is_met_by(part)).map(part => part.name) == [wanted]
 }

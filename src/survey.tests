@@ -11,7 +11,10 @@ pub table Kind | cells: Str               | typed: Str {
   signed       | "-2.50 -.25 -0 0.30 1e1" | "-2.5 -0.25 0 0.3 10"
   wide         | "0.02 0.5 3.0 15 6000"   | "0.02 0.5 3 15 6000"
   words        | "H7 NA h7 r&d été"       | "H7 NA h7 r&d été"
+  codes        | "00 000 00402 0402 07"   | "00 000 00402 0402 07"
 }
+
+pub fn Kind.has_words(self) -> Bool { self is :words | :codes }
 
 pub fn Kind.cell(self, level: Int) -> Text {
   if level == 0 { "no value" } else { @cells.split(' ').list()[level - 1] }
@@ -65,13 +68,13 @@ fn any_list_need(edit rng: random.Rng, column: Int, kind: Kind) -> Need {
     typed: "{if is_barred { "!=" } else { "=" }}{words.join("|")}",
     wording: if is_barred { "not {words.join(" and not ")}" } else { words.join(" or ") },
     passing: levels.filter(level => listed.has(level) != is_barred),
-    limits: if is_barred or kind is :words { [] } else { listed },
+    limits: if is_barred or kind.has_words() { [] } else { listed },
     is_list: true,
   }
 }
 
 fn any_need(edit rng: random.Rng, column: Int, kind: Kind) -> Need {
-  if kind is :words or rng.chance(0.3) { return any_list_need(edit rng, column, kind) }
+  if kind.has_words() or rng.chance(0.3) { return any_list_need(edit rng, column, kind) }
 
   (low, high) = (rng.between(1, 3), rng.between(3, 5))
   (from, to) = (kind.word(low), kind.word(high))
@@ -90,7 +93,7 @@ fn any_wishes(edit rng: random.Rng, columns: [Column]) -> List<Wish> {
   var wishes = List<Wish>()
   for column, described in columns {
     if rng.chance(0.25) { continue }
-    way: Way = if described.kind is :words {
+    way: Way = if described.kind.has_words() {
       :rank(rng.sample(levels, rng.between(1, 5)))
     } else if rng.chance(0.5) {
       :high
@@ -345,7 +348,7 @@ fn Survey.present(self, column: Int) -> List<Int> {
 
 pub fn Survey.is_logarithmic(self, column: Int) -> Bool {
   kind = @columns[column].kind
-  if kind is :words { return false }
+  if kind.has_words() { return false }
   numbers = @present(column).map(level => kind.number(level))
   numbers.all(x => x > 0.0) and numbers.any(x => x / numbers[0] >= 30.0)
 }
@@ -353,7 +356,7 @@ pub fn Survey.is_logarithmic(self, column: Int) -> Bool {
 // Returns how far up its upright axis a known value is, from 0 to 1.
 fn Survey.along(self, column: Int, level: Int) -> F64 {
   (kind, found) = (@columns[column].kind, @present(column))
-  if kind is :words {
+  if kind.has_words() {
     return (F64(found.find(level) else panic("a part has the word")) + 0.5) / F64(found.size)
   }
 

@@ -20,6 +20,7 @@ None.
 11. The chart and the CSV agree on every part, and whatever is said to beat a part really does.
 12. `--better-up` changes no part's verdict or number.
 13. An axis's `better` label is always at the end that really is better.
+14. A code in the catalog matches only the very same digits.
 
 ## Other rules that a user would notice
 - The buyer says which way is better, with `--high`, `--low` and `--rank`, and "everywhere" means on
@@ -54,7 +55,8 @@ None.
   differ. A limit, `--high` or `--low` on such a column is refused, and the message names that cell.
 - If some cell reads `-40..120`, then `temp=-40..120` asks for that very word, and not for a range.
 - A range with three dots is refused, since `0...5` could end at 5 or at .5.
-- Numbers are compared to about 15 significant digits, so longer codes of only digits may tie.
+- Numbers are compared to about 15 significant digits, so longer ones with a point or a sign may
+  tie. Two codes that would tie as numbers resemble each other, so naming one gets a warning.
 - A catalog with no parts, a part with no name, and a blank or repeated heading are refused. Empty
   rows are skipped, and two parts may have the same name.
 - Below the headings, a row with no name and only marks is skipped, just as if they were blank.

@@ -41,6 +41,11 @@ named mark matches a whole cell in any case, ignoring spaces around either. It g
 `--missing 0` covers `0` and not `0.00`. One that matches no cell gets a warning. No mark applies to
 a part's name or a heading.
 
+A cell of only the digits 0 to 9 is a *code* if it has over 15 of them, or has two or more and starts
+with 0, as `0402` does. A code is a word, unless `--missing` names it. So its whole column is one of
+words, which match exactly and can be ranked, but can't have a limit, `--high` or `--low`. `0`,
+`0.05`, `00.5` and `1e20` are numbers, and so is `025` in an option, for a column of numbers.
+
 The exit code is 2 for a bad catalog or option, and 1 if the output can't be written. A catalog of
 900 parts and 40 attributes takes 0.3 s. The time grows with the square of the number of parts, and
 30,000 with six attributes take 9 s. With `--csv` they take 0.1 s. If nearly all of them are
@@ -106,6 +111,8 @@ program works out. Writing those as SVG or CSV is only tested.
 - For each suitable part, some finalist is at least as good on every compared column.
 - A missing value never meets a requirement. A cell is missing exactly when it's recognized as blank
   or a mark, whatever else its column holds. Recognizing those is only tested.
+- A code that isn't a mark is read as a word with all of its digits, and a word matches only the
+  very same word. Recognizing a code, and that an option's digits are kept too, are only tested.
 - The near misses are exactly the parts that fail one requirement, which isn't firm, and each is
   given that one. A part that fails a firm requirement is always unsuitable.
 - `--better-up` changes no verdict.

@@ -43,6 +43,11 @@ fn is_code(text: Str) -> Bool {
     and (text.size > 15 or (text.size >= 2 and text[0] == '0'))
 }
 
+// Only a cell can be a code. In an option, 025 is still a number.
+fn number_in_cell(text: Str) -> Number? {
+  if is_code(text) { none } else { parse_number(text) }
+}
+
 // A hyphen, a dash of any length or a minus sign, which a reader can hardly tell apart.
 fn is_dash(text: Str) -> Bool {
   text.char_list() is ['-' | '\u{2010}'..='\u{2015}' | '\u{2212}' | '\u{ff0d}']
@@ -58,13 +63,13 @@ fn is_missing(text: Str, own_marks: [Text]) -> Bool {
 }
 
 fn is_word(text: Str, own_marks: [Text]) -> Bool {
-  parse_number(text) is none and not is_missing(text, own_marks)
+  number_in_cell(text) is none and not is_missing(text, own_marks)
 }
 
 fn parse_cell(text: Str, own_marks: [Text], column_has_words: Bool) -> Cell {
   value: Value = if is_missing(text, own_marks) {
     :missing
-  } else if not column_has_words and parse_number(text) is some(number) {
+  } else if not column_has_words and number_in_cell(text) is some(number) {
     :number(number)
   } else {
     :word(text)
@@ -282,7 +287,7 @@ pub fn Catalog.uses_mark(self, mark: Str) -> Bool {
 // Fails if the column holds words, and names the cell that made it so, since that may be a typo.
 pub fn Catalog.refuse_words(self, column: Size) {
   part = @parts.first_where(
-    part => part.cells[column].value is :word(word) and parse_number(word) is none
+    part => part.cells[column].value is :word(word) and number_in_cell(word) is none
   ) else return
   name = @attributes[column].name
   fail BadInput {

@@ -125,3 +125,10 @@ expect lookup("load") == "\"load\" could be Load (kN) or Load (lbf)"
 
 expect lookup("mass")
   == "no column is called \"mass\". The catalog has Load (kN), Load (lbf), Speed (rpm), d, D"
+
+test "digits are a code if there are over 15, or two or more that start with 0" {
+  code = each("00", "0402", "1234567890123456", "1000000000000000", "9".repeat(400))
+  expect parse("Part,Size\na,62\nb, {code} \n").values(0) == [:word("62"), :word(code)]
+  number = each("0", "0.05", "00.5", "1e20", "-05", "+05", "123456789012345", "1234567890123456.0")
+  expect parse("Part,Size\na,{number}\n").has_numbers(0)
+}

@@ -153,7 +153,8 @@ pub fn Survey.new(seed: u64, has_firm: Bool = false) -> Survey {
   var survey = Survey { columns: [], rows: [], needs: [], wishes: [], gaps: [], own_marks: [] }
   for name in rng.sample(["A", "B", "C", "D", "E"], rng.between(1, 5)) {
     unit = if rng.chance(0.5) { " kN" } else { "" }
-    survey.columns.push(Column { name, unit, kind: Kind.all[rng.below(Kind.all.size)] })
+    kinds: List<Kind> = [:whole, :signed, :wide, if rng.chance(0.6) { :words } else { :codes }]
+    survey.columns.push(Column { name, unit, kind: kinds[rng.below(kinds.size)] })
   }
 
   for _ in 0..rng.between(1, 14) {

@@ -734,3 +734,28 @@ test "a code can be named as missing, and an option's number may start with 0" w
     check_csv("--missing 000 --need cycles>025 --low play", input, wanted)
   })
 }
+
+fn runs_over(line: Int) -> Text {
+  "axes: warning: line {line}: a cell runs over more than one line\n"
+}
+
+test "two ditto marks make one part of two rows, with a warning" with scenarios {
+  with_tool(() => {
+    input = "Part,Material,Price\na,steel,5\nb,\",4\nc,\",3\n"
+    wanted = """
+      Part,Verdict,Number,Fails,Beaten by,Beats,Material,Price
+      b,finalist,1,,,,",4
+      c,",3
+      a,beaten,,,1,,steel,5
+      """
+    expect run_command("--low price --csv", input: input)
+      == CommandResult { stdout: "{wanted}\n", stderr: runs_over(3) }
+  })
+}
+
+test "ditto marks are warned of even if they get an option refused" with scenarios {
+  with_tool(() => {
+    run = run_command("--low price", input: "Part,Price\na,5\nb,\"\nc,\"\n")
+    expect run.exit_code == 2 and run.stderr.starts_with(runs_over(3))
+  })
+}

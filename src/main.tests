@@ -1,4 +1,5 @@
 // These tests run the real main on a simulated machine.
+import random
 import server/scenarios { CommandResult, read_file, run_command, write_file }
 import ./picture { lines, rows, texts }
 import ./survey { Survey, any_survey, name_of }
@@ -757,5 +758,39 @@ test "ditto marks are warned of even if they get an option refused" with scenari
   with_tool(() => {
     run = run_command("--low price", input: "Part,Price\na,5\nb,\"\nc,\"\n")
     expect run.exit_code == 2 and run.stderr.starts_with(runs_over(3))
+  })
+}
+
+// Returns a catalog with line breaks in some of its quoted cells, and the line on which the first
+// part with one starts. The headings and the skipped rows may have them too.
+fn catalog_with_breaks(seed: u64) -> (Text, Int?) {
+  var rng = random.new(seed), text = "", first: Int? = none
+  (ending, breaks) = (if rng.chance(0.5) { "\n" } else { "\r\n" }, ["\n", "\r\n", "\r"])
+  for row in 0..6 {
+    is_skipped = row > 1 and rng.chance(0.3)
+    line = text.count("\n") + 1
+    var cells = List<Text>()
+    for column in 0..3 {
+      var cell: Text = if is_skipped { "" } else { "x{column}" }
+      if rng.chance(0.12) {
+        cell.insert(rng.between(0, cell.size), breaks[rng.below(breaks.size)])
+        if row > 0 and not is_skipped { first = first else line }
+      }
+
+      cells.push("\"{cell}\"")
+    }
+
+    text.add(cells.join(",") + ending.repeat(rng.between(1, 2)))
+  }
+
+  (text, first)
+}
+
+test "the first part with a line break in it gets a warning, and nothing else does" (seed: u64)
+    with scenarios {
+  (input, first) = catalog_with_breaks(seed)
+  with_tool(() => {
+    run = run_command(each("", "--csv"), input: input)
+    expect run.exit_code == 0 and run.stderr == (first.map(line => runs_over(line)) else "")
   })
 }

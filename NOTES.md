@@ -60,6 +60,8 @@ None.
 - A catalog with no parts, a part with no name, and a blank or repeated heading are refused. Empty
   rows are skipped, and two parts may have the same name.
 - Below the headings, a row with no name and only marks is skipped, just as if they were blank.
+- A line break in a heading or a skipped row gets no warning. Between a part's quotes, a lone CR
+  counts as one, and so does a break at either end of the cell.
 - A requirement that's given twice counts once, even with its values in another order. Two different
   ones on a column count as two, even if they overlap, as `load>=10` does `load>=12`, or `load=20`
   does `load=20..20`. So a part that fails both, or has no value there, isn't a near miss.

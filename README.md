@@ -46,6 +46,10 @@ with 0, as `0402` does. A code is a word, unless `--missing` names it. So its wh
 words, which match exactly and can be ranked, but can't have a limit, `--high` or `--low`. `0`,
 `0.05`, `00.5` and `1e20` are numbers, and so is `025` in an option, for a column of numbers.
 
+**Ditto marks (`"`) aren't understood.** To CSV, two of them are the quotes around one cell, so their
+rows become one part. You get a warning for the first part that has a line break between the quotes
+of its name or a cell, with the line where its row starts.
+
 The exit code is 2 for a bad catalog or option, and 1 if the output can't be written. A catalog of
 900 parts and 40 attributes takes 0.3 s. The time grows with the square of the number of parts, and
 30,000 with six attributes take 9 s. With `--csv` they take 0.1 s. If nearly all of them are

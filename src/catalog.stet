@@ -16,7 +16,13 @@ pub data Part { name: Text, cells: List<Cell> }
 pub data Attribute { heading: Text, name: Text, unit: Text }
 
 // Only `parse` can make one.
-pub type Catalog { pub readonly attributes: List<Attribute>, pub readonly parts: List<Part> }
+pub type Catalog {
+  pub readonly attributes: List<Attribute>,
+  pub readonly parts: List<Part>,
+
+  // The line that starts the first part with a line break in it. Two ditto marks (") read as that.
+  pub readonly first_multiline: Size?,
+}
   claim every part in @parts { part.cells.size == @attributes.size }
   claim every part in @parts {
     every other in @parts { are_alike(part, other) }
@@ -134,8 +140,15 @@ fn next_row(edit reader: csv.Reader) -> List<Text>? {
   none
 }
 
-fn read_rows(edit reader: csv.Reader, cell_count: Size, own_marks: [Text]) -> List<List<Text>> {
-  var rows = List<List<Text>>()
+fn has_line_break(cell: Str) -> Bool { cell.has('\n') or cell.has('\r') }
+
+// Returns the parts' rows, and the line that starts the first one with a line break in it.
+fn read_rows(
+  edit reader: csv.Reader,
+  cell_count: Size,
+  own_marks: [Text],
+) -> (List<List<Text>>, Size?) {
+  var rows = List<List<Text>>(), first_multiline: Size? = none
   while next_row(edit reader) is some(row) {
     // Such a row would be empty if its marks were blank.
     if row[0].is_empty() and row.all(cell => is_missing(cell, own_marks)) { continue }
@@ -148,17 +161,22 @@ fn read_rows(edit reader: csv.Reader, cell_count: Size, own_marks: [Text]) -> Li
       fail BadInput { message: "line {reader.line}: the part has no name" }
     }
 
+    // This looks at the untrimmed cells, since a break may be at either end of one.
+    if first_multiline is none and reader.row.any(cell => has_line_break(cell)) {
+      first_multiline = reader.line
+    }
+
     rows.push(row)
   }
 
-  rows
+  (rows, first_multiline)
 }
 
 fn parse_csv(text: Str, own_marks: [Text]) -> Catalog {
   var reader = csv.reader(text, ',')
   header = next_row(edit reader) else []
   attributes = parse_header(header)
-  rows = read_rows(edit reader, header.size, own_marks)
+  (rows, first_multiline) = read_rows(edit reader, header.size, own_marks)
   if rows.is_empty() { fail BadInput { message: "the catalog has no parts" } }
 
   has_words =
@@ -171,7 +189,7 @@ fn parse_csv(text: Str, own_marks: [Text]) -> Catalog {
     ),
   })
 
-  Catalog { attributes, parts }
+  Catalog { attributes, parts, first_multiline }
 }
 
 // `own_marks` are the ways that this catalog marks a missing value, besides the usual ones.

@@ -80,7 +80,11 @@ fn run(options: Options) {
     fail BadInput { message: "--out would overwrite the catalog" }
   }
 
-  // This comes first, since a mistyped mark may be why an option is refused.
+  // These come first, since merged rows or a mistyped mark may be why an option is refused.
+  if stock.first_multiline is some(line) {
+    warn("line {line}: a cell runs over more than one line")
+  }
+
   for mark in Set.of(own_marks) {
     if not stock.uses_mark(mark) { warn("no cell is \"{mark}\"") }
   }

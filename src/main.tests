@@ -794,3 +794,16 @@ test "the first part with a line break in it gets a warning, and nothing else do
     expect run.exit_code == 0 and run.stderr == (first.map(line => runs_over(line)) else "")
   })
 }
+
+test "d names the bore, and D the outside" with scenarios {
+  with_tool(() => {
+    input = "Part,d (mm),D (mm)\n6000,10,26\n6001,12,28\n6201,12,32\n"
+    wanted = """
+      Part,Verdict,Number,Fails,Beaten by,Beats,d (mm),D (mm)
+      6001,finalist,1,,,,12,28
+      6201,beaten,,,1,,12,32
+      6000,worth a look,,d ≥ 11 mm,,1,10,26
+      """
+    check_csv("--need d>=11 --low D", input, wanted)
+  })
+}

@@ -73,3 +73,21 @@ test "a cell that lists a named word among others is warned of" {
   expect warnings_for(["2RS", "ZZ", "ZZ | 2RS"], "2RS")
     == ["Kind has \"ZZ | 2RS\", which doesn't count as \"2RS\""]
 }
+
+test "every option can name a column by its exact name, whatever differs from it only in case" {
+  names: List<Text> = each(["d", "D"], ["Da", "da", "DA"], ["Δ=1", "δ=1"], ["м", "М"])
+  units = each([" (mm)", " (mm)", " (mm)"], ["(in)", "", " (mm)"])
+  headings = List.filled_by(names.size, i => names[i] + units[i])
+  stock = catalog.parse("Part,{headings.join(",")}\na{",".repeat(names.size)}\n")
+  for column, name in names {
+    asked = parse(stock, Request { must: ["{name}>=1"], need: ["{name} != x"] })
+    expect asked.needs.map(need => need.column) == [column, column]
+    for request in [
+      Request { high: [name] },
+      Request { low: [name] },
+      Request { rank: ["{name}=x"] },
+    ] {
+      expect parse(stock, request).counts.map(count => count.column) == [column]
+    }
+  }
+}

@@ -251,6 +251,13 @@ fn Attribute.is_called(self, name: Str) -> Bool {
 // Finds the column that a buyer means, by its exact heading, or else in any case and with or
 // without its unit.
 pub fn Catalog.column_named(self, name: Str) -> Size {
+  // An exact heading comes first. Next comes the one column that has exactly this name.
+  claim if @attributes.any(it => it.heading == name) {
+    succeeds and @attributes[result].heading == name
+  } else if @attributes.count(it => it.name == name) == 1 {
+    succeeds and @attributes[result].name == name
+  }
+
   if @attributes.find_where(attribute => attribute.heading == name) is some(column) {
     return column
   }

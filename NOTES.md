@@ -46,8 +46,7 @@ None.
 - A number in a requirement stays a number, even if it's a mark. So with `--missing 0`, `price>0`
   works, and `price=0` finds `0.00` but not `0`.
 - Options have no quoting, so a word with `|` can't be required, and one with `>` can't be ranked.
-- A column is named by its exact heading, or else in any case, with or without its unit. If a
-  heading holds `=`, `<` or `>`, an option names the longest heading that fits.
+- If a heading holds `=`, `<` or `>`, an option names the longest heading that fits.
 - Words match exactly, since H7 and h7 are different fits. A word that no part has gets a warning.
   So does a cell that only resembles a word that you named, as `Steel` does `steel`, `20.0` does
   `20`, and `2RS|ZZ` does `2RS`. It still doesn't match, so `material!=plastic` passes `Plastic`.

@@ -30,6 +30,10 @@ input, and with no `-o` it prints the SVG.
 Parts are compared only on the columns that `--high`, `--low` and `--rank` name. Options have no
 quoting, so a word with `|` can't be required, and one with `>` can't be ranked.
 
+An option names a column by its exact heading. Next comes the one column whose heading, without its
+unit, is exactly what you typed, so `d` is `d (mm)` and `D` is `D (mm)`. Otherwise any case will do,
+with or without the unit, and a name that fits two columns is refused.
+
 The catalog is comma-separated UTF-8, with a row of headings. The first column names the part, and
 a heading may end in a unit, as in `Load (kN)`. A cell is missing if it's blank, or if all of it is
 one of these marks, in any case: one dash of any length, `?`, `n/a`, `#N/A`, `NULL`, `NaN`, `TBD` or
@@ -120,6 +124,11 @@ program works out. Writing those as SVG or CSV is only tested.
 - The near misses are exactly the parts that fail one requirement, which isn't firm, and each is
   given that one. A part that fails a firm requirement is always unsuitable.
 - `--better-up` changes no verdict.
+
+**Naming a column**
+- An exact heading finds its column. If no heading is exact, so does a name that just one column has
+  exactly. Splitting the unit from a heading, and the name from the rest of an option, are only
+  tested.
 
 **Advice**
 - The parts that are worth a look are exactly the near misses that would be finalists, were their

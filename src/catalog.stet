@@ -248,7 +248,7 @@ fn Attribute.is_called(self, name: Str) -> Bool {
   unicode.equals_no_case(@name, name) or unicode.equals_no_case(@heading, name)
 }
 
-// Finds the column that a buyer means, by its exact heading, or else in any case and with or
+// Finds the column that a buyer means. Unless it's named exactly, that's in any case, and with or
 // without its unit.
 pub fn Catalog.column_named(self, name: Str) -> Size {
   // An exact heading comes first. Next comes the one column that has exactly this name.
@@ -259,6 +259,11 @@ pub fn Catalog.column_named(self, name: Str) -> Size {
   }
 
   if @attributes.find_where(attribute => attribute.heading == name) is some(column) {
+    return column
+  }
+
+  if @attributes.count(attribute => attribute.name == name) == 1
+      and @attributes.find_where(attribute => attribute.name == name) is some(column) {
     return column
   }
 

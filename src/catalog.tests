@@ -121,6 +121,7 @@ fn lookup(name: Str) -> Text {
 expect lookup("speed") == "Speed (rpm)"
 expect lookup("load (KN)") == "Load (kN)"
 expect lookup("d") == "d" and lookup("D") == "D"
+expect lookup("Load") == "\"Load\" could be Load (kN) or Load (lbf)"
 expect lookup("load") == "\"load\" could be Load (kN) or Load (lbf)"
 
 expect lookup("mass")
@@ -131,4 +132,9 @@ test "digits are a code if there are over 15, or two or more that start with 0" 
   expect parse("Part,Size\na,62\nb, {code} \n").values(0) == [:word("62"), :word(code)]
   number = each("0", "0.05", "00.5", "1e20", "-05", "+05", "123456789012345", "1234567890123456.0")
   expect parse("Part,Size\na,{number}\n").has_numbers(0)
+}
+
+test "an exact heading comes before an exact name" {
+  stock = parse("Part,d (mm),d,D (mm)\na,1,2,3\n")
+  expect stock.column_named("d") == 1 and stock.column_named("D") == 2
 }

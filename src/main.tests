@@ -807,3 +807,18 @@ test "d names the bore, and D the outside" with scenarios {
     check_csv("--need d>=11 --low D", input, wanted)
   })
 }
+
+test "Cyrillic and Greek capitals aren't printed over" with scenarios {
+  with_tool(() => {
+    input = """
+      Part,Load,Price
+      ПОДШИПНИК ШАРИКОВЫЙ РАДИАЛЬНЫЙ 6205,15,6
+      ПОДШИПНИК ШАРИКОВЫЙ 6305,22,125
+      ΡΟΥΛΕΜΑΝ ΒΑΘΙΑΣ ΑΥΛΑΚΩΣΗΣ 6204,12,5
+      """
+    svg = saved_chart("--need price<=80 --high load --advise", input)
+    expect texts(svg, "name") == ["ПОДШИПНИК ШАРИКОВЫЙ РАДИАЛЬНЫЙ 6205"]
+    expect texts(svg, "miss") == ["ПОДШИПНИК ШАРИКОВЫЙ 6305"]
+    expect picture.clashes(svg, picture.below_axes(svg)) == []
+  })
+}

@@ -1,5 +1,5 @@
 // Helpers that read a finished SVG back, as someone who looks at it would.
-import ./layout
+import ./arial
 
 // Returns each piece of the SVG that lies between `before` and the next `after`.
 pub fn between(svg: Str, before: Str, after: Str) -> List<Text> {
@@ -110,28 +110,75 @@ pub fn labels(svg: Str) -> List<Label> {
 // Returns the page's width and height.
 pub fn size(svg: Str) -> (F64, F64) { (number_of(svg, "width"), number_of(svg, "height")) }
 
-// A line of text, with how far it's likely to reach. `y` counts from the top of the page.
+// A line of text, with how far it reaches in Helvetica or Arial. `y` counts from the top of the
+// page.
 pub data Placed { text: Text, left: F64, right: F64, y: F64 }
 
-fn section(svg: Str, title: Str) -> Text? {
-  between(svg, `<g transform="translate(0,`, `<g transform=`)
-    .first_where(group => texts(group, "section") == [title])
+fn Placed.is_clear_of(self, other: Placed) -> Bool {
+  (@y - other.y).abs() >= 14.0 or @right + 2.0 <= other.left or other.right + 2.0 <= @left
 }
 
-fn place(element: Str, top: F64) -> Placed {
-  text = unescape(element.cut('>').1 else panic("a tag ends"))
-  width = F64(layout.text_width(text))
-  left = number_of(element, "x") - if element.contains(`text-anchor="end"`) { width } else { 0.0 }
+fn content(element: Str) -> Text { unescape(element.cut('>').1 else panic("a tag ends")) }
+
+// Returns the style sheet's rules for an element's first class.
+fn style_of(svg: Str, element: Str) -> Text {
+  class = between(element, "class=\"", "\"")[0].cut(' ').0
+  svg.cut_text("</style>").0
+    .lines()
+    .filter(rule => rule.cut('{').0.split(',').any(selector => selector.trim() == ".{class}"))
+    .join("")
+}
+
+fn place(svg: Str, element: Str, top: F64) -> Placed {
+  (text, style) = (content(element), style_of(svg, element))
+  font_size = between(style, "font-size: ", "px").first()?.to_float() else 12.0
+  width = arial.width(text, font_size, is_bold: style.contains("bold"))
+  is_ended = element.contains(`text-anchor="end"`) or style.contains("text-anchor: end")
+  share = if is_ended { 1.0 } else if style.contains("text-anchor: middle") { 0.5 } else { 0.0 }
+  left = number_of(element, "x") - share * width
   Placed { text, left, right: left + width, y: top + number_of(element, "y") }
+}
+
+fn sections(svg: Str) -> List<Text> {
+  between(svg, `<g transform="translate(0,`, `<g transform=`)
+    .map(group => copy group.cut_text(`<text class="footer"`).0)
+}
+
+fn section(svg: Str, title: Str) -> Text? {
+  sections(svg).first_where(group => texts(group, "section") == [title])
+}
+
+fn top_of(group: Str) -> F64 {
+  group.cut(')').0.to_float() else panic("a section has a top")
 }
 
 // Returns the headings and the cells of the table with this title.
 pub fn placed(svg: Str, title: Str) -> List<Placed> {
   group = section(svg, title) else return []
-  top = group.cut(')').0.to_float() else panic("a section has a top")
   between(group, "<text", "</text>")
     .filter(element => element.contains("text-anchor"))
-    .map(element => place(element, top))
+    .map(element => place(svg, element, top_of(group)))
+}
+
+// Returns all the text of the lists and the tables.
+pub fn below_axes(svg: Str) -> List<Placed> {
+  sections(svg).flat_map(group => {
+    between(group, "<text", "</text>").map(element => place(svg, element, top_of(group)))
+  })
+}
+
+// Says which of these leave the picture, and which run into each other.
+pub fn clashes(svg: Str, shown: [Placed]) -> List<Text> {
+  (width, height) = size(svg)
+  var found = List<Text>()
+  for i, one in shown {
+    if one.left < 0.0 or one.right > width or one.y > height { found.push("{one.text} is cut off") }
+    for other in shown[..i] {
+      if not one.is_clear_of(other) { found.push("{other.text} runs into {one.text}") }
+    }
+  }
+
+  found
 }
 
 // Returns the rows below a table's headings, with the lines of a wrapped cell joined again. A
@@ -141,6 +188,6 @@ pub fn rows(svg: Str, title: Str) -> List<List<Text>> {
   group.split_text("</text>\n").filter(row => row.contains(`class="cell"`)).map(row => {
     between("{row}</text>", "<text", "</text>")
       .chunks_by(element => number_of(element, "x"))
-      .map(lines => lines.map(element => place(element, 0.0).text).join(" "))
+      .map(lines => lines.map(element => content(element)).join(" "))
   })
 }

@@ -1,5 +1,6 @@
 // Checks that the picture's labels still do their job when the catalog's names are long.
 import random
+import ./arial
 import ./brief { Request }
 import ./catalog
 import ./chart
@@ -7,10 +8,10 @@ import ./picture { texts }
 import ./plot { Plot }
 import ./study { Study }
 
-fn drawn(csv: Str, request: Request = Request {}) -> Text {
+fn drawn(csv: Str, request: Request = Request {}, advises: Bool = false) -> Text {
   stock = catalog.parse(csv)
   facts = Study(stock, brief.parse(stock, request))
-  chart.draw("Parts", facts, Plot(facts.stock, facts.asked))
+  chart.draw("Parts", facts, Plot(facts.stock, facts.asked), advises)
 }
 
 // Returns up to six different names, which tend to share their starts and their ends.
@@ -71,4 +72,27 @@ test "an axis says that it's logarithmic or flipped, whatever its unit" {
   notes = texts(drawn("Part,A,B ({unit})\na,1,{first}\nb,2,{second}\n"), "note")[1]
   expect notes.strip_suffix(ending) is some(label) and could_be(label, unit)
   expect notes.char_count() <= 26
+}
+
+// This has a part in each list and table, and the text in every name, value, heading and unit.
+fn check_lists(text: Str) {
+  word = text.replace("\"", "\"\"")
+  rows = ["1,1", "1,2", "2,1", "2,2"].map(numbers => "\"a{word}a\",{numbers},\"b{word}\"\n")
+  csv = "Part,\"Load ({word})\",Price,\"c{word}\"\n" + rows.join("")
+  svg = drawn(csv, Request { need: ["Load ({text})<2"], low: ["price"] }, advises: true)
+  expect texts(svg, "section") == ["Finalists", "Worth a look", "Beaten", "Near misses"]
+  expect texts(svg, "name") + texts(svg, "part") + texts(svg, "miss") == List.filled(5, "a{text}a")
+  expect picture.clashes(svg, picture.below_axes(svg)) == []
+}
+
+test "no run of one character is printed over anything in the lists and tables" {
+  all = arial.characters()
+  check_lists("{all[each(0..all.size)]}".repeat(each(6, 120)))
+}
+
+test "no mixture of characters is printed over anything in the lists and tables" (seed: u64) {
+  var rng = random.new(seed), text = ""
+  letters = rng.sample(arial.characters(), rng.between(1, 8))
+  for _ in 0..rng.between(1, 60) { text.push_char(letters[rng.below(letters.size)]) }
+  check_lists(text)
 }

@@ -21,6 +21,7 @@ None.
 12. `--better-up` changes no part's verdict or number.
 13. An axis's `better` label is always at the end that really is better.
 14. A code in the catalog matches only the very same digits.
+15. In the lists and tables, no name or value is printed over another.
 
 ## Other rules that a user would notice
 - The buyer says which way is better, with `--high`, `--low` and `--rank`, and "everywhere" means on

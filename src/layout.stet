@@ -2,6 +2,7 @@
 import markup
 import unicode
 import unicode/wrapping
+import ./font
 import ./scale
 
 pub type Pixels = Decimal(3)
@@ -19,7 +20,7 @@ const first_axis_x = 130
 const min_axis_gap = 160
 const room_on_right = 270
 
-fn character_width(c: Char) -> Int {
+fn usual_width(c: Char) -> Int {
   match c {
     'M' | 'W' | 'm' | 'w' => 11
     'A'..='Z' => 9
@@ -28,8 +29,15 @@ fn character_width(c: Char) -> Int {
   }
 }
 
-// A generous guess for 12-pixel text, since the viewer picks the font.
-pub fn text_width(text: Str) -> Int { text.char_list().sum(character_width) }
+// Text may run this far past the room that it's given, so any gap after it has to be wider.
+const max_overrun = 2
+
+// Returns the room for 12-pixel text. The usual width is generous for most text, since the viewer
+// picks the font. Text that would overrun it gets all that Helvetica or Arial could take.
+pub fn text_width(text: Str) -> Int {
+  (usual, needed) = (text.char_list().sum(usual_width), font.max_width(text, 12))
+  if needed > usual + max_overrun { needed } else { usual }
+}
 
 fn cut_middle(text: Str, columns: Int) -> Text {
   if unicode.display_width(text) <= columns { return text }

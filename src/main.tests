@@ -822,3 +822,17 @@ test "Cyrillic and Greek capitals aren't printed over" with scenarios {
     expect picture.clashes(svg, picture.below_axes(svg)) == []
   })
 }
+
+test "an unrounded number keeps its sign, and doesn't hide a better label" with scenarios {
+  with_tool(() => {
+    input = """
+      Part,Tolerance (in),Price,Clearance (in),Load,Speed,Bore
+      a,-0.0003937007874015748,5,0.0001968503937007874,1,1,1
+      b,-0.0001968503937007874,9,0.0015748031496062992,2,2,2
+      """
+    svg = saved_chart("--low price", input)
+    expect picture.axes(svg)[0].ticks.all(tick => tick.0.starts_with("-0.000"))
+    expect texts(svg, "better halo") == ["▼ better"]
+    expect picture.clashes(svg, picture.axis_labels(svg)) == []
+  })
+}

@@ -167,6 +167,20 @@ pub fn below_axes(svg: Str) -> List<Placed> {
   })
 }
 
+// Returns the labels of one class on each axis, from left to right.
+pub fn on_axes(svg: Str, class: Str) -> List<List<Placed>> {
+  between(svg, `<g class="axis">`, "</g>").map(group => {
+    between(group, "<text", "</text>")
+      .filter(element => element.starts_with(" class=\"{class}\""))
+      .map(element => place(svg, element, 0.0))
+  })
+}
+
+// Returns every tick's label, and every better label.
+pub fn axis_labels(svg: Str) -> List<Placed> {
+  (on_axes(svg, "tick halo") + on_axes(svg, "better halo")).flat_map(labels => labels)
+}
+
 // Says which of these leave the picture, and which run into each other.
 pub fn clashes(svg: Str, shown: [Placed]) -> List<Text> {
   (width, height) = size(svg)

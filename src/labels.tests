@@ -96,3 +96,61 @@ test "no mixture of characters is printed over anything in the lists and tables"
   for _ in 0..rng.between(1, 60) { text.push_char(letters[rng.below(letters.size)]) }
   check_lists(text)
 }
+
+// Returns two numbers of any size and sign, which may differ only in their last digit.
+fn any_ends(edit rng: random.Rng) -> List<F64> {
+  var ends = List<F64>()
+  for _ in 0..2 {
+    digits = rng.between(1, 10.pow(rng.between(1, 17))) * if rng.chance(0.5) { -1 } else { 1 }
+    exponent = if rng.chance(0.8) { rng.between(-24, 6) } else { rng.between(-320, 290) }
+    ends.push(F64.from_decimal(digits, exponent))
+  }
+
+  if rng.chance(0.3) { ends[1] = ends[0].nextafter(0.0) }
+  ends
+}
+
+// Each tick's label is inside the picture, and clear of the other labels and the next axis.
+fn check_axes(svg: Str) {
+  expect picture.clashes(svg, picture.axis_labels(svg)) == []
+  (axes, ticks) = (picture.axes(svg), picture.on_axes(svg, "tick halo"))
+  for position in 1..axes.size {
+    expect ticks[position].all(tick => tick.left > axes[position - 1].x + 7.0)
+  }
+
+  expect picture.lines(svg).all(line => line.xs == axes.map(axis => axis.x))
+  expect axes.all(axis => axis.x + 250.0 < picture.size(svg).0)
+}
+
+test "every number on an axis can be read, and so can every better label" (seed: u64) {
+  var rng = random.new(seed), columns = List<List<F64>>(), request = Request {}
+  headings = List.filled_by(rng.between(1, 9), column => "c{column}")
+  for heading in headings {
+    columns.push(any_ends(edit rng))
+    match rng.below(3) {
+      0 => request.high.push(heading)
+      1 => request.low.push(heading)
+      else => {}
+    }
+  }
+
+  rows = [0, 1].map(row => "p,{columns.map(ends => "{ends[row]}").join(",")}\n")
+  svg = drawn("Part,{headings.join(",")}\n" + rows.join(""), request)
+  check_axes(svg)
+  for axis in picture.axes(svg) {
+    read = axis.ticks.map(tick => tick.0.to_float() else panic("a tick is a number"))
+    expect columns[headings.find(axis.heading) else panic("it's a column")].all(
+      end => read.has(end)
+    )
+    expect Set.of(axis.ticks.map(tick => tick.0)).size == read.size
+  }
+}
+
+// With this many words, the first is level with a better label. The longer ones can't be cut.
+test "a number or a code can be read on an axis of words too" {
+  (start, end) =
+    each(("-0.", "1234567890123"), ("0", "12345678901234"), ("-0.000000000000000", "0000000001"))
+  cells = List.filled_by(60, i => "{start}{i + 10}{end}")
+  rows = cells.map(cell => "p,{cell},1,{cell},1,1,1,1\n").join("")
+  check_axes(drawn("Part,A,B,C,D,E,F,G\n{rows}q,x,2,x,1,1,1,1\n", Request { low: ["B"] }))
+}

@@ -22,6 +22,7 @@ None.
 13. An axis's `better` label is always at the end that really is better.
 14. A code in the catalog matches only the very same digits.
 15. In the lists and tables, no name or value is printed over another.
+16. A number on an axis always shows its sign, and never hides a `better` label.
 
 ## Other rules that a user would notice
 - The buyer says which way is better, with `--high`, `--low` and `--rank`, and "everywhere" means on
@@ -71,6 +72,9 @@ None.
   there are more than 26, they share one color and only the table names them.
 - A long label is cut at its end, or in its middle if it would then look like another. If both cuts
   would, it's drawn whole, and may run into its neighbor or off the edge.
+- A number on an axis isn't rounded for room. If it's long, the axes move right or apart, all by the
+  same gap, and the picture widens. They do so for a code or a number on an axis of words too, but
+  not for other words.
 - Crossings are counted as drawn, to a thousandth of a pixel. That includes faded lines and those
   that go to a missing value, but not lines that only meet on an axis.
 - The catalog's order stays unless another has fewer crossings. The exact search breaks other ties

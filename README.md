@@ -181,9 +181,10 @@ for, and that each value has a place on its axis.
   attributes, with every kind of column, requirement and preference. test/large.py does so for the
   names and crossings of up to 2,000 parts or 60 attributes, and src/labels.tests checks that long
   names stay apart. The style sheet's rules are checked, but no test renders the picture.
-- That nothing in the lists and tables is printed over anything else, or leaves the picture. The
-  tests measure by the widths of Liberation Sans, which match Arial's, with no kerning. Letters that
-  it lacks, such as Vietnamese ones, get extra room but aren't measured.
+- That nothing in the lists and tables is printed over anything else, or leaves the picture. Also
+  that each number on an axis is inside the picture, and clear of any `better` label and the next
+  axis. The tests measure by the widths of Liberation Sans, which match Arial's, with no kerning.
+  Letters that it lacks, such as Vietnamese ones, get extra room but aren't measured.
 - The text of the CSV and of the two `--advise` tables, including their order, the failed
   requirements, the quoting and the wrapping of long lists. They're compared with each other, and
   with a model that eases each requirement and starts again. test/large.py does that easing through

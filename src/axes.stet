@@ -9,30 +9,20 @@ import ./marks
 import ./plot { Plot }
 import ./scale { Scale }
 import ./study { Study }
-
-// Ticks any closer than this would have labels that overlap.
-const min_tick_gap = 15_000
-
-fn tick_label(value: Value, axis_scale: Scale) -> Text {
-  if value is :word(word) and axis_scale is :words(words) { return shorten(word, words, 16) }
-  value.label()
-}
+import ./ticks
 
 fn draw_ticks(x: Int, axis_scale: Scale, flipped: Bool) -> List<Html> {
-  var ticks = List<Html>(), taken = List<Int>()
-  for value in axis_scale.ticks() {
-    height = axis_scale.height(value, flipped)
-    if taken.any(other => (other - height).abs() < min_tick_gap) { continue }
-    taken.push(height)
-    y = y_at(height)
-    ticks.push("""
+  var drawn = List<Html>()
+  for tick in ticks.shown(axis_scale, flipped) {
+    y = y_at(tick.height)
+    drawn.push("""
       <line class="rule" x1="{x - 5}" y1="{y}" x2="{x}" y2="{y}"/>
-      <text class="tick halo" x="{x - 10}" y="{y + 4}">{tick_label(value, axis_scale)}</text>
+      <text class="tick halo" x="{x - ticks.label_offset}" y="{y + 4}">{tick.label}</text>
 
       """)
   }
 
-  ticks
+  drawn
 }
 
 fn draw_missing_slot(x: Int) -> Html {
@@ -92,7 +82,7 @@ pub fn draw(facts: Study, geometry: Plot, position: Size) -> Html {
   axis = geometry.axes[position]
   attribute = facts.stock.attributes[axis.column]
   axis_scale = geometry.scales[axis.column]
-  x = layout.axis_x(position, geometry.axes.size)
+  x = geometry.xs[position]
   better: Html = if is_better_on_top(facts, geometry, position) is some(is_on_top) {
     draw_better_end(x, is_on_top)
   } else {

@@ -49,7 +49,10 @@ pub fn draw(title: Str, facts: Study, geometry: Plot, advises: Bool = false) -> 
   below = stack([finalists.draw_table(facts)] + tables + [near_misses.draw(facts)])
   key = legend.draw(facts, if advises { prospects.size } else { none })
   title_right = margin + 2 * layout.text_width(title)
-  width = max(layout.chart_width(count), max(max(title_right, key.right), below.right) + margin)
+  width = max(
+    layout.chart_width(geometry.xs[count - 1]),
+    max(max(title_right, key.right), below.right) + margin,
+  )
   height = below.height + 56
   density = if finalists.is_crowded(facts) { "crowded" } else { "sparse" }
   styles: List<Html> = if advises { [style, advice_style] } else { [style] }

@@ -41,7 +41,7 @@ pub fn draw_labels(facts: Study, geometry: Plot) -> List<Html> {
   if is_crowded(facts) { return [] }
 
   last = geometry.axes.size - 1
-  x = layout.axis_x(last, last + 1) + overhang
+  x = geometry.xs[last] + overhang
   parts = facts.finalists()
   names = parts.map(part => facts.stock.parts[part].name)
   ends = parts.map(part => geometry.heights(last)[part])

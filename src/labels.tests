@@ -110,6 +110,12 @@ fn any_ends(edit rng: random.Rng) -> List<F64> {
   ends
 }
 
+// Without an exponent, a large whole number would be a code.
+fn with_exponent(number: F64) -> Text {
+  (digits, exponent) = number.decimal_digits() else panic("it's finite")
+  "{digits}e{exponent}"
+}
+
 // Each tick's label is inside the picture, and clear of the other labels and the next axis.
 fn check_axes(svg: Str) {
   expect picture.clashes(svg, picture.axis_labels(svg)) == []
@@ -134,7 +140,7 @@ test "every number on an axis can be read, and so can every better label" (seed:
     }
   }
 
-  rows = [0, 1].map(row => "p,{columns.map(ends => "{ends[row]}").join(",")}\n")
+  rows = [0, 1].map(row => "p,{columns.map(ends => with_exponent(ends[row])).join(",")}\n")
   svg = drawn("Part,{headings.join(",")}\n" + rows.join(""), request)
   check_axes(svg)
   for axis in picture.axes(svg) {

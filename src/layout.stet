@@ -16,7 +16,12 @@ pub const chart_bottom = axis_foot - scale.missing_height / 1000 + 20
 // Lines run on for this far past the outer axes, so that they show even if there's only one axis.
 pub const overhang = 6
 
-const first_axis_x = 130
+// A number stays this far from the picture's edge or the axis on its left, and further if that axis
+// has a better label. In a narrow gap after that label, a part's line would look like a minus sign.
+pub const clearance = 10
+pub const clearance_for_better = 80
+
+const min_first_x = 130
 const min_axis_gap = 160
 const room_on_right = 270
 
@@ -56,15 +61,20 @@ pub fn shorten(name: Str, names: [Text], columns: Int) -> Text {
 
 pub fn y_at(height: Int) -> Pixels { Pixels(axis_foot) - Pixels.units(height) }
 
-pub fn axis_x(position: Size, axis_count: Size) -> Int {
-  room = min_width - first_axis_x - room_on_right
-  if axis_count == 1 { return first_axis_x + room / 2 }
-  first_axis_x + position * max(min_axis_gap, room / (axis_count - 1))
+// Spaces the axes evenly. `rooms` says how far each has to be from the one before it, or for the
+// first, from the picture's edge.
+pub fn axis_xs(rooms: [Int]) -> List<Int> {
+  require not rooms.is_empty()
+  claim result.size == rooms.size and result[0] >= rooms[0]
+  claim every i in 1..rooms.size { result[i] - result[i - 1] >= rooms[i] }
+
+  (first, last) = (max(min_first_x, rooms[0]), min_width - room_on_right)
+  widest = rooms[1..].max() else return [max(first, (min_first_x + last) / 2)]
+  gap = max(max(min_axis_gap, widest), (last - first) / (rooms.size - 1))
+  List.filled_by(rooms.size, position => first + position * gap)
 }
 
-pub fn chart_width(axis_count: Size) -> Int {
-  max(min_width, axis_x(axis_count - 1, axis_count) + room_on_right)
-}
+pub fn chart_width(last_axis_x: Int) -> Int { max(min_width, last_axis_x + room_on_right) }
 
 pub const row_height = 20
 

@@ -15,7 +15,7 @@ fn points(geometry: Plot, part: Size) -> Text {
   var corners = List<Text>()
   count = geometry.axes.size
   for position in 0..count {
-    x = layout.axis_x(position, count)
+    x = geometry.xs[position]
     y = y_at(geometry.heights(position)[part])
     if position == 0 { corners.push("{x - overhang},{y}") }
     corners.push("{x},{y}")

@@ -36,7 +36,7 @@ pub fn draw_bands(facts: Study, geometry: Plot, position: Size) -> List<Html> {
     _ = if passes { passing.add(height) } else { failing.add(height) }
   }
 
-  x = layout.axis_x(position, geometry.axes.size)
+  x = geometry.xs[position]
   var drawn = List<Html>()
   for band in bands(passing.keys(), failing.keys()) {
     y = y_at(band.high)
@@ -55,7 +55,7 @@ pub fn cross_at(x: Int, y: layout.Pixels) -> Html {
 
 pub fn draw_crosses(facts: Study, geometry: Plot, position: Size) -> List<Html> {
   column = geometry.axes[position].column
-  x = layout.axis_x(position, geometry.axes.size)
+  x = geometry.xs[position]
   var drawn = List<Html>()
   for part, height in geometry.heights(position) {
     if facts.verdicts[part] is :near_miss(need) and facts.asked.needs[need].column == column {

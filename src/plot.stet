@@ -5,12 +5,14 @@ import ./arrangement { Axis, Heights, Pin, chart_crossings, original, original_w
 import ./brief { Brief }
 import ./catalog { Catalog, Value, values_in }
 import ./faithful { ranking_for }
+import ./layout
 import ./preference { Better, place_in }
 import ./scale { Scale }
 import ./search { Costs }
+import ./ticks
 
-// `scales` and `columns` are in the catalog's order.
-pub data Plot { scales: List<Scale>, columns: List<Heights>, axes: List<Axis> }
+// `scales` and `columns` are in the catalog's order, and `axes` and `xs` go from left to right.
+pub data Plot { scales: List<Scale>, columns: List<Heights>, axes: List<Axis>, xs: List<Int> }
 
 // Each column's heights are true to its values in the catalog.
 pub spec fn Plot.shows(self, stock: Catalog, asked: Brief) -> Bool {
@@ -101,6 +103,17 @@ fn arrange(columns: [Heights], pins: List<Pin>?) -> List<Axis> {
   arrangement.choose(columns, costs.propose())
 }
 
+// The axes move apart to fit long numbers. Rounding wouldn't always do, since two ends may differ
+// only in their last digit.
+fn space_out(axes: [Axis], scales: [Scale], asked: Brief) -> List<Int> {
+  layout.axis_xs(List.filled_by(axes.size, position => {
+    axis = axes[position]
+    follows_better = position > 0 and asked.preference_for(axes[position - 1].column) is not none
+    clearance = if follows_better { layout.clearance_for_better } else { layout.clearance }
+    ticks.reach(scales[axis.column], axis.flipped) + clearance
+  }))
+}
+
 pub fn Plot.new(stock: Catalog, asked: Brief, better_up: Bool = false) -> Plot {
   claim result.shows(stock, asked)
   claim result.has_each_axis_once(stock.attributes.size)
@@ -128,7 +141,7 @@ pub fn Plot.new(stock: Catalog, asked: Brief, better_up: Bool = false) -> Plot {
   }
 
   axes = arrange(columns, if better_up { better_up_pins(asked, count) } else { none })
-  Plot { scales, columns, axes }
+  Plot { scales, columns, axes, xs: space_out(axes, scales, asked) }
 }
 
 pub fn Plot.has_better_up(self, asked: Brief) -> Bool {

@@ -1,0 +1,38 @@
+// The ticks that an axis shows, and how much room their numbers take.
+import ./catalog { Value, parse_number }
+import ./font
+import ./layout { shorten }
+import ./scale { Scale }
+
+// A label ends this far to the left of its axis.
+pub const label_offset = 10
+
+// Ticks any closer than this would have labels that overlap.
+const min_gap = 15_000
+
+// This is the size in style.html.
+const font_size = 11
+
+pub data Tick { value: Value, height: Int, label: Text }
+
+fn label_for(value: Value, axis_scale: Scale) -> Text {
+  if value is :word(word) and axis_scale is :words(words) { return shorten(word, words, 16) }
+  value.label()
+}
+
+pub fn shown(axis_scale: Scale, flipped: Bool) -> List<Tick> {
+  var found = List<Tick>()
+  for value in axis_scale.ticks() {
+    height = axis_scale.height(value, flipped)
+    if found.any(other => (other.height - height).abs() < min_gap) { continue }
+    found.push(Tick { value, height, label: label_for(value, axis_scale) })
+  }
+
+  found
+}
+
+// Returns how far to the left of an axis its numbers reach. A word that reads as a number counts.
+pub fn reach(axis_scale: Scale, flipped: Bool) -> Int {
+  numbers = shown(axis_scale, flipped).filter(tick => parse_number(tick.value.label()) is not none)
+  label_offset + (numbers.map(tick => font.max_width(tick.label, font_size)).max() else 0)
+}

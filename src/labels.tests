@@ -160,3 +160,16 @@ test "a number or a code can be read on an axis of words too" {
   rows = cells.map(cell => "p,{cell},1,{cell},1,1,1,1\n").join("")
   check_axes(drawn("Part,A,B,C,D,E,F,G\n{rows}q,x,2,x,1,1,1,1\n", Request { low: ["B"] }))
 }
+
+// The words differ only in their middles, so they can't be cut.
+test "a long word doesn't cover a number on an axis to its left" {
+  end = " polished steel".repeat(each(1..8))
+  gap = each(0..3)
+  headings = List.filled_by(7, column => ",c{column}").join("")
+  rows = List.filled_by(
+    20,
+    i => "p,{i - 20}{",".repeat(gap)},stainless grade {i + 10}{end}{",".repeat(5 - gap)}\n",
+  )
+  svg = drawn("Part{headings}\n" + rows.join(""))
+  expect picture.clashes(svg, picture.axis_labels(svg)) == []
+}

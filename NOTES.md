@@ -73,8 +73,8 @@ None.
 - A long label is cut at its end, or in its middle if it would then look like another. If both cuts
   would, it's drawn whole, and may run into its neighbor or off the edge.
 - A number on an axis isn't rounded for room. If it's long, the axes move right or apart, all by the
-  same gap, and the picture widens. They do so for a code or a number on an axis of words too, but
-  not for other words.
+  same gap, and the picture widens. They do so for a code or a number on an axis of words too. They
+  only do so for another word if it would cross an axis, and there are numbers to its left.
 - Crossings are counted as drawn, to a thousandth of a pixel. That includes faded lines and those
   that go to a missing value, but not lines that only meet on an axis.
 - The catalog's order stays unless another has fewer crossings. The exact search breaks other ties

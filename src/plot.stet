@@ -106,12 +106,21 @@ fn arrange(columns: [Heights], pins: List<Pin>?) -> List<Axis> {
 // The axes move apart to fit long numbers. Rounding wouldn't always do, since two ends may differ
 // only in their last digit.
 fn space_out(axes: [Axis], scales: [Scale], asked: Brief) -> List<Int> {
-  layout.axis_xs(List.filled_by(axes.size, position => {
-    axis = axes[position]
-    follows_better = position > 0 and asked.preference_for(axes[position - 1].column) is not none
+  var rooms = List<Int>(), follows_better = false, follows_numbers = false
+  for axis in axes {
+    shown = ticks.shown(scales[axis.column], axis.flipped)
+    numbers = shown.filter(tick => tick.is_number())
     clearance = if follows_better { layout.clearance_for_better } else { layout.clearance }
-    ticks.reach(scales[axis.column], axis.flipped) + clearance
-  }))
+
+    // A word only gets room if it could otherwise cover a number.
+    rooms.push(
+      max(ticks.reach(numbers) + clearance, if follows_numbers { ticks.reach(shown) } else { 0 })
+    )
+    follows_better = asked.preference_for(axis.column) is not none
+    follows_numbers = follows_numbers or not numbers.is_empty()
+  }
+
+  layout.axis_xs(rooms)
 }
 
 pub fn Plot.new(stock: Catalog, asked: Brief, better_up: Bool = false) -> Plot {

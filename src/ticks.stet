@@ -1,4 +1,4 @@
-// The ticks that an axis shows, and how much room their numbers take.
+// The ticks that an axis shows, and how much room their labels take.
 import ./catalog { Value, parse_number }
 import ./font
 import ./layout { shorten }
@@ -31,8 +31,10 @@ pub fn shown(axis_scale: Scale, flipped: Bool) -> List<Tick> {
   found
 }
 
-// Returns how far to the left of an axis its numbers reach. A word that reads as a number counts.
-pub fn reach(axis_scale: Scale, flipped: Bool) -> Int {
-  numbers = shown(axis_scale, flipped).filter(tick => parse_number(tick.value.label()) is not none)
-  label_offset + (numbers.map(tick => font.max_width(tick.label, font_size)).max() else 0)
+// A code counts, and so does a number in a column of words.
+pub fn Tick.is_number(self) -> Bool { parse_number(@value.label()) is not none }
+
+// Returns how far to the left of their axis the labels reach.
+pub fn reach(ticks: [Tick]) -> Int {
+  label_offset + (ticks.map(tick => font.max_width(tick.label, font_size)).max() else 0)
 }

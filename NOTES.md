@@ -31,8 +31,6 @@ None.
   break at either end of the cell.
 - One cell that's neither a number nor missing makes its column one of words, so there 20 and 20.0
   differ. A limit, `--high` or `--low` on such a column is refused, and the message names that cell.
-- Numbers are compared to about 15 significant digits, so longer ones with a point or a sign may
-  tie.
 
 **Options**
 - A `--missing` word that's empty or only spaces is refused. One that's only a part's name or a
@@ -54,8 +52,7 @@ None.
   `load>=12`, or `load=20` does `load=20..20`. So a part that fails both, or has no value there,
   isn't a near miss.
 - Two preferences for one column are refused, unless they're the same.
-- `-o` won't overwrite a file that holds the very catalog that was read, however it arrived. It
-  can't tell if the catalog was changed on its way through a pipe.
+- `-o` won't overwrite any file that holds the very catalog that was read, however it arrived.
 
 **Verdicts**
 - Parts that tie on every compared column are all finalists, or all beaten, and two missing values
@@ -64,15 +61,13 @@ None.
 - A near miss may fail by any amount. Each is eased for by itself, and no other requirement moves,
   even on the same column. So one that's worth a look may be beaten by another, and may beat no
   finalist. It then has `none` in the table, and an empty field in the CSV.
-- The CSV's first heading is always `Part`. A cell that starts with `=` is written as it is, so a
-  spreadsheet may take it for a formula.
+- The CSV's first heading is always `Part`.
 
 **The chart**
 - With `--advise`, the key counts the parts that are worth a look even if there are none. They count
   as near misses too.
 - If there are more than 26 finalists, they share one color and only the table names them.
-- A long label is cut at its end, or in its middle if it would then look like another. If both cuts
-  would, it's drawn whole, and may run into its neighbor or off the edge.
+- A long label is cut at its end, or in its middle if it would then look like another.
 - A number on an axis isn't rounded for room. If it's long, the axes move right or apart, all by the
   same gap, and the picture widens. They do so for a code or a number on an axis of words too. They
   only do so for another word if it would cross an axis, and there are numbers to its left.

@@ -1,64 +1,52 @@
 # Parts on Parallel Axes
 
-Draws a catalog of parts as a parallel coordinates chart in SVG. Each attribute is an axis and each
-part is a line, and the axes are ordered and flipped so that few lines cross. Given your
-requirements, it fades the unsuitable parts, highlights and names the *finalists* that no suitable
-part beats outright, and lists the *near misses* under the one requirement that each fails. It
-can also say which near misses are worth giving way for, and write its verdicts as CSV.
+This command helps a buyer to choose from a catalog of parts. You give it the catalog as CSV, and
+say what you need and what makes one part better than another. It draws a parallel coordinates chart
+in SVG, in which each attribute is an axis and each part is a line. The axes are ordered and flipped
+so that few lines cross.
 
-## Running it
-`stet build` makes tmp/main. examples/bearings.csv has 240 invented bearings.
+The chart highlights and names the *finalists*, which are the parts that meet every requirement and
+that no other such part beats outright. It fades the unsuitable parts, and lists the *near misses*
+under the one requirement that each of them fails.
 
+## Drawing a chart
+Run this from the project's folder. It builds the program as tmp/main, and looks for a pump's
+bearing among the 240 invented ones in examples/bearings.csv.
+
+    stet build
     tmp/main examples/bearings.csv -o tmp/pump.svg --title 'Bearings for a washdown pump' \
       --need 'load>=12' --need 'speed>=9000' --need 'bore=25..40' \
       --need 'material=stainless|ceramic' --need 'price<=80' \
       --high load --high speed --low price
 
-Open the file in a browser, and point at a line to see its name. With no catalog it reads standard
-input, and with no `-o` it prints the SVG. The lists and tables leave room for Latin, Cyrillic and
-Greek at the widths of Helvetica or Arial. **In another font, text may overlap.**
+Open tmp/pump.svg in a browser. It has eight finalists, which are drawn in color and listed in a
+table below the chart, and 62 near misses. Point at a line to see its name.
 
-| Option, which may be repeated | Meaning |
+Your own catalog has to be comma-separated UTF-8, with a row of headings. The first column names the
+part, and a heading may end in a unit. The example's catalog starts like this:
+
+    Part,Load (kN),Speed (rpm),Bore (mm),Material,Diameter (mm),Price (EUR)
+    6000,3.3,32200,10,steel,28,3.65
+    6000-2RS,3.1,20300,10,steel,28,3.55
+
+These options say what you want, and each may be repeated.
+
+| Option | Meaning |
 |-|-|
-| `--need 'load>=12'` | A limit, with `>=`, `>`, `<=` or `<` |
-| `--need 'bore=25..40'` | A range that includes both ends |
-| `--need 'material=steel\|ceramic'` | One of these words or numbers, or with `!=`, none of them |
-| `--must 'bore=25'` | Any of those, but firm: a part that fails it is unsuitable, never a near miss |
-| `--high load`, `--low price` | More is better, or less is |
-| `--rank 'material=ceramic>steel'` | Words from best to worst. Any others tie for last |
-| `--missing POA`, `--missing 'on request'` | One of this catalog's own marks for a missing value |
+| `--need 'load>=12'` | The value has to meet a limit, with `>=`, `>`, `<=` or `<`. |
+| `--need 'bore=25..40'` | It has to be in a range, which includes both ends. |
+| `--need 'material=steel\|ceramic'` | It has to be one of these words or numbers, or with `!=`, none of them. |
+| `--must 'bore=25'` | This is any of those, but *firm*. A part that fails it is never a near miss. |
+| `--high load`, `--low price` | More is better, or less is. |
+| `--rank 'material=ceramic>steel'` | The words go from best to worst, and any others tie for last. |
+| `--missing POA` | This catalog writes a missing value that way. |
 
-Parts are compared only on the columns that `--high`, `--low` and `--rank` name. Options have no
-quoting, so a word with `|` can't be required, and one with `>` can't be ranked.
+Parts are compared only on the columns that `--high`, `--low` and `--rank` name. One part beats
+another outright if it's at least as good on all of those, and better on one.
 
-An option names a column by its exact heading. Next comes the one column whose heading, without its
-unit, is exactly what you typed, so `d` is `d (mm)` and `D` is `D (mm)`. Otherwise any case will do,
-with or without the unit, and a name that fits two columns is refused.
-
-The catalog is comma-separated UTF-8, with a row of headings. The first column names the part, and
-a heading may end in a unit, as in `Load (kN)`. A cell is missing if it's blank, or if all of it is
-one of these marks, in any case: one dash of any length, `?`, `n/a`, `#N/A`, `NULL`, `NaN`, `TBD` or
-`unknown`. It then fails any requirement, compares as the worst value, and is drawn in a slot below
-its axis.
-
-**Any other spelling, `NA` included, counts as a real value** until you name it with `--missing`. A
-named mark matches a whole cell in any case, ignoring spaces around either. It goes by spelling, so
-`--missing 0` covers `0` and not `0.00`. One that matches no cell gets a warning. No mark applies to
-a part's name or a heading.
-
-A cell of only the digits 0 to 9 is a *code* if it has over 15 of them, or has two or more and starts
-with 0, as `0402` does. A code is a word, unless `--missing` names it. So its whole column is one of
-words, which match exactly and can be ranked, but can't have a limit, `--high` or `--low`. `0`,
-`0.05`, `00.5` and `1e20` are numbers, and so is `025` in an option, for a column of numbers.
-
-**Ditto marks (`"`) aren't understood.** To CSV, two of them are the quotes around one cell, so their
-rows become one part. You get a warning for the first part that has a line break between the quotes
-of its name or a cell, with the line where its row starts.
-
-The exit code is 2 for a bad catalog or option, and 1 if the output can't be written. A catalog of
-900 parts and 40 attributes takes 0.3 s. The time grows with the square of the number of parts, and
-30,000 with six attributes take 9 s. With `--csv` they take 0.1 s. If nearly all of them are
-finalists or worth a look, `--csv` takes 7 s, and `--advise` 15 s.
+With no catalog the program reads standard input, and with no `-o` it prints the SVG. The exit code
+is 2 for a bad catalog or option, and 1 if the output can't be written. Before you buy from a
+supplier's catalog, read the [limits](#limits).
 
 ## Better at the top
     tmp/main examples/bearings.csv -o tmp/shaft.svg --better-up \
@@ -68,13 +56,11 @@ finalists or worth a look, `--csv` takes 7 s, and `--advise` 15 s.
 `--better-up` puts each compared axis's better end at the top, so good parts run along it. A `--high`
 or `--rank` axis is upright, a `--low` one is flipped, and a missing value stays in the slot below.
 The order of the axes, and the direction of the others, are still chosen for the fewest crossings.
-It works with `--advise`, and does nothing with `--csv` or if no column is compared. A large chart
-takes up to half as long again.
+It works with `--advise`, and does nothing with `--csv` or if no column is compared.
 
 **A chart never has more crossings than the catalog's own order,** with no axis flipped. If better
 at the top would take more, as it can when price rises with load, you get a warning and the chart
-that you'd get without the option. With over 16 attributes the search doesn't try everything, so it
-may give way though some arrangement would have done.
+that you'd get without the option.
 
 ## Which near misses are worth a look
     tmp/main examples/bearings.csv -o tmp/shaft.svg --advise \
@@ -108,6 +94,68 @@ they're empty:
 | The catalog's own headings | The values as written, trimmed. A missing one is empty |
 
 Finalists go by number, near misses as the chart lists them, and the others in the catalog's order.
+
+## How the catalog is read
+**Column names.** An option names a column by its exact heading. Next comes the one column whose
+heading, without its unit, is exactly what you typed, so `d` is `d (mm)` and `D` is `D (mm)`.
+Otherwise any case will do, with or without the unit, and a name that fits two columns is refused.
+
+**Missing values.** A cell is missing if it's blank, or if all of it is one of these *marks*, in any
+case: one dash of any length, `?`, `n/a`, `#N/A`, `NULL`, `NaN`, `TBD` or `unknown`. It then fails
+any requirement, compares as the worst value, and is drawn in a slot below its axis.
+
+A mark that you name, as in `--missing 'on request'`, matches a whole cell in any case, ignoring
+spaces around either. It goes by spelling, so `--missing 0` covers `0` and not `0.00`. One that
+matches no cell gets a warning. No mark applies to a part's name or a heading.
+
+**Codes.** A cell of only the digits 0 to 9 is a *code* if it has over 15 of them, or has two or more
+and starts with 0, as `0402` does. A code is a word, unless `--missing` names it. So its whole column
+is one of words, which match exactly and can be ranked, but can't have a limit, `--high` or `--low`.
+`0`, `0.05`, `00.5` and `1e20` are numbers, and so is `025` in an option, for a column of numbers.
+
+## Limits
+**These can give a wrong answer with no warning.**
+- A point is always a decimal point, so `12.000` is 12. `"12,000"` is a word.
+- A `Total` row or a second row of headings is read as a part, and can be a finalist.
+- A word with something added is a different word. So `plastic (POM)` and `plastic*` pass
+  `material!=plastic`, and `20 mm` passes `bore!=20`.
+- Any other spelling of a missing value counts as a real value until you name it with `--missing`.
+  So `NA`, `N.A.`, `--`, `#VALUE!` and a zero-width space all pass `material!=plastic`.
+- `size=01005` passes `1005` if no cell in that column is a code or another word.
+- Numbers are compared to about 15 significant digits, so longer ones with a point or a sign may
+  tie.
+- A file that's cut off inside its last cell looks whole, so `125.50` may be read as `12`.
+
+**Some input isn't understood.**
+- To CSV, two ditto marks (`"`) are the quotes around one cell, so their rows become one part. You
+  get a warning for the first part that has a line break between the quotes of its name or a cell,
+  with the line where its row starts.
+- A catalog is refused if it's separated by semicolons or tabs, or isn't UTF-8. It's also refused if
+  a cell has a quote but doesn't start with one, as with an inch mark or a space before the quote.
+- Options have no quoting, so a word with `|` can't be required, and one with `>` can't be ranked.
+
+**The output can do harm in two ways.**
+- `-o` won't overwrite the catalog, but it can't recognize one that was changed on its way through a
+  pipe. So `grep -v polymer c.csv | tmp/main -o c.csv` replaces c.csv with the chart.
+- `--csv` writes a cell that starts with `=` as it is, so a spreadsheet may take it for a formula.
+
+**The chart isn't always at its clearest.**
+- The lists and tables leave room for Latin, Cyrillic and Greek at the widths of Helvetica or Arial.
+  In another font, text may overlap.
+- A finalist's label can run off the right edge, though the table has its whole name. A long word on
+  an axis can cover a `better` label, and long headings in capitals can overlap a little.
+- A label that can't be cut without looking like another is drawn whole, and may run into its
+  neighbor or off the edge.
+- Colors repeat after ten finalists, so labels 1 and 11 can lead to one point in one color.
+- With over 16 attributes, the search doesn't try every arrangement. So it may miss the fewest
+  crossings, and `--better-up` may give way though some arrangement would have done.
+
+**A large catalog is slow.**
+- A chart of 900 parts with 40 attributes takes 0.3 s. The time grows with the square of the number
+  of parts, and 30,000 with six attributes take 9 s. `--better-up` adds up to half as much again.
+- A catalog that's both long and wide takes minutes. 30,000 parts with 20 attributes took about two.
+- With `--csv`, 30,000 parts with six attributes take 0.1 s. If nearly all of them are finalists or
+  worth a look, `--csv` takes 7 s, and `--advise` 15 s.
 
 ## What's proved
 These hold for any catalog, requirements and preferences, once they've been read. Reading keeps

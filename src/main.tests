@@ -836,3 +836,128 @@ test "an unrounded number keeps its sign, and doesn't hide a better label" with 
     expect picture.clashes(svg, picture.axis_labels(svg)) == []
   })
 }
+
+const gives_way_svg: [u8] = embed "golden/gives_way.svg"
+const advice_svg: [u8] = embed "golden/advice.svg"
+const long_labels_svg: [u8] = embed "golden/long_labels.svg"
+
+test "the whole picture, when --better-up gives way" with scenarios {
+  with_tool(() => {
+    input = "Part,Load,Price\na,10,10\nb,20,20\nc,30,30\n"
+    expect run_command("--high load --low price --better-up", input: input)
+      == CommandResult { stdout: gives_way_svg.utf8_lossy(), stderr: gave_way }
+  })
+}
+
+test "the whole picture, with advice and better at the top" with scenarios {
+  with_tool(() => {
+    input = """
+      Part,Bore (mm),Load (kN),Price
+      6205,25,14,8
+      6205-2Z,25,14,9
+      ПОДШИПНИК ШАРИКОВЫЙ 6305,25,22,125
+      6005,25,11,
+      6206,30,20,7
+      """
+    options = "--must bore=25 --need price<=80 --high load --low price --advise --better-up"
+    expect saved_chart(options, input) == advice_svg.utf8_lossy()
+  })
+}
+
+test "the whole picture, with long numbers and long words on the axes" with scenarios {
+  with_tool(() => {
+    input = """
+      Part,Tolerance (in),Price,Clearance (in),Load,Speed,Finish
+      a,-0.0003937007874015748,5,0.0001968503937007874,1,1,stainless steel grade 304 bright polished finish
+      b,-0.0001968503937007874,9,0.0015748031496062992,2,2,stainless steel grade 316 bright polished finish
+      """
+    expect saved_chart("--low price", input) == long_labels_svg.utf8_lossy()
+  })
+}
+
+test "12.000 is 12, a total is a part, and a word with something added is another word"
+    with scenarios {
+  with_tool(() => {
+    input = """
+      Part,Material,Speed
+      a,plastic (POM),900
+      b,steel,12.000
+      c,plastic,5000
+      Total,all,100
+      """
+    wanted = """
+      Part,Verdict,Number,Fails,Beaten by,Beats,Material,Speed
+      a,finalist,1,,,,plastic (POM),900
+      b,beaten,,,1,,steel,12.000
+      Total,beaten,,,1,,all,100
+      c,unsuitable,,Material not plastic,,,plastic,5000
+      """
+    check_csv("--must material!=plastic --high speed", input, wanted)
+  })
+}
+
+test "the first heading may be blank, and the others may have = in them" with scenarios {
+  with_tool(() => {
+    input = """
+      ,Load (T=20),Load (T=80),Temp
+      a,9,1,-40..120
+      b,1,9,-40..120
+      c,9,9,-20..80
+      """
+    wanted = """
+      Part,Verdict,Number,Fails,Beaten by,Beats,Load (T=20),Load (T=80),Temp
+      a,finalist,1,,,,9,1,-40..120
+      b,worth a look,,Load ≥ 5 T=20,,,1,9,-40..120
+      c,worth a look,,Temp -40..120,,,9,9,-20..80
+      """
+    check_csv("--need 'Load (T=20)>=5' --need temp=-40..120", input, wanted)
+  })
+}
+
+test "a requirement has the wording of its --must, and --low numbers finalists before --rank"
+    with scenarios {
+  with_tool(() => {
+    input = """
+      Part,Material,Seal,Price
+      a,steel,2RS,9
+      b,ceramic,ZZ,4
+      c,steel,open,5
+      d,brass,2RS,1
+      """
+    wanted = """
+      Part,Verdict,Number,Fails,Beaten by,Beats,Material,Seal,Price
+      b,finalist,1,,,,ceramic,ZZ,4
+      a,finalist,2,,,,steel,2RS,9
+      c,beaten,,,1,,steel,open,5
+      d,unsuitable,,Material ceramic or steel,,,brass,2RS,1
+      """
+    check_csv(
+      "--rank seal=2RS --low price --need material=steel|ceramic --must material=ceramic|steel",
+      input,
+      wanted,
+    )
+  })
+}
+
+test "a name that two columns have is refused" with scenarios {
+  with_tool(() => {
+    expect run_command("--high Load --csv", input: "Part,Load (static),Load (dynamic)\na,7,14\n")
+      == refused("--high 'Load': \"Load\" could be Load (static) or Load (dynamic)")
+  })
+}
+
+// The quick search finds nothing good enough here when it's pinned. Unpinned, it happens to.
+test "--better-up gets no warning if better is at the top even after giving way" with scenarios {
+  with_tool(() => {
+    input = """
+      Part,a,b,c,d,e,f,g,h,i,j,k,l,m,n,o,p,q
+      p0,7,5,7,7,8,7,8,7,8,8,8,8,6,8,9,8,9
+      p1,9,9,9,8,8,7,6,4,3,3,4,4,2,1,1,2,3
+      p2,4,3,4,3,3,3,4,5,7,8,7,5,3,1,1,3,1
+      p3,1,3,4,6,6,7,9,9,8,6,8,9,7,6,8,7,6
+      p4,5,7,8,9,9,9,9,9,9,9,9,8,6,5,7,6,8
+      """
+    svg = saved_chart("--high h --low o --better-up", input)
+    expect texts(svg, "better halo") == ["▲ better", "▲ better"]
+  })
+}

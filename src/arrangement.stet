@@ -13,6 +13,8 @@ pub table Pin.allows(self, flipped: Bool) -> Bool {
   _        | _     => false
 }
 
+pub fn all_free(column_count: Size) -> List<Pin> { List.filled(column_count, Pin.free) }
+
 // The height at which each part's line meets one column's axis, for both of its directions.
 pub data Heights { upright: List<Int>, flipped: List<Int> }
 
@@ -114,34 +116,21 @@ pub fn has_each_column_once(axes: [Axis], column_count: Size) -> Bool {
       .all(column => axes.any(axis => axis.column == column))
 }
 
-// Returns the proposed axes if they have fewer crossings than the original ones, and else those.
-pub fn choose(columns: [Heights], take proposed: List<Axis>) -> List<Axis> {
-  require has_each_column_once(proposed, columns.size)
-  claim chart_crossings(columns, result) <= chart_crossings(columns, original(columns.size))
-  claim chart_crossings(columns, result) <= chart_crossings(columns, old proposed)
-  claim result.size == columns.size
-  claim every column in 0..columns.size {
-    any axis in result { axis.column == column }
-  }
-
-  unchanged = original(columns.size)
-  is_better = count_crossings(columns, proposed) < count_crossings(columns, unchanged)
-  if is_better { proposed } else { unchanged }
-}
-
 pub fn obeys(axes: [Axis], pins: [Pin]) -> Bool {
   axes.all(axis => pins.get(axis.column) is some(pin) and pin.allows(axis.flipped))
 }
 
-// Chooses as `choose` does, among axes that obey the pins. Returns none if even the better ones
-// have more crossings than the original axes, which no chart may.
-pub fn choose_pinned(columns: [Heights], pins: [Pin], take proposed: List<Axis>) -> List<Axis>? {
+// Returns the proposed axes if they have fewer crossings than the catalog's order does with these
+// pins, and else that order. Returns none if both have more than the original axes, as no chart
+// may.
+pub fn choose(columns: [Heights], pins: [Pin], take proposed: List<Axis>) -> List<Axis>? {
   require pins.size == columns.size
   require has_each_column_once(proposed, columns.size) and obeys(proposed, pins)
   spec limit = chart_crossings(columns, original(columns.size))
   claim (result is none)
     == (chart_crossings(columns, old proposed) > limit
       and chart_crossings(columns, original_with(pins)) > limit)
+  claim if not pins.has(:flipped) { result is not none }
   claim if result is some(axes) {
     obeys(axes, pins)
       and chart_crossings(columns, axes) <= limit
@@ -154,8 +143,12 @@ pub fn choose_pinned(columns: [Heights], pins: [Pin], take proposed: List<Axis>)
     }
   }
 
-  unmoved = original_with(pins)
+  (unmoved, unchanged) = (original_with(pins), original(columns.size))
+  prove if not pins.has(:flipped) { identical(unmoved, unchanged) }
   (found, kept) = (count_crossings(columns, proposed), count_crossings(columns, unmoved))
-  if min(found, kept) > count_crossings(columns, original(columns.size)) { return none }
+
+  // Counting is slow, and unless a pin flips an axis, the original ones have just been counted.
+  allowed = if pins.has(:flipped) { count_crossings(columns, unchanged) } else { kept }
+  if min(found, kept) > allowed { return none }
   if found < kept { proposed } else { unmoved }
 }

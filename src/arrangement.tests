@@ -13,9 +13,9 @@ test "a proposal is taken only if it's better" {
   falling = Heights { upright: [2, 1], flipped: [1, 2] }
   swapped = [Axis { column: 1 }, Axis { column: 0 }]
   flipped = [Axis { column: 0 }, Axis { column: 1, flipped: true }]
-  expect choose([rising, falling], flipped) == flipped
-  expect choose([rising, falling], swapped) == original(2)
-  expect choose([rising, rising], flipped) == original(2)
+  expect choose([rising, falling], all_free(2), flipped) == flipped
+  expect choose([rising, falling], all_free(2), swapped) == original(2)
+  expect choose([rising, rising], all_free(2), flipped) == original(2)
 }
 
 test "pinned axes keep their order in a tie, and are refused if they cross more than the original" {
@@ -23,9 +23,9 @@ test "pinned axes keep their order in a tie, and are refused if they cross more 
   falling = Heights { upright: [2, 1], flipped: [1, 2] }
   unmoved = [Axis { column: 0 }, Axis { column: 1, flipped: true }]
   both = [Axis { column: 0, flipped: true }, Axis { column: 1, flipped: true }]
-  expect choose_pinned([rising, falling], [:free, :flipped], unmoved.reversed()) == unmoved
-  expect choose_pinned([rising, rising], [:free, :flipped], both) == both
-  expect choose_pinned([rising, rising], [:upright, :flipped], unmoved) is none
+  expect choose([rising, falling], [:free, :flipped], unmoved.reversed()) == unmoved
+  expect choose([rising, rising], [:free, :flipped], both) == both
+  expect choose([rising, rising], [:upright, :flipped], unmoved) is none
 }
 
 expect not obeys([Axis { column: 0 }], [:flipped])

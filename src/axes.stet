@@ -44,7 +44,7 @@ fn subheading(stock: Catalog, attribute: Attribute, axis_scale: Scale, flipped: 
   shorten(attribute.unit, units, 26 - notes.char_count()) + notes
 }
 
-// Returns none if the axis isn't compared. Upright, it has its highest number or best word on top.
+// Returns none if the axis isn't compared.
 fn is_better_on_top(facts: Study, geometry: Plot, position: Size) -> Bool? {
   proved require geometry.is_right_for(facts.stock, facts.asked)
   proved require position < geometry.axes.size
@@ -65,10 +65,8 @@ fn is_better_on_top(facts: Study, geometry: Plot, position: Size) -> Bool? {
   }
 
   axis = geometry.axes[position]
-  match (try facts.asked.preference_for(axis.column)).better {
-    :higher | :ranked(_) => not axis.flipped
-    :lower => axis.flipped
-  }
+  compared = try facts.asked.preference_for(axis.column)
+  plot.pin_for(compared.better).allows(axis.flipped)
 }
 
 fn draw_better_end(x: Int, is_on_top: Bool) -> Html {

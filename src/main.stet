@@ -105,7 +105,7 @@ fn run(options: Options) {
     sheet.write(facts)
   } else {
     geometry = Plot(facts.stock, facts.asked, options.better_up)
-    if options.better_up and not geometry.has_better_up(facts.asked) {
+    if geometry.gave_way {
       warn("--better-up is ignored, since it gave more crossings than the catalog's order")
     }
 

@@ -1,7 +1,9 @@
 // The geometry of a chart: its axes from left to right, and where every line meets them.
 part proofs/plot
 
-import ./arrangement { Axis, Heights, Pin, chart_crossings, original, original_with, spec_heights }
+import ./arrangement {
+  Axis, Heights, Pin, all_free, chart_crossings, original, original_with, spec_heights,
+}
 import ./brief { Brief }
 import ./catalog { Catalog, Value, values_in }
 import ./faithful { ranking_for }
@@ -12,7 +14,13 @@ import ./search { Costs }
 import ./ticks
 
 // `scales` and `columns` are in the catalog's order, and `axes` and `xs` go from left to right.
-pub data Plot { scales: List<Scale>, columns: List<Heights>, axes: List<Axis>, xs: List<Int> }
+pub data Plot {
+  scales: List<Scale>,
+  columns: List<Heights>,
+  axes: List<Axis>,
+  xs: List<Int>,
+  gave_way: Bool,  // Better was asked to be at the top, and isn't.
+}
 
 // Each column's heights are true to its values in the catalog.
 pub spec fn Plot.shows(self, stock: Catalog, asked: Brief) -> Bool {
@@ -72,8 +80,9 @@ fn measure(values: [Value], column_scale: Scale) -> Heights {
   }
 }
 
-// Upright, an axis has its highest number or best word on top.
-table pin_for(better: Better?) -> Pin {
+// Returns the direction that puts an axis's better end at the top. Upright, an axis has its highest
+// number or best word there.
+pub table pin_for(better: Better?) -> Pin {
   none                              => :free
   some(:higher) or some(:ranked(_)) => :upright
   some(:lower)                      => :flipped
@@ -93,14 +102,11 @@ fn better_up_pins(asked: Brief, column_count: Size) -> List<Pin> {
 }
 
 // The pins give way if they would tangle the lines more than the catalog's order does.
-fn arrange(columns: [Heights], pins: List<Pin>?) -> List<Axis> {
+fn arrange(columns: [Heights], pins: [Pin]) -> List<Axis> {
   costs = Costs(columns)
-  if pins is some(wanted) {
-    proposed = costs.pinned(wanted).propose()
-    if arrangement.choose_pinned(columns, wanted, proposed) is some(axes) { return axes }
-  }
-
-  arrangement.choose(columns, costs.propose())
+  if arrangement.choose(columns, pins, costs.propose(pins)) is some(axes) { return axes }
+  free = all_free(columns.size)
+  arrangement.choose(columns, free, costs.propose(free)) else panic("free pins never give way")
 }
 
 // The axes move apart to fit long numbers. Rounding wouldn't always do, since two ends may differ
@@ -135,6 +141,8 @@ pub fn Plot.new(stock: Catalog, asked: Brief, better_up: Bool = false) -> Plot {
     result.is_better_up(asked)
   }
 
+  claim result.gave_way == (better_up and not result.is_better_up(asked))
+
   count = stock.attributes.size
   scales = List.filled_by(count, column => scale_for(stock, asked, column))
   columns = List.filled_by(count, column => measure(stock.values(column), scales[column]))
@@ -149,14 +157,12 @@ pub fn Plot.new(stock: Catalog, asked: Brief, better_up: Bool = false) -> Plot {
     )
   }
 
-  axes = arrange(columns, if better_up { better_up_pins(asked, count) } else { none })
-  Plot { scales, columns, axes, xs: space_out(axes, scales, asked) }
-}
+  pins = if better_up { better_up_pins(asked, count) } else { all_free(count) }
+  axes = arrange(columns, pins)
 
-pub fn Plot.has_better_up(self, asked: Brief) -> Bool {
-  claim if @axes.all(axis => axis.column < @columns.size) { result == @is_better_up(asked) }
-
-  arrangement.obeys(@axes, better_up_pins(asked, @columns.size))
+  // This goes by the axes, since a search without the pins may still happen to obey them.
+  gave_way = not arrangement.obeys(axes, pins)
+  Plot { scales, columns, axes, xs: space_out(axes, scales, asked), gave_way }
 }
 
 // Returns the height of every part's line on the axis at this position from the left.

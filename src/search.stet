@@ -8,8 +8,22 @@ const max_columns_for_exact_search = 16
 // flipped.
 fn axis_of(choice: Size) -> Axis { Axis { column: choice / 2, flipped: choice % 2 == 1 } }
 
-// `crossings[a][b]` is how often lines cross between the choices a and b. Each column has a pin.
-pub type Costs { crossings: List<List<Int>>, pins: List<Pin> }
+fn is_allowed(pins: [Pin], choice: Size) -> Bool {
+  pins[choice / 2].allows(axis_of(choice).flipped)
+}
+
+fn allowed_choices(pins: [Pin]) -> List<Size> {
+  List.filled_by(2 * pins.size, choice => Size(choice)).filter(choice => is_allowed(pins, choice))
+}
+
+// Returns the choice, or its column's other one if a pin rules it out.
+fn obeying(pins: [Pin], choice: Size) -> Size {
+  if is_allowed(pins, choice) { choice } else { choice ^ 1 }
+}
+
+// `crossings[a][b]` is how often lines cross between the choices a and b. Counting them is the slow
+// part, so searches with different pins can share one Costs.
+pub type Costs { crossings: List<List<Int>> }
 
 pub fn Costs.new(columns: [Heights]) -> Costs {
   count = 2 * columns.size
@@ -22,24 +36,12 @@ pub fn Costs.new(columns: [Heights]) -> Costs {
     }
   }
 
-  Costs { crossings, pins: List.filled(columns.size, Pin.free) }
-}
-
-// Counting the crossings is the slow part, so a search with pins shares the counts.
-pub fn Costs.pinned(self, pins: [Pin]) -> Costs {
-  require pins.size == @pins.size
-
-  Costs { ..self, pins }
-}
-
-fn Costs.allows(self, choice: Size) -> Bool { @pins[choice / 2].allows(axis_of(choice).flipped) }
-
-// Returns the choice, or its column's other one if a pin rules it out.
-fn Costs.obeying_pin(self, choice: Size) -> Size {
-  if @allows(choice) { choice } else { choice ^ 1 }
+  Costs { crossings }
 }
 
 fn Costs.choice_count(self) -> Size { @crossings.size }
+
+fn Costs.column_count(self) -> Size { @choice_count() / 2 }
 
 // The cost of putting `next` on the right of `last`, or first if that's none. A flipped axis is a
 // little harder to read, so it costs 1, and a crossing costs more than flipping them all.
@@ -53,10 +55,16 @@ fn column_bit(choice: Size) -> Int { 1 << (choice / 2) }
 // Returns the choice that best follows `last`, with the cost of it and all that comes after.
 // `placed` has a bit for each column so far. `remaining[placed][last]` is the least cost of
 // finishing from there, and has to be known for each larger set of columns.
-fn Costs.best_next(self, remaining: [List<Int>], placed: Size, last: Size?) -> (Size, Int)? {
+fn Costs.best_next(
+  self,
+  pins: [Pin],
+  remaining: [List<Int>],
+  placed: Size,
+  last: Size?,
+) -> (Size, Int)? {
   var best: (Size, Int)? = none
   for next in 0..@choice_count() {
-    if (placed & column_bit(next)) != 0 or not @allows(next) { continue }
+    if (placed & column_bit(next)) != 0 or not is_allowed(pins, next) { continue }
     cost = @step(last, next) + remaining[placed | column_bit(next)][next]
     if best is some((_, lowest)) and lowest <= cost { continue }
     best = (next, cost)
@@ -66,19 +74,19 @@ fn Costs.best_next(self, remaining: [List<Int>], placed: Size, last: Size?) -> (
 }
 
 // Finds the cheapest arrangement of all, by the Held-Karp method. Ties go to the earlier column.
-fn Costs.cheapest(self) -> List<Size> {
-  all_placed = (1 << (@choice_count() / 2)) - 1
+fn Costs.cheapest(self, pins: [Pin]) -> List<Size> {
+  all_placed = (1 << @column_count()) - 1
   var remaining = List.filled(all_placed + 1, List.filled(@choice_count(), 0))
   for placed in reverse 1..all_placed {
     for last in 0..@choice_count() {
       if (placed & column_bit(last)) == 0 { continue }
-      (_, cost) = @best_next(remaining, placed, last) else panic("a column is left to place")
+      (_, cost) = @best_next(pins, remaining, placed, last) else panic("a column is left to place")
       remaining[placed][last] = cost
     }
   }
 
   var choices = List<Size>(), placed = 0
-  while @best_next(remaining, placed, choices.last()) is some((next, _)) {
+  while @best_next(pins, remaining, placed, choices.last()) is some((next, _)) {
     choices.push(next)
     placed |= column_bit(next)
   }
@@ -92,14 +100,10 @@ fn Costs.total(self, choices: [Size]) -> Int {
   total
 }
 
-fn Costs.allowed_choices(self) -> List<Size> {
-  List.filled_by(@choice_count(), choice => Size(choice)).filter(choice => @allows(choice))
-}
-
 // Starts from one choice, and keeps adding whichever is cheapest to put next.
-fn Costs.greedy(self, first: Size) -> List<Size> {
+fn Costs.greedy(self, pins: [Pin], first: Size) -> List<Size> {
   var choices: List<Size> = [first]
-  var unused = @allowed_choices()
+  var unused = allowed_choices(pins)
   loop {
     last = choices[choices.size - 1]
     unused.retain(choice => choice / 2 != last / 2)
@@ -115,15 +119,15 @@ table Move | reverses: Bool | flips: Bool {
   both     | true           | true
 }
 
-fn Move.apply(self, edit run: [Size], costs: Costs) {
+fn Move.apply(self, edit run: [Size], pins: [Pin]) {
   if @reverses { run.reverse() }
   if @flips {
-    for edit choice in run { choice = costs.obeying_pin(choice ^ 1) }
+    for edit choice in run { choice = obeying(pins, choice ^ 1) }
   }
 }
 
 // Makes moves until none of them lowers the cost.
-fn Costs.improve(self, take choices: List<Size>) -> List<Size> {
+fn Costs.improve(self, pins: [Pin], take choices: List<Size>) -> List<Size> {
   var best = choices
   var lowest = @total(best)
   loop {
@@ -132,7 +136,7 @@ fn Costs.improve(self, take choices: List<Size>) -> List<Size> {
       for end in start + 1..=best.size {
         for move in Move.all {
           var changed = best
-          move.apply(edit changed[start..end], self)
+          move.apply(edit changed[start..end], pins)
           cost = @total(changed)
           if cost >= lowest { continue }
           best = changed
@@ -146,20 +150,24 @@ fn Costs.improve(self, take choices: List<Size>) -> List<Size> {
 }
 
 // Finds a cheap arrangement, which may not be the cheapest.
-fn Costs.cheap(self) -> List<Size> {
-  var starts = @allowed_choices().map(first => @greedy(first))
+fn Costs.cheap(self, pins: [Pin]) -> List<Size> {
+  var starts = allowed_choices(pins).map(first => @greedy(pins, first))
 
   // Pins give way unless they can match the catalog's order, so try that too, both ways up.
-  if @pins.any(pin => pin is not :free) {
+  if pins.any(pin => pin is not :free) {
     for flip in 0..2 {
-      starts.push(List.filled_by(@pins.size, column => @obeying_pin(2 * column + flip)))
+      starts.push(List.filled_by(@column_count(), column => obeying(pins, 2 * column + flip)))
     }
   }
 
-  @improve(starts.min_by(choices => @total(choices)) else [])
+  @improve(pins, starts.min_by(choices => @total(choices)) else [])
 }
 
-pub fn Costs.propose(self) -> List<Axis> {
-  choices = if @pins.size <= max_columns_for_exact_search { @cheapest() } else { @cheap() }
+// Returns axes that obey the pins, of which there's one for each column.
+pub fn Costs.propose(self, pins: [Pin]) -> List<Axis> {
+  require pins.size == @column_count()
+
+  is_exact = @column_count() <= max_columns_for_exact_search
+  choices = if is_exact { @cheapest(pins) } else { @cheap(pins) }
   choices.map(axis_of)
 }

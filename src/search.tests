@@ -1,5 +1,5 @@
 import random
-import ./arrangement { count_crossings }
+import ./arrangement { all_free, count_crossings }
 
 // 0 stands for a missing value, which stays at the bottom when its axis is flipped.
 type Level = Int where 0 <= it <= 4
@@ -38,11 +38,11 @@ fn best_by_trying_all(columns: [Heights], pins: [Pin], start: [Axis]) -> (Int, I
 
 test "no arrangement has fewer crossings, or as few with fewer flips" (rows: [[Level; 4]; 7]) {
   columns = List.filled_by(each(1..=4), column => column_of(rows.map(row => Int(row[column]))))
-  axes = Costs(columns).propose()
+  axes = Costs(columns).propose(all_free(columns.size))
   expect axes.map(axis => Int(axis.column)).sorted()
     == List.filled_by(columns.size, column => Int(column))
   expect (count_crossings(columns, axes), axes.count(axis => axis.flipped))
-    == best_by_trying_all(columns, List.filled(columns.size, Pin.free), [])
+    == best_by_trying_all(columns, all_free(columns.size), [])
 }
 
 test "pinned axes point their way, and no such arrangement is better" (
@@ -50,7 +50,7 @@ test "pinned axes point their way, and no such arrangement is better" (
   pins: [Pin; 4],
 ) {
   columns = List.filled_by(each(1..=4), column => column_of(rows.map(row => Int(row[column]))))
-  axes = Costs(columns).pinned(pins[..columns.size]).propose()
+  axes = Costs(columns).propose(pins[..columns.size])
   expect arrangement.has_each_column_once(axes, columns.size)
   expect axes.all(axis => directions(pins[axis.column]).has(axis.flipped))
   expect (count_crossings(columns, axes), axes.count(axis => axis.flipped))
@@ -59,7 +59,7 @@ test "pinned axes point their way, and no such arrangement is better" (
 
 test "a column that runs against the others is flipped" {
   columns = [column_of([1, 2, 3]), column_of([3, 2, 1]), column_of([1, 2, 3])]
-  expect Costs(columns).propose()
+  expect Costs(columns).propose(all_free(columns.size))
     == [Axis { column: 0 }, Axis { column: 1, flipped: true }, Axis { column: 2 }]
 }
 
@@ -67,7 +67,7 @@ test "the quick search uses each column once, and no single flip improves on it"
   rows: [[Level; 6]; 7],
 ) {
   columns = List.filled_by(6, column => column_of(rows.map(row => Int(row[column]))))
-  axes = Costs(columns).cheap().map(axis_of)
+  axes = Costs(columns).cheap(all_free(6)).map(axis_of)
   expect arrangement.has_each_column_once(axes, 6)
   for position, axis in axes {
     var changed = copy axes
@@ -81,7 +81,7 @@ test "the quick search obeys the pins, and no flip of a free axis improves on it
   pins: [Pin; 6],
 ) {
   columns = List.filled_by(6, column => column_of(rows.map(row => Int(row[column]))))
-  axes = Costs(columns).pinned(pins).cheap().map(axis_of)
+  axes = Costs(columns).cheap(pins).map(axis_of)
   expect arrangement.has_each_column_once(axes, 6)
   for position, axis in axes {
     expect directions(pins[axis.column]).has(axis.flipped)
@@ -103,7 +103,7 @@ test "a wide catalog whose columns were shuffled and flipped is untangled" {
 
   var rng = random.new(1)
   rng.shuffle(edit columns)
-  expect count_crossings(columns, Costs(columns).propose()) == 39
+  expect count_crossings(columns, Costs(columns).propose(all_free(columns.size))) == 39
 }
 
 // Each column is much like the one before, so the catalog's own order is hard to match.
@@ -121,8 +121,8 @@ fn drifting_columns(seed: u64, count: Size) -> List<Heights> {
 test "with no gaps, one flipped pin never costs a wide catalog more than its own order" {
   (seed, count) = (each(0..60), 20)
   columns = drifting_columns(u64(seed), count)
-  var pins = List.filled(count, Pin.free)
+  var pins = all_free(count)
   pins[seed % count] = :flipped
-  expect count_crossings(columns, Costs(columns).pinned(pins).propose())
+  expect count_crossings(columns, Costs(columns).propose(pins))
     <= count_crossings(columns, arrangement.original(count))
 }

@@ -4,11 +4,12 @@ import unicode
 import ./arrangement { spec_heights }
 import ./catalog { Attribute, Catalog, Value, values_in }
 import ./faithful
-import ./layout { axis_foot, axis_top, shorten, y_at }
+import ./layout { axis_foot, axis_top, y_at }
 import ./marks
 import ./plot { Plot }
 import ./scale { Scale }
 import ./study { Study }
+import ./text_room { shorten }
 import ./ticks
 
 fn draw_ticks(x: Int, axis_scale: Scale, flipped: Bool) -> List<Html> {
@@ -41,7 +42,7 @@ fn subheading(stock: Catalog, attribute: Attribute, axis_scale: Scale, flipped: 
   if flipped { notes.add(" · flipped") }
   if attribute.unit.is_empty() { return notes.trim_prefix(" · ") }
   units = stock.namesakes(attribute).map(other => other.unit)
-  shorten(attribute.unit, units, 26 - notes.char_count()) + notes
+  shorten(attribute.unit, units, text_room.subheading_length - notes.char_count()) + notes
 }
 
 // Returns none if the axis isn't compared.
@@ -87,7 +88,8 @@ pub fn draw(facts: Study, geometry: Plot, position: Size) -> Html {
     ""
   }
 
-  heading = shorten(attribute.name, facts.stock.attributes.map(other => other.name), 18)
+  names = facts.stock.attributes.map(other => other.name)
+  heading = shorten(attribute.name, names, text_room.heading_length)
   notes = subheading(facts.stock, attribute, axis_scale, axis.flipped)
   needs = facts.asked.needs_for(axis.column).map(need => need.condition.describe()).join(", ")
   has_gaps = facts.stock.values(axis.column).has(:missing)
@@ -96,7 +98,7 @@ pub fn draw(facts: Study, geometry: Plot, position: Size) -> Html {
     <g class="axis"><title>{attribute.heading}</title>
     <text class="heading" x="{x}" y="{axis_top - 50}">{heading}</text>
     <text class="note" x="{x}" y="{axis_top - 34}">{notes}</text>
-    <text class="need" x="{x}" y="{axis_top - 17}">{unicode.truncate(needs, 24)}</text>
+    <text class="need" x="{x}" y="{axis_top - 17}">{unicode.truncate(needs, text_room.needs_length)}</text>
     {marks.draw_bands(facts, geometry, position)}<line class="rule" x1="{x}" y1="{axis_top}" x2="{x}" y2="{axis_foot}"/>
     {better}{slot}{marks.draw_crosses(facts, geometry, position)}{draw_ticks(x, axis_scale, axis.flipped)}</g>
 

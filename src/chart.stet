@@ -11,6 +11,7 @@ import ./lines
 import ./near_misses
 import ./plot { Plot }
 import ./study { Study }
+import ./text_room
 
 const style: Html = embed "style.html"
 const advice_style: Html = embed "advice_style.html"
@@ -48,7 +49,7 @@ pub fn draw(title: Str, facts: Study, geometry: Plot, advises: Bool = false) -> 
   tables = if advises { advice_tables.draw(facts, prospects) } else { [] }
   below = stack([finalists.draw_table(facts)] + tables + [near_misses.draw(facts)])
   key = legend.draw(facts, if advises { prospects.size } else { none })
-  title_right = margin + 2 * layout.text_width(title)
+  title_right = margin + text_room.for_title(title)
   width = max(
     layout.chart_width(geometry.xs[count - 1]),
     max(max(title_right, key.right), below.right) + margin,

@@ -270,7 +270,7 @@ test "the picture widens to fit the key" {
   )
   last = picture.between(svg, `<text class="key" x="`, `"`).last()?.to_float()
     else panic("a key has an x")
-  expect last + F64(layout.text_width("where a near miss fails") + margin) <= picture.size(svg).0
+  expect last + F64(text_room.for_body("where a near miss fails") + margin) <= picture.size(svg).0
   expect picture.size(svg).0 > F64(layout.min_width)
 }
 

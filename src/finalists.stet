@@ -6,6 +6,7 @@ import ./plot { Plot }
 import ./scale
 import ./study { Study }
 import ./tables
+import ./text_room
 
 const label_gap = 20_000
 const max_labels = (scale.top - scale.missing_height) / label_gap + 1
@@ -50,7 +51,7 @@ pub fn draw_labels(facts: Study, geometry: Plot) -> List<Html> {
   for i, height in spread(places.map(place => ends[place])) {
     place = places[i]
     (from, y) = (y_at(ends[place]), y_at(height))
-    name = layout.shorten(names[place], names, 18)
+    name = text_room.shorten(names[place], names, text_room.finalist_length)
     drawn.push("""
       <path class="leader {color_class(place)}" d="M{x},{from} C{x + 36},{from} {x + 26},{y} {x + 62},{y}"/>
       {badge(place, x + 62, y)}<text class="label" x="{x + 94}" y="{y + 4}">{name}</text>

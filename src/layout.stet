@@ -1,9 +1,8 @@
 // Measurements of the picture, in pixels from its top left corner.
 import markup
-import unicode
 import unicode/wrapping
-import ./font
 import ./scale
+import ./text_room
 
 pub type Pixels = Decimal(3)
 
@@ -24,40 +23,6 @@ pub const clearance_for_better = 80
 const min_first_x = 130
 const min_axis_gap = 160
 const room_on_right = 270
-
-fn usual_width(c: Char) -> Int {
-  match c {
-    'M' | 'W' | 'm' | 'w' => 11
-    'A'..='Z' => 9
-    ' ' | '-' | '.' | ',' => 4
-    else => 7 * unicode.char_width(c)
-  }
-}
-
-// Text may run this far past the room that it's given, so any gap after it has to be wider.
-const max_overrun = 2
-
-// Returns the room for 12-pixel text. The usual width is generous for most text, since the viewer
-// picks the font. Text that would overrun it gets all that Helvetica or Arial could take.
-pub fn text_width(text: Str) -> Int {
-  (usual, needed) = (text.char_list().sum(usual_width), font.max_width(text, 12))
-  if needed > usual + max_overrun { needed } else { usual }
-}
-
-fn cut_middle(text: Str, columns: Int) -> Text {
-  if unicode.display_width(text) <= columns { return text }
-  unicode.truncate(text, columns / 2) + unicode.truncate_start(text, columns - columns / 2, "")
-}
-
-// Cuts one of `names` to a width, at its end or else in its middle. It stays whole if either cut
-// would make it look like another of them.
-pub fn shorten(name: Str, names: [Text], columns: Int) -> Text {
-  others = names.filter(other => other != name)
-  start = unicode.truncate(name, columns)
-  if others.all(other => unicode.truncate(other, columns) != start) { return start }
-  ends = cut_middle(name, columns)
-  if others.all(other => cut_middle(other, columns) != ends) { ends } else { name }
-}
 
 pub fn y_at(height: Int) -> Pixels { Pixels(axis_foot) - Pixels.units(height) }
 
@@ -96,9 +61,9 @@ pub fn Section.add_remark(edit self, text: Str) {
   for line in wrapping.at_spaces(
     text,
     F64(min_width - 2 * margin),
-    words => F64(text_width(words)),
+    words => F64(text_room.for_body(words)),
   ) {
     row: Html = "<text class=\"remark\" x=\"{margin}\" y=\"{@height + 14}\">{line}</text>\n"
-    @add_row(row, right: margin + text_width(line))
+    @add_row(row, right: margin + text_room.for_body(line))
   }
 }

@@ -1,8 +1,9 @@
 // The key under the title, which also counts the parts of each kind.
 import markup
-import ./layout { Pixels, Section, margin, text_width }
+import ./layout { Pixels, Section, margin }
 import ./marks
 import ./study { Study }
+import ./text_room
 
 const y = 84
 
@@ -38,7 +39,7 @@ pub fn draw(facts: Study, worth_a_look: Size?) -> Section {
     drawn.push(
       "<line class=\"{class} sample\" x1=\"{x}\" y1=\"{y}\" x2=\"{x + 25}\" y2=\"{y}\"/>{caption(x + 32, text)}"
     )
-    x += text_width(text) + 52
+    x += text_room.for_body(text) + 52
   }
 
   if not facts.asked.needs.is_empty() {
@@ -47,7 +48,7 @@ pub fn draw(facts: Study, worth_a_look: Size?) -> Section {
       <rect class="band" x="{x}" y="{y - 7}" width="14" height="14" rx="3"/>{caption(x + 21, "values that pass")}
       {marks.cross_at(x + 146, Pixels(y))}{caption(x + 156, failing)}
       """)
-    x += 156 + text_width(failing)
+    x += 156 + text_room.for_body(failing)
   }
 
   Section { rows: drawn, right: x }

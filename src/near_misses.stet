@@ -1,10 +1,11 @@
 // Lists the near misses under the one requirement that each of them fails.
 import markup
 import ./catalog { Value }
-import ./layout { Pixels, Section, margin, text_width }
+import ./layout { Pixels, Section, margin }
 import ./marks
 import ./requirement { Condition }
 import ./study { Study, is_near_miss }
+import ./text_room
 
 // How far a failing value is from passing. Words are all equally far, and a missing value is
 // further.
@@ -78,7 +79,7 @@ fn add_heading(edit section: Section, text: Str) {
     {marks.cross_at(margin + 4, Pixels(y))}<text class="failed" x="{margin + 14}" y="{y + 4}">{text}</text>
 
     """
-  section.add_row(row, right: margin + 14 + text_width(text))
+  section.add_row(row, right: margin + 14 + text_room.for_body(text))
 }
 
 // Fills rows from left to right, with as many entries in each as fit across the page.
@@ -102,8 +103,8 @@ fn add_grid(edit section: Section, group: [Entry], name_width: Int, value_width:
 pub fn draw(facts: Study) -> Section {
   groups = List.filled_by(facts.asked.needs.size, need => entries(facts, need))
   all = groups.flat_map(group => group)
-  name_width = all.map(entry => text_width(entry.name)).max() else return Section {}
-  value_width = all.map(entry => text_width(entry.value)).max() else return Section {}
+  name_width = all.map(entry => text_room.for_body(entry.name)).max() else return Section {}
+  value_width = all.map(entry => text_room.for_body(entry.value)).max() else return Section {}
   var section = Section.titled("Near misses")
   section.add_remark("Each fails just one requirement. The closest come first.")
   for need, group in groups {

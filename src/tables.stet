@@ -2,7 +2,8 @@
 import markup
 import unicode/wrapping
 import ./catalog { Catalog }
-import ./layout { Section, margin, row_height, text_width }
+import ./layout { Section, margin, row_height }
+import ./text_room
 
 // Numbers line up on the right, and names and words on the left. A list wraps onto more lines.
 pub type Kind = words | numbers | list
@@ -20,7 +21,7 @@ pub fn part_columns(stock: Catalog, name_class: Str) -> List<Column> {
 
 fn Column.lines(self, text: Str) -> List<Text> {
   if @kind is not :list { return [text] }
-  wrapping.at_spaces(text, max_list_width, words => F64(text_width(words)))
+  wrapping.at_spaces(text, max_list_width, words => F64(text_room.for_body(words)))
 }
 
 // The first row has the headings. `badge` draws what goes to the left of each other row, given its
@@ -36,7 +37,7 @@ pub fn add(
   for column, described in columns {
     var width = 0
     for row in cells {
-      for line in row[column] { width = max(width, text_width(line)) }
+      for line in row[column] { width = max(width, text_room.for_body(line)) }
     }
 
     anchors.push(if described.kind is :numbers { (x + width, "end") } else { (x, "start") })

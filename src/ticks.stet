@@ -1,8 +1,7 @@
 // The ticks that an axis shows, and how much room their labels take.
 import ./catalog { Value, parse_number }
-import ./font
-import ./layout { shorten }
 import ./scale { Scale }
+import ./text_room
 
 // A label ends this far to the left of its axis.
 pub const label_offset = 10
@@ -10,13 +9,13 @@ pub const label_offset = 10
 // Ticks any closer than this would have labels that overlap.
 const min_gap = 15_000
 
-// This is the size in style.html.
-const font_size = 11
-
 pub data Tick { value: Value, height: Int, label: Text }
 
 fn label_for(value: Value, axis_scale: Scale) -> Text {
-  if value is :word(word) and axis_scale is :words(words) { return shorten(word, words, 16) }
+  if value is :word(word) and axis_scale is :words(words) {
+    return text_room.shorten(word, words, text_room.tick_length)
+  }
+
   value.label()
 }
 
@@ -36,5 +35,5 @@ pub fn Tick.is_number(self) -> Bool { parse_number(@value.label()) is not none }
 
 // Returns how far to the left of their axis the labels reach.
 pub fn reach(ticks: [Tick]) -> Int {
-  label_offset + (ticks.map(tick => font.max_width(tick.label, font_size)).max() else 0)
+  label_offset + (ticks.map(tick => text_room.for_tick(tick.label)).max() else 0)
 }

@@ -18,7 +18,7 @@ fn draw_ticks(x: Int, axis_scale: Scale, flipped: Bool) -> List<Html> {
     y = y_at(tick.height)
     drawn.push("""
       <line class="rule" x1="{x - 5}" y1="{y}" x2="{x}" y2="{y}"/>
-      <text class="tick halo" x="{x - ticks.label_offset}" y="{y + 4}">{tick.label}</text>
+      <text class="tick halo" x="{x - layout.tick_label_offset}" y="{y + 4}">{tick.label}</text>
 
       """)
   }

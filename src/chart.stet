@@ -10,6 +10,7 @@ import ./legend
 import ./lines
 import ./near_misses
 import ./plot { Plot }
+import ./spacing
 import ./study { Study }
 import ./text_room
 
@@ -51,7 +52,7 @@ pub fn draw(title: Str, facts: Study, geometry: Plot, advises: Bool = false) -> 
   key = legend.draw(facts, if advises { prospects.size } else { none })
   title_right = margin + text_room.for_title(title)
   width = max(
-    layout.chart_width(geometry.xs[count - 1]),
+    spacing.chart_width(geometry.xs[count - 1]),
     max(max(title_right, key.right), below.right) + margin,
   )
   height = below.height + 56

@@ -15,31 +15,10 @@ pub const chart_bottom = axis_foot - scale.missing_height / 1000 + 20
 // Lines run on for this far past the outer axes, so that they show even if there's only one axis.
 pub const overhang = 6
 
-// A number stays this far from the picture's edge or the axis on its left, and further if that axis
-// has a better label. In a narrow gap after that label, a part's line would look like a minus sign.
-pub const clearance = 10
-pub const clearance_for_better = 80
-
-const min_first_x = 130
-const min_axis_gap = 160
-const room_on_right = 270
+// A tick's label ends this far to the left of its axis.
+pub const tick_label_offset = 10
 
 pub fn y_at(height: Int) -> Pixels { Pixels(axis_foot) - Pixels.units(height) }
-
-// Spaces the axes evenly. `rooms` says how far each has to be from the one before it, or for the
-// first, from the picture's edge.
-pub fn axis_xs(rooms: [Int]) -> List<Int> {
-  require not rooms.is_empty()
-  claim result.size == rooms.size and result[0] >= rooms[0]
-  claim every i in 1..rooms.size { result[i] - result[i - 1] >= rooms[i] }
-
-  (first, last) = (max(min_first_x, rooms[0]), min_width - room_on_right)
-  widest = rooms[1..].max() else return [max(first, (min_first_x + last) / 2)]
-  gap = max(max(min_axis_gap, widest), (last - first) / (rooms.size - 1))
-  List.filled_by(rooms.size, position => first + position * gap)
-}
-
-pub fn chart_width(last_axis_x: Int) -> Int { max(min_width, last_axis_x + room_on_right) }
 
 pub const row_height = 20
 

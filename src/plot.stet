@@ -7,11 +7,10 @@ import ./arrangement {
 import ./brief { Brief }
 import ./catalog { Catalog, Value, values_in }
 import ./faithful { ranking_for }
-import ./layout
 import ./preference { Better, place_in }
 import ./scale { Scale }
 import ./search { Costs }
-import ./ticks
+import ./spacing
 
 // `scales` and `columns` are in the catalog's order, and `axes` and `xs` go from left to right.
 pub data Plot {
@@ -109,26 +108,6 @@ fn arrange(columns: [Heights], pins: [Pin]) -> List<Axis> {
   arrangement.choose(columns, free, costs.propose(free)) else panic("free pins never give way")
 }
 
-// The axes move apart to fit long numbers. Rounding wouldn't always do, since two ends may differ
-// only in their last digit.
-fn space_out(axes: [Axis], scales: [Scale], asked: Brief) -> List<Int> {
-  var rooms = List<Int>(), follows_better = false, follows_numbers = false
-  for axis in axes {
-    shown = ticks.shown(scales[axis.column], axis.flipped)
-    numbers = shown.filter(tick => tick.is_number())
-    clearance = if follows_better { layout.clearance_for_better } else { layout.clearance }
-
-    // A word only gets room if it could otherwise cover a number.
-    rooms.push(
-      max(ticks.reach(numbers) + clearance, if follows_numbers { ticks.reach(shown) } else { 0 })
-    )
-    follows_better = asked.preference_for(axis.column) is not none
-    follows_numbers = follows_numbers or not numbers.is_empty()
-  }
-
-  layout.axis_xs(rooms)
-}
-
 pub fn Plot.new(stock: Catalog, asked: Brief, better_up: Bool = false) -> Plot {
   claim result.shows(stock, asked)
   claim result.has_each_axis_once(stock.attributes.size)
@@ -162,7 +141,7 @@ pub fn Plot.new(stock: Catalog, asked: Brief, better_up: Bool = false) -> Plot {
 
   // This goes by the axes, since a search without the pins may still happen to obey them.
   gave_way = not arrangement.obeys(axes, pins)
-  Plot { scales, columns, axes, xs: space_out(axes, scales, asked), gave_way }
+  Plot { scales, columns, axes, xs: spacing.axis_xs(axes, scales, asked), gave_way }
 }
 
 // Returns the height of every part's line on the axis at this position from the left.

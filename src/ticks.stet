@@ -1,10 +1,7 @@
-// The ticks that an axis shows, and how much room their labels take.
-import ./catalog { Value, parse_number }
+// The ticks that an axis shows.
+import ./catalog { Value }
 import ./scale { Scale }
 import ./text_room
-
-// A label ends this far to the left of its axis.
-pub const label_offset = 10
 
 // Ticks any closer than this would have labels that overlap.
 const min_gap = 15_000
@@ -28,12 +25,4 @@ pub fn shown(axis_scale: Scale, flipped: Bool) -> List<Tick> {
   }
 
   found
-}
-
-// A code counts, and so does a number in a column of words.
-pub fn Tick.is_number(self) -> Bool { parse_number(@value.label()) is not none }
-
-// Returns how far to the left of their axis the labels reach.
-pub fn reach(ticks: [Tick]) -> Int {
-  label_offset + (ticks.map(tick => text_room.for_tick(tick.label)).max() else 0)
 }

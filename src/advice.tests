@@ -1,11 +1,6 @@
 import ./brief { Request }
-import ./catalog
+import ./helpers { studied, study_of }
 import ./survey { Survey, any_survey }
-
-fn studied(csv: Str, request: Request, own_marks: [Text] = []) -> Study {
-  stock = catalog.parse(csv, own_marks)
-  Study(stock, brief.parse(stock, request))
-}
 
 // Each row is a part's name, its X and its price.
 fn advised(rows: Str, need: List<Text>) -> Text {
@@ -44,7 +39,7 @@ test "with no finalist, or with no preference, a near miss can still be worth a 
 
 test "the advice is what easing each requirement and starting again would give" (seed: u64) {
   asked = any_survey(seed)
-  facts = studied(asked.csv(), asked.request(), asked.own_marks)
+  facts = study_of(asked)
   expect worth_a_look(facts).map(part => Int(part)) == asked.worth_a_look()
 }
 
@@ -60,7 +55,7 @@ test "a beaten part gets the first finalist that beats it, and a prospect all th
 
 test "who beats whom matches a plain model" (seed: u64) {
   asked = any_survey(seed)
-  facts = studied(asked.csv(), asked.request(), asked.own_marks)
+  facts = study_of(asked)
   expect losses(facts).map(loss => (Int(loss.part), loss.winner + 1))
     == asked.beaten().map(part => (part, asked.winner_over(part)))
   expect prospects(facts).map(prospect => prospect.outdone.map(place => place + 1))

@@ -1,26 +1,15 @@
 import csv
 import ./brief { Request }
-import ./catalog
-import ./chart
+import ./helpers { chart_of, drawn, study_of }
 import ./picture { texts }
-import ./plot { Plot }
 import ./sheet
 import ./survey { any_survey, name_of }
-
-fn studied(text: Str, request: Request, own_marks: [Text] = []) -> Study {
-  stock = catalog.parse(text, own_marks)
-  Study(stock, brief.parse(stock, request))
-}
-
-fn drawn(facts: Study) -> Text {
-  chart.draw("Parts", facts, Plot(facts.stock, facts.asked), advises: true)
-}
 
 fn spaced(numbers: [Int]) -> Text { numbers.map(number => "{number}").join(" ") }
 
 test "the two tables match a plain model, and an empty one is left out" (seed: u64) {
   asked = any_survey(seed)
-  svg = drawn(studied(asked.csv(), asked.request(), asked.own_marks))
+  svg = chart_of(study_of(asked), advises: true)
   expect picture.rows(svg, "Worth a look") == asked.worth_a_look().map(part => {
     outdone = asked.outdone_by(part)
     [name_of(part)]
@@ -44,8 +33,8 @@ test "the two tables match a plain model, and an empty one is left out" (seed: u
 
 test "the chart and the CSV agree on every part" (seed: u64) {
   asked = any_survey(seed)
-  facts = studied(asked.csv(), asked.request(), asked.own_marks)
-  svg = drawn(facts)
+  facts = study_of(asked)
+  svg = chart_of(facts, advises: true)
   rows = csv.rows(sheet.write(facts), ',')[1..]
   expect rows.filter(row => row[1] == "finalist").map(row => "{row[2]} {row[0]}")
     == picture.rows(svg, "Finalists").map(row => "{row[0]} {row[1]}")
@@ -74,20 +63,13 @@ test "long lists wrap, and nothing in the tables overlaps or leaves the page" {
     + "twin,fit0,2\n".repeat(count)
     + "{long_name},fit0,3\n".repeat(count)
     + "{long_name},other,1\n".repeat(3)
-  facts = studied(text, Request { need: ["fit={fits.join("|")}"], low: ["price"] })
-  svg = drawn(facts)
+  svg = drawn(text, Request { need: ["fit={fits.join("|")}"], low: ["price"] }, advises: true)
   outdone = spaced(List.filled_by(count, place => place + 1))
   expect picture.rows(svg, "Worth a look").map(row => row.join(","))
     == List.filled(3, "{long_name},other,1,Fit {fits.join(" or ")},{outdone}")
   expect picture.rows(svg, "Beaten").size == count
 
-  (width, height) = picture.size(svg)
   shown = picture.placed(svg, "Worth a look") + picture.placed(svg, "Beaten")
-  expect shown.all(it => 0.0 <= it.left and it.right <= width and it.y <= height)
+  expect picture.clashes(svg, shown) == []
   expect shown.all(it => it.text == long_name or it.right - it.left <= 260.0)
-  for i, one in shown {
-    expect shown[..i].all(
-      other => (one.y - other.y).abs() >= 14.0 or one.right < other.left or other.right < one.left
-    )
-  }
 }

@@ -1,12 +1,6 @@
 import ./brief { Request }
-import ./catalog
-import ./picture { texts }
-
-fn drawn(csv: Str, request: Request = Request {}, advises: Bool = false) -> Text {
-  stock = catalog.parse(csv)
-  facts = Study(stock, brief.parse(stock, request))
-  draw("Parts", facts, Plot(facts.stock, facts.asked), advises)
-}
+import ./helpers { drawn }
+import ./picture { style_of, texts }
 
 test "each attribute is an axis, and each part is a line across them" {
   svg = drawn("Part,Load (kN),Material\na,10,brass\nb,20,steel\nc,,brass\n")
@@ -230,16 +224,10 @@ test "a damaged catalog is either drawn or refused" (position: u16, new_byte: u8
   expect svg.ends_with("</svg>\n")
 }
 
-// Returns a property from the style sheet's rule for one class, if it has one.
-fn style_of(svg: Str, class: Str, property: Str) -> Text? {
-  rule = try picture.between(svg, "\n.{class} \{", "}").first()
-  picture.between(rule, " {property}: ", ";").first()
-}
-
 // How strongly a line of this class shows: its width times its opacity.
 fn weight(svg: Str, class: Str) -> F64 {
-  width = style_of(svg, class, "stroke-width")?.trim_suffix("px").to_float()
-  opacity = (style_of(svg, class, "stroke-opacity") else "1").to_float()
+  width = style_of(svg, class).get("stroke-width")?.trim_suffix("px").to_float()
+  opacity = (style_of(svg, class).get("stroke-opacity") else "1").to_float()
   (width else panic("a line has a width")) * (opacity else panic("an opacity is a number"))
 }
 
@@ -247,14 +235,14 @@ test "the styles make finalists stand out, and fade the other parts without hidi
   svg = drawn("Part,Load\na,1\n")
   weights = ["unsuitable", "near-miss", "beaten", "finalist"].map(class => weight(svg, class))
   expect weights.is_sorted() and weights[0] > 0.1 and weights[3] > 3.0 * weights[2]
-  expect style_of(svg, "finalist", "stroke") == "currentColor"
-  expect style_of(svg, each("unsuitable", "near-miss", "beaten"), "stroke") is some(color)
+  expect style_of(svg, "finalist").get("stroke") == "currentColor"
+  expect style_of(svg, each("unsuitable", "near-miss", "beaten")).get("stroke") is some(color)
     and color.starts_with("#")
 }
 
 test "a line that's worth a look is dashed, and is between a near miss and a finalist in weight" {
   svg = drawn("Part,Load\na,1\n", advises: true)
-  expect style_of(svg, "worth-a-look", "stroke-dasharray") is not none
+  expect style_of(svg, "worth-a-look").get("stroke-dasharray") is not none
   expect 3.0 * weight(svg, "near-miss") < weight(svg, "worth-a-look") < weight(svg, "finalist")
 }
 
@@ -278,7 +266,7 @@ test "finalists have ten colors, unless there are too many to label" {
   count = each(26, 27)
   svg = drawn("Part,Load\n" + "twin,1\n".repeat(count))
   colors =
-    picture.lines(svg).map(line => style_of(svg, line.class.trim_prefix("finalist "), "color"))
+    picture.lines(svg).map(line => style_of(svg, line.class.trim_prefix("finalist ")).get("color"))
   expect colors.size == count and not colors.has(none) and Set.of(colors).size == 10
   expect svg.contains(`class="crowded"`) == (count == 27)
 }

@@ -2,17 +2,8 @@
 import random
 import ./arial
 import ./brief { Request }
-import ./catalog
-import ./chart
+import ./helpers { drawn }
 import ./picture { texts }
-import ./plot { Plot }
-import ./study { Study }
-
-fn drawn(csv: Str, request: Request = Request {}, advises: Bool = false) -> Text {
-  stock = catalog.parse(csv)
-  facts = Study(stock, brief.parse(stock, request))
-  chart.draw("Parts", facts, Plot(facts.stock, facts.asked), advises)
-}
 
 // Returns up to six different names, which tend to share their starts and their ends.
 fn similar_names(seed: u64) -> List<Text> {

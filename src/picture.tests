@@ -120,21 +120,29 @@ fn Placed.is_clear_of(self, other: Placed) -> Bool {
 
 fn content(element: Str) -> Text { unescape(element.cut('>').1 else panic("a tag ends")) }
 
-// Returns the style sheet's rules for an element's first class.
-fn style_of(svg: Str, element: Str) -> Text {
-  class = between(element, "class=\"", "\"")[0].cut(' ').0
-  svg.cut_text("</style>").0
-    .lines()
-    .filter(rule => rule.cut('{').0.split(',').any(selector => selector.trim() == ".{class}"))
-    .join("")
+// Returns the properties that the style sheets give to one class. They come before the paper.
+pub fn style_of(svg: Str, class: Str) -> Map<Text, Text> {
+  var properties = Map<Text, Text>()
+  for rule in svg.cut_text(`<rect class="paper"`).0.lines() {
+    (selectors, some(body)) = rule.cut('{') else continue
+    if not selectors.split(',').any(selector => selector.trim() == ".{class}") { continue }
+    for declaration in body.split(';') {
+      (name, some(value)) = declaration.cut(':') else continue
+      properties[name.trim()] = value.trim()
+    }
+  }
+
+  properties
 }
 
+// An element's first class sets its font and its anchor.
 fn place(svg: Str, element: Str, top: F64) -> Placed {
-  (text, style) = (content(element), style_of(svg, element))
-  font_size = between(style, "font-size: ", "px").first()?.to_float() else 12.0
-  width = arial.width(text, font_size, is_bold: style.contains("bold"))
-  is_ended = element.contains(`text-anchor="end"`) or style.contains("text-anchor: end")
-  share = if is_ended { 1.0 } else if style.contains("text-anchor: middle") { 0.5 } else { 0.0 }
+  text = content(element)
+  style = style_of(svg, between(element, "class=\"", "\"")[0].cut(' ').0)
+  font_size = style.get("font-size")?.trim_suffix("px").to_float() else 12.0
+  width = arial.width(text, font_size, is_bold: style.get("font-weight") == "bold")
+  is_ended = element.contains(`text-anchor="end"`) or style.get("text-anchor") == "end"
+  share = if is_ended { 1.0 } else if style.get("text-anchor") == "middle" { 0.5 } else { 0.0 }
   left = number_of(element, "x") - share * width
   Placed { text, left, right: left + width, y: top + number_of(element, "y") }
 }

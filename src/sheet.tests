@@ -1,12 +1,7 @@
 import csv
 import ./brief { Request }
-import ./catalog
+import ./helpers { studied, study_of }
 import ./survey { Survey, any_survey, name_of }
-
-fn written(text: Str, request: Request = Request {}, own_marks: [Text] = []) -> Text {
-  stock = catalog.parse(text, own_marks)
-  write(Study(stock, brief.parse(stock, request)))
-}
 
 fn Survey.line(self, part: Int, verdict: Str) -> Text {
   number = @finalists().find(part).map(place => "{place + 1}") else ""
@@ -34,7 +29,7 @@ test "the whole table matches a plain model" (seed: u64) {
       .map(part => asked.line(part, "near miss"))
     + unsuitable.map(part => asked.line(part, "unsuitable"))
   attributes = asked.columns.map(column => column.heading()).join(",")
-  expect written(asked.csv(), asked.request(), asked.own_marks)
+  expect write(study_of(asked))
     == "Part,Verdict,Number,Fails,Beaten by,Beats,{attributes}\n{lines.join("")}"
 }
 
@@ -49,12 +44,12 @@ test "only a field with a comma, a quote or a line break is quoted" {
     "=A1",
     "\u{feff}a",
   )
-  expect written("Code,{field}\n{field},{field}\n")
+  expect write(studied("Code,{field}\n{field},{field}\n"))
     == "Part,Verdict,Number,Fails,Beaten by,Beats,{field}\n{field},finalist,1,,,,{field}\n"
 }
 
 test "a failed requirement is quoted like any other field, and values are trimmed" {
-  expect written("Part,Fit\n a ,\" H7 \"\n", Request { must: ["fit=1,5\""] }).lines()[1]
+  expect write(studied("Part,Fit\n a ,\" H7 \"\n", Request { must: ["fit=1,5\""] })).lines()[1]
     == `a,unsuitable,,"Fit 1,5""",,,H7`
 }
 

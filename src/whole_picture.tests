@@ -1,21 +1,13 @@
 // Compares the finished SVG with a plain model, for every kind of column, requirement and
 // preference.
-import ./brief
-import ./catalog
-import ./chart
+import ./helpers { chart_of, study_of }
 import ./picture { between, texts }
-import ./plot { Plot }
-import ./study { Study }
 import ./survey { Need, Survey, any_survey, name_of }
 
-fn drawn(asked: Survey, advises: Bool = false, better_up: Bool = false) -> Text {
-  stock = catalog.parse(asked.csv(), asked.own_marks)
-  facts = Study(stock, brief.parse(stock, asked.request()))
-  chart.draw("Parts", facts, Plot(facts.stock, facts.asked, better_up), advises)
-}
-
 // Tries the chart both with --better-up and without it.
-fn drawn_either_way(asked: Survey) -> Text { drawn(asked, better_up: each(false, true)) }
+fn drawn_either_way(asked: Survey) -> Text {
+  chart_of(study_of(asked), better_up: each(false, true))
+}
 
 fn Survey.failing_value(self, part: Int, need: Need) -> Text {
   (column, level) = (@columns[need.column], @rows[part][need.column])
@@ -53,7 +45,7 @@ test "each part is one line, in the style that the rules call for" (seed: u64) {
 
 test "advice makes the lines that are worth a look stand out, and the key counts them" (seed: u64) {
   asked = any_survey(seed)
-  (plain, svg) = (drawn(asked), drawn(asked, advises: true))
+  (plain, svg) = (chart_of(study_of(asked)), chart_of(study_of(asked), advises: true))
   advised = asked.worth_a_look()
   wanted = asked.parts().map(part => {
     (class, title) = asked.line(part)
@@ -94,7 +86,7 @@ test "the table has the finalists and no others, numbered from the best" (seed: 
 
 test "the list of requirements marks the firm ones, and the key allows for them" (seed: u64) {
   asked = any_survey(seed)
-  svg = drawn(asked)
+  svg = chart_of(study_of(asked))
   wanted =
     asked.firm_first().map(need => asked.wording(need) + if need.is_firm { " (firm)" } else { "" })
   expect texts(svg, "remark").filter(remark => remark.starts_with("Required"))
@@ -134,7 +126,7 @@ test "the near misses of a limit are listed closest first, and those with no val
   seed: u64,
 ) {
   asked = any_survey(seed)
-  listed = texts(drawn(asked), "miss")
+  listed = texts(chart_of(study_of(asked)), "miss")
   for need in asked.needs {
     if need.limits.is_empty() { continue }
     kind = asked.columns[need.column].kind
@@ -199,7 +191,7 @@ test "the ticks and the better end agree with the lines" (seed: u64) {
 
 test "an axis has its own requirements, and a slot if a value is missing" (seed: u64) {
   asked = any_survey(seed)
-  for axis in picture.axes(drawn(asked)) {
+  for axis in picture.axes(chart_of(study_of(asked))) {
     column = asked.column_of(axis)
     needs =
       asked.firm_first().filter(need => need.column == column).map(need => need.wording).join(", ")
@@ -251,7 +243,7 @@ test "each finalist's label leads to its own line, with its number and color" (s
 
 test "the lines cross no more than in the catalog's order, which stays if they tie" (seed: u64) {
   asked = any_survey(seed)
-  svg = drawn(asked)
+  svg = chart_of(study_of(asked))
   (shown, unchanged) = (picture.crossings(svg), asked.crossings_in_column_order())
   expect shown <= unchanged
   expect texts(svg, "footer")
@@ -285,7 +277,7 @@ test "--better-up gets the best axes with better on top, unless the catalog's or
   seed: u64,
 ) {
   asked = Survey(seed)
-  svg = drawn(asked, better_up: true)
+  svg = chart_of(study_of(asked), better_up: true)
   (shown, unchanged) = (picture.crossings(svg), asked.crossings_in_column_order())
   expect shown <= unchanged
   expect texts(svg, "footer")
@@ -293,7 +285,7 @@ test "--better-up gets the best axes with better on top, unless the catalog's or
 
   (fewest, wanted) = asked.best_with_better_up()
   if fewest > unchanged {
-    expect svg == drawn(asked)
+    expect svg == chart_of(study_of(asked))
   } else {
     expect picture.axes(svg).map(axis => (asked.column_of(axis), axis.notes.contains("flipped")))
       == wanted

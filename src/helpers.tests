@@ -1,0 +1,22 @@
+// Takes a catalog through the program's own steps, for the tests that don't run main.
+import ./brief { Request }
+import ./catalog
+import ./chart
+import ./plot { Plot }
+import ./study { Study }
+import ./survey { Survey }
+
+pub fn studied(csv: Str, request: Request = Request {}, own_marks: [Text] = []) -> Study {
+  stock = catalog.parse(csv, own_marks)
+  Study(stock, brief.parse(stock, request))
+}
+
+pub fn study_of(asked: Survey) -> Study { studied(asked.csv(), asked.request(), asked.own_marks) }
+
+pub fn chart_of(facts: Study, advises: Bool = false, better_up: Bool = false) -> Text {
+  chart.draw("Parts", facts, Plot(facts.stock, facts.asked, better_up), advises)
+}
+
+pub fn drawn(csv: Str, request: Request = Request {}, advises: Bool = false) -> Text {
+  chart_of(studied(csv, request), advises)
+}

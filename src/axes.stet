@@ -2,7 +2,8 @@
 import markup
 import unicode
 import ./arrangement { spec_heights }
-import ./catalog { Attribute, Catalog, Value, values_in }
+import ./catalog { Attribute, Catalog, values_in }
+import ./cells { Value }
 import ./faithful
 import ./layout { axis_foot, axis_top, y_at }
 import ./marks

@@ -1,6 +1,8 @@
 // All that a buyer asks for: what a part has to meet, and what makes one better than another.
 import unicode
-import ./catalog { BadInput, Catalog }
+import ./bad_input { BadInput }
+import ./catalog { Catalog }
+import ./cells
 import ./preference { Preference }
 import ./requirement { Requirement }
 
@@ -95,7 +97,7 @@ fn loose_spelling(word: Str) -> Text {
   }
 
   plain = unicode.name_key(unicode.words(visible).join(" "))
-  number = catalog.parse_number(plain) else return plain
+  number = cells.parse_number(plain) else return plain
   if number == 0.0 { "0" } else { "{number}" }
 }
 

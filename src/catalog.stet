@@ -2,12 +2,8 @@
 // attribute, which holds either numbers or words.
 import csv
 import unicode
-
-pub type Number = F64 where it.is_finite()
-pub type Value = missing | number(Number) | word(Text)
-
-// The text is kept so that a price of 12.50 is shown as it was written.
-pub data Cell { value: Value, text: Text }
+import ./bad_input { BadInput }
+import ./cells { Cell, Value, is_code, is_missing, is_word, number_in_cell, parse_cell, reads_as }
 
 // A part has one cell for each attribute. A `column` is an index into both lists.
 pub data Part { name: Text, cells: List<Cell> }
@@ -33,55 +29,6 @@ pub spec fn are_alike(part: Part, other: Part) -> Bool {
   every column in 0..part.cells.size {
     not (value_of(part, column) is :number(_) and value_of(other, column) is :word(_))
   }
-}
-
-// A mistake in the catalog or in what the buyer asked for, in words for the user.
-pub data BadInput { message: Text }
-
-// "NA" and "none" aren't among these, since they're a series of bearings and a kind of seal.
-const missing_marks: List<Text> = ["", "?", "n/a", "#n/a", "null", "nan", "tbd", "unknown"]
-
-pub fn parse_number(text: Str) -> Number? { Number.of(try text.to_float()) }
-
-// As a number, a code would lose its leading zeros or its last digits, and so match another.
-fn is_code(text: Str) -> Bool {
-  text.bytes.all(byte => byte.is_digit())
-    and (text.size > 15 or (text.size >= 2 and text[0] == '0'))
-}
-
-// Only a cell can be a code. In an option, 025 is still a number.
-fn number_in_cell(text: Str) -> Number? {
-  if is_code(text) { none } else { parse_number(text) }
-}
-
-// A hyphen, a dash of any length or a minus sign, which a reader can hardly tell apart.
-fn is_dash(text: Str) -> Bool {
-  text.char_list() is ['-' | '\u{2010}'..='\u{2015}' | '\u{2212}' | '\u{ff0d}']
-}
-
-// This ignores case and the spaces around either, but "0.00" doesn't read as "0".
-fn reads_as(text: Str, mark: Str) -> Bool { unicode.name_key(text) == unicode.name_key(mark) }
-
-fn is_missing(text: Str, own_marks: [Text]) -> Bool {
-  is_dash(text)
-    or missing_marks.any(mark => text.equals_no_case_ascii(mark))
-    or own_marks.any(mark => reads_as(text, mark))
-}
-
-fn is_word(text: Str, own_marks: [Text]) -> Bool {
-  number_in_cell(text) is none and not is_missing(text, own_marks)
-}
-
-fn parse_cell(text: Str, own_marks: [Text], column_has_words: Bool) -> Cell {
-  value: Value = if is_missing(text, own_marks) {
-    :missing
-  } else if not column_has_words and number_in_cell(text) is some(number) {
-    :number(number)
-  } else {
-    :word(text)
-  }
-
-  Cell { value, text }
 }
 
 // Returns where the parenthesis that ends a heading opens. A unit such as W/(m K) has more inside.
@@ -192,7 +139,6 @@ fn parse_csv(text: Str, own_marks: [Text]) -> Catalog {
   Catalog { attributes, parts, first_multiline }
 }
 
-// `own_marks` are the ways that this catalog marks a missing value, besides the usual ones.
 pub fn parse(text: Str, own_marks: [Text] = []) -> Catalog {
   // A mark is never read as a value, whatever else its column holds, and nothing else is missing.
   // That `is_missing` knows the right spellings is only tested.
@@ -214,18 +160,6 @@ pub fn parse(text: Str, own_marks: [Text] = []) -> Catalog {
   }
 
   parse_csv(text, own_marks) catch csv.ParseError(e) { fail BadInput { message: "{e}" } }
-}
-
-pub fn Value.label(self) -> Text {
-  match self {
-    :number(number) => "{number}"
-    :word(word) => word
-    :missing => "no value"
-  }
-}
-
-pub fn Cell.label(self) -> Text {
-  if @value is :missing { @value.label() } else { @text }
 }
 
 pub fn Attribute.with_unit(self, amount: Str) -> Text {

@@ -2,7 +2,8 @@
 // this module.
 import ./arrangement { Heights }
 import ./brief { Brief }
-import ./catalog { Part, Value, value_of }
+import ./catalog { Part, value_of }
+import ./cells { Value }
 import ./preference { Preference, is_better_at, ranks_above }
 import ./scale { Scale, is_in_proportion, missing_height, top }
 

@@ -3,8 +3,9 @@ import cli
 import io
 import system
 import unicode
+import ./bad_input { BadInput }
 import ./brief
-import ./catalog { BadInput }
+import ./catalog
 import ./chart
 import ./plot { Plot }
 import ./sheet

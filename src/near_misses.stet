@@ -1,6 +1,6 @@
 // Lists the near misses under the one requirement that each of them fails.
 import markup
-import ./catalog { Value }
+import ./cells { Value }
 import ./layout { Pixels, Section, margin }
 import ./marks
 import ./requirement { Condition }

@@ -5,7 +5,8 @@ import ./arrangement {
   Axis, Heights, Pin, all_free, chart_crossings, original, original_with, spec_heights,
 }
 import ./brief { Brief }
-import ./catalog { Catalog, Value, values_in }
+import ./catalog { Catalog, values_in }
+import ./cells { Value }
 import ./faithful { ranking_for }
 import ./preference { Better, place_in }
 import ./scale { Scale }

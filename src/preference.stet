@@ -1,6 +1,8 @@
 // Which way is better on one attribute, and when one part beats another outright.
 import unicode
-import ./catalog { BadInput, Catalog, Part, Value, value_of }
+import ./bad_input { BadInput }
+import ./catalog { Catalog, Part, value_of }
+import ./cells { Value }
 
 // A ranking has the best word first. Words that it leaves out tie for last place.
 pub type Better = higher | lower | ranked(List<Text>)

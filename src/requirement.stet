@@ -1,6 +1,8 @@
 // What a buyer needs of one attribute, such as "load>=20" or "material=steel|ceramic".
 import unicode
-import ./catalog { BadInput, Catalog, Number, Part, Value, value_of }
+import ./bad_input { BadInput }
+import ./catalog { Catalog, Part, value_of }
+import ./cells { Number, Value }
 
 pub type Condition =
   | at_least(Number)
@@ -111,7 +113,7 @@ table Operator | symbol: Str {
 fn parse_limit(stock: Catalog, column: Size, text: Str) -> Number {
   stock.refuse_words(column)
   limit = unicode.trim(text)
-  catalog.parse_number(limit) else fail BadInput { message: "\"{limit}\" isn't a number" }
+  cells.parse_number(limit) else fail BadInput { message: "\"{limit}\" isn't a number" }
 }
 
 fn parse_choices(stock: Catalog, column: Size, text: Str) -> List<Value> {
@@ -135,7 +137,7 @@ fn parse_range_or_choices(stock: Catalog, column: Size, text: Str) -> Condition 
   (from, some(to)) = text.cut_text("..") else return :one_of(parse_choices(stock, column, text))
   words = stock.words_in(column)
   lists_a_word = text.split('|').any(choice => words.has(unicode.trim(choice)))
-  if lists_a_word or catalog.parse_number(unicode.trim(from)) is none {
+  if lists_a_word or cells.parse_number(unicode.trim(from)) is none {
     return :one_of(parse_choices(stock, column, text))
   }
 

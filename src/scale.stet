@@ -1,7 +1,7 @@
 // Where each value goes on its axis, and which values are labeled.
 part proofs/scale
 
-import ./catalog { Number, Value, parse_number }
+import ./cells { Number, Value, parse_number }
 
 // A height counts thousandths of a pixel, up from the foot of an axis.
 pub const top = 460_000

@@ -2,7 +2,7 @@
 // always do, since two ends may differ only in their last digit.
 import ./arrangement { Axis }
 import ./brief { Brief }
-import ./catalog { parse_number }
+import ./cells { parse_number }
 import ./layout { min_width, tick_label_offset }
 import ./scale { Scale }
 import ./text_room

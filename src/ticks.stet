@@ -1,5 +1,5 @@
 // The ticks that an axis shows.
-import ./catalog { Value }
+import ./cells { Value }
 import ./scale { Scale }
 import ./text_room
 

@@ -1,29 +1,4 @@
-const punctuation: List<Text> = ["", "=", "!=", "<", "<=", ">", ">=", "..", "...", " ", "(", ")"]
-
-fn any_punctuation() -> Text { punctuation[each(0..punctuation.size)] }
-
-test "every option can name a column by its heading, whatever is in it" {
-  // The first column's heading is the start of the others'.
-  mark = any_punctuation()
-  (life, grade) = ("L{mark}5y", "L (T{mark}20)")
-  stock = catalog.parse("Part,L,{life},{grade}\na,1,2,x\n")
-  gap = each("", " ")
-  asked = parse(stock, Request {
-    need: ["{life}{gap}>=2", "{life}{gap}<3", "{grade}{gap}=x", "{grade}{gap}!=y", "L{gap}<=4"],
-    high: [life],
-    rank: ["{grade}{gap}=x>y"],
-  })
-
-  expect asked.needs.map(need => (need.column, need.condition)) == [
-    (1, :at_least(2.0)),
-    (1, :below(3.0)),
-    (2, :one_of([:word("x")])),
-    (2, :none_of([:word("y")])),
-    (0, :at_most(4.0)),
-  ]
-  expect asked.counts.map(count => (count.column, count.better))
-    == [(1, :higher), (2, :ranked(["x", "y"]))]
-}
+import ./helpers { any_punctuation }
 
 test "a requirement can list a word of the catalog, whatever is in it but a bar" {
   word = "{each("", "-40", "a")}{any_punctuation()}{each("120", "b")}".trim()
@@ -72,22 +47,4 @@ test "naming every spelling leaves nothing to warn of" {
 test "a cell that lists a named word among others is warned of" {
   expect warnings_for(["2RS", "ZZ", "ZZ | 2RS"], "2RS")
     == ["Kind has \"ZZ | 2RS\", which doesn't count as \"2RS\""]
-}
-
-test "every option can name a column by its exact name, whatever differs from it only in case" {
-  names: List<Text> = each(["d", "D"], ["Da", "da", "DA"], ["Δ=1", "δ=1"], ["м", "М"])
-  units = each([" (mm)", " (mm)", " (mm)"], ["(in)", "", " (mm)"])
-  headings = List.filled_by(names.size, i => names[i] + units[i])
-  stock = catalog.parse("Part,{headings.join(",")}\na{",".repeat(names.size)}\n")
-  for column, name in names {
-    asked = parse(stock, Request { must: ["{name}>=1"], need: ["{name} != x"] })
-    expect asked.needs.map(need => need.column) == [column, column]
-    for request in [
-      Request { high: [name] },
-      Request { low: [name] },
-      Request { rank: ["{name}=x"] },
-    ] {
-      expect parse(stock, request).counts.map(count => count.column) == [column]
-    }
-  }
 }

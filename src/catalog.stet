@@ -178,59 +178,6 @@ pub fn Catalog.namesakes(self, attribute: Attribute) -> List<Attribute> {
   @attributes.filter(other => other.name == attribute.name)
 }
 
-fn Attribute.is_called(self, name: Str) -> Bool {
-  unicode.equals_no_case(@name, name) or unicode.equals_no_case(@heading, name)
-}
-
-// Finds the column that a buyer means. Unless it's named exactly, that's in any case, and with or
-// without its unit.
-pub fn Catalog.column_named(self, name: Str) -> Size {
-  // An exact heading comes first. Next comes the one column that has exactly this name.
-  claim if @attributes.any(it => it.heading == name) {
-    succeeds and @attributes[result].heading == name
-  } else if @attributes.count(it => it.name == name) == 1 {
-    succeeds and @attributes[result].name == name
-  }
-
-  if @attributes.find_where(attribute => attribute.heading == name) is some(column) {
-    return column
-  }
-
-  if @attributes.count(attribute => attribute.name == name) == 1
-      and @attributes.find_where(attribute => attribute.name == name) is some(column) {
-    return column
-  }
-
-  var found = List<Size>()
-  for column, attribute in @attributes {
-    if attribute.is_called(name) { found.push(column) }
-  }
-
-  if found is [column] { return column }
-  if found.is_empty() {
-    headings = @attributes.map(attribute => attribute.heading).join(", ")
-    fail BadInput { message: "no column is called \"{name}\". The catalog has {headings}" }
-  }
-
-  headings = found.map(column => @attributes[column].heading).join(" or ")
-  fail BadInput { message: "\"{name}\" could be {headings}" }
-}
-
-// Finds the column that an option starts with, and returns it with the rest of the option, or none
-// if there's no operator. A heading may hold an operator too, as "Load (T=20)" does, so this takes
-// the longest name that the catalog has.
-pub fn Catalog.cut_column(self, text: Str, operators: [Text]) -> (Size, Str)? {
-  var ends = List<Size>()
-  for (at, _) in unicode.char_indices(text) {
-    if operators.any(operator => text[at..].starts_with(operator)) { ends.push(at) }
-  }
-
-  first = try ends.first()
-  end = ends.last_where(at => @attributes.any(it => it.is_called(unicode.trim(text[..at]))))
-    else first
-  (@column_named(unicode.trim(text[..end])), text[end..])
-}
-
 pub fn Catalog.words_in(self, column: Size) -> Set<Text> {
   var words = Set<Text>()
   for part in @parts {

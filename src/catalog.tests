@@ -73,23 +73,3 @@ test "a stray quote or a short row can't make a part vanish" {
   damaged = each("a,\"1\nb,2\n", "a,1/2\"\nb,3/4\"\n", "a,1\nb\n", "a,1\rb,2\r")
   expect parse("Part,Bore\n{damaged}") fails BadInput { .. }
 }
-
-fn lookup(name: Str) -> Text {
-  stock = parse("Part,Load (kN),Load (lbf),Speed (rpm),d,D\na,1,2,3,4,5\n")
-  column = stock.column_named(name) catch e { return e.message }
-  stock.attributes[column].heading
-}
-
-expect lookup("speed") == "Speed (rpm)"
-expect lookup("load (KN)") == "Load (kN)"
-expect lookup("d") == "d" and lookup("D") == "D"
-expect lookup("Load") == "\"Load\" could be Load (kN) or Load (lbf)"
-expect lookup("load") == "\"load\" could be Load (kN) or Load (lbf)"
-
-expect lookup("mass")
-  == "no column is called \"mass\". The catalog has Load (kN), Load (lbf), Speed (rpm), d, D"
-
-test "an exact heading comes before an exact name" {
-  stock = parse("Part,d (mm),d,D (mm)\na,1,2,3\n")
-  expect stock.column_named("d") == 1 and stock.column_named("D") == 2
-}

@@ -1,4 +1,4 @@
-// Takes a catalog through the program's own steps, for the tests that don't run main.
+// Helpers for the tests that don't run main. Most take a catalog through the program's own steps.
 import ./brief { Request }
 import ./catalog
 import ./chart
@@ -20,3 +20,8 @@ pub fn chart_of(facts: Study, advises: Bool = false, better_up: Bool = false) ->
 pub fn drawn(csv: Str, request: Request = Request {}, advises: Bool = false) -> Text {
   chart_of(studied(csv, request), advises)
 }
+
+const punctuation: List<Text> = ["", "=", "!=", "<", "<=", ">", ">=", "..", "...", " ", "(", ")"]
+
+// Tries each thing that an option could mistake for its own syntax.
+pub fn any_punctuation() -> Text { punctuation[each(0..punctuation.size)] }

@@ -3,6 +3,7 @@ import unicode
 import ./bad_input { BadInput }
 import ./catalog { Catalog, Part, value_of }
 import ./cells { Value }
+import ./column_names
 
 // A ranking has the best word first. Words that it leaves out tie for last place.
 pub type Better = higher | lower | ranked(List<Text>)
@@ -57,14 +58,14 @@ pub fn beats(counts: [Preference], part: Part, rival: Part) -> Bool {
 }
 
 pub fn parse_direction(stock: Catalog, name: Str, better: Better) -> Preference {
-  column = stock.column_named(unicode.trim(name))
+  column = column_names.find(stock.attributes, unicode.trim(name))
   stock.refuse_words(column)
   Preference { column, better }
 }
 
 // Reads a ranking such as "material=ceramic>steel".
 pub fn parse_ranking(stock: Catalog, text: Str) -> Preference {
-  (column, rest) = stock.cut_column(text, ["="])
+  (column, rest) = column_names.cut(stock.attributes, text, ["="])
     else fail BadInput { message: "expected COLUMN=BEST>NEXT>…" }
   if stock.has_numbers(column) {
     fail BadInput {

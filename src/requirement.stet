@@ -3,6 +3,7 @@ import unicode
 import ./bad_input { BadInput }
 import ./catalog { Catalog, Part, value_of }
 import ./cells { Number, Value }
+import ./column_names
 
 pub type Condition =
   | at_least(Number)
@@ -152,7 +153,8 @@ fn parse_range_or_choices(stock: Catalog, column: Size, text: Str) -> Condition 
 }
 
 pub fn parse(stock: Catalog, text: Str) -> Requirement {
-  (column, wanted) = stock.cut_column(text, Operator.all.map(operator => copy operator.symbol))
+  symbols = Operator.all.map(operator => copy operator.symbol)
+  (column, wanted) = column_names.cut(stock.attributes, text, symbols)
     else fail BadInput { message: "expected a column, one of >= > <= < = != and a value" }
   operator = Operator.all.first_where(it => wanted.starts_with(it.symbol))
     else panic("the text was cut at an operator")

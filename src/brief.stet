@@ -1,8 +1,6 @@
 // All that a buyer asks for: what a part has to meet, and what makes one better than another.
-import unicode
 import ./bad_input { BadInput }
 import ./catalog { Catalog }
-import ./cells
 import ./preference { Preference }
 import ./requirement { Requirement }
 
@@ -72,57 +70,4 @@ pub fn Brief.needs_for(self, column: Size) -> List<Requirement> {
 
 pub fn Brief.preference_for(self, column: Size) -> Preference? {
   @counts.first_where(count => count.column == column)
-}
-
-fn Brief.words_for(self, column: Size) -> Set<Text> {
-  var words = Set<Text>()
-  for need in @needs_for(column) {
-    if need.condition is :one_of(values) | :none_of(values) {
-      for value in values {
-        if value is :word(word) { _ = words.add(word) }
-      }
-    }
-  }
-
-  if @preference_for(column)?.better is some(:ranked(ranking)) { words.extend(ranking) }
-  words
-}
-
-// Returns the same text for words that a person might take to be the same, such as "Steel" and
-// "steel", or "20.0" and "20".
-fn loose_spelling(word: Str) -> Text {
-  var visible = ""
-  for c in unicode.nfkc(word).chars {
-    if not unicode.is_default_ignorable(c) { visible.push_char(c) }
-  }
-
-  plain = unicode.name_key(unicode.words(visible).join(" "))
-  number = cells.parse_number(plain) else return plain
-  if number == 0.0 { "0" } else { "{number}" }
-}
-
-// A cell such as "2RS|ZZ" resembles each word that it lists.
-fn resembles(cell: Str, word: Str) -> Bool {
-  cell.split('|').any(piece => loose_spelling(piece) == loose_spelling(word))
-}
-
-// Words match exactly, so "material!=plastc" bars nothing, and "material!=plastic" lets "Plastic"
-// through. Either may be meant, so they're allowed.
-pub fn Brief.warnings(self, stock: Catalog) -> List<Text> {
-  var warnings = List<Text>()
-  for column, attribute in stock.attributes {
-    (named, found) = (@words_for(column), stock.words_in(column))
-    for word in named {
-      if not found.has(word) {
-        warnings.push("no part has \"{word}\" as its {attribute.name}")
-      }
-
-      for other in found {
-        if named.has(other) or not resembles(other, word) { continue }
-        warnings.push("{attribute.name} has \"{other}\", which doesn't count as \"{word}\"")
-      }
-    }
-  }
-
-  warnings
 }

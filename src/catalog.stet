@@ -3,7 +3,7 @@
 import csv
 import unicode
 import ./bad_input { BadInput }
-import ./cells { Cell, Value, is_code, is_missing, is_word, number_in_cell, parse_cell, reads_as }
+import ./cells { Cell, Value, is_code, is_missing, is_word, number_in_cell, parse_cell }
 
 // A part has one cell for each attribute. A `column` is an index into both lists.
 pub data Part { name: Text, cells: List<Cell> }
@@ -189,10 +189,6 @@ pub fn Catalog.words_in(self, column: Size) -> Set<Text> {
 
 pub fn Catalog.has_numbers(self, column: Size) -> Bool {
   @parts.any(part => part.cells[column].value is :number(_))
-}
-
-pub fn Catalog.uses_mark(self, mark: Str) -> Bool {
-  @parts.any(part => part.cells.any(cell => cell.value is :missing and reads_as(cell.text, mark)))
 }
 
 // Fails if the column holds words, and names the cell that made it so, since that may be a typo.

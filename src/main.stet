@@ -10,6 +10,7 @@ import ./chart
 import ./plot { Plot }
 import ./sheet
 import ./study { Study }
+import ./warnings
 
 // Draws a catalog of parts as a parallel coordinates chart in SVG, and highlights the suitable
 // parts that no other beats outright.
@@ -59,7 +60,9 @@ fn file_holds(path: Path, text: Str) -> Bool {
   found.kind is :file and found.size == text.size and io.read(path) == text.bytes
 }
 
-fn warn(message: Str) { Log.line("axes: warning: {system.unquoted_line(message)}") }
+fn warn(messages: [Text]) {
+  for message in messages { Log.line("axes: warning: {system.unquoted_line(message)}") }
+}
 
 fn run(options: Options) {
   // What's shown is the catalog and the brief just as they were parsed. That those come from the
@@ -82,13 +85,7 @@ fn run(options: Options) {
   }
 
   // These come first, since merged rows or a mistyped mark may be why an option is refused.
-  if stock.first_multiline is some(line) {
-    warn("line {line}: a cell runs over more than one line")
-  }
-
-  for mark in Set.of(own_marks) {
-    if not stock.uses_mark(mark) { warn("no cell is \"{mark}\"") }
-  }
+  warn(warnings.about_rows(stock) + warnings.about_marks(stock, own_marks))
 
   request = brief.Request {
     must: options.must,
@@ -99,17 +96,14 @@ fn run(options: Options) {
   }
 
   asked = brief.parse(stock, request)
-  for warning in asked.warnings(stock) { warn(warning) }
+  warn(warnings.about_brief(stock, asked))
 
   facts = Study(stock, asked)
   output = if options.csv {
     sheet.write(facts)
   } else {
     geometry = Plot(facts.stock, facts.asked, options.better_up)
-    if geometry.gave_way {
-      warn("--better-up is ignored, since it gave more crossings than the catalog's order")
-    }
-
+    warn(warnings.about_plot(geometry))
     chart.draw(options.title, facts, geometry, options.advise)
   }
 

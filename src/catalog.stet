@@ -1,9 +1,8 @@
-// A catalog of parts, read from CSV. The first column names the part, and each of the others is an
-// attribute, which holds either numbers or words.
-import csv
-import unicode
+// A catalog of parts. Its first column names the part, and each of the others is an attribute,
+// which holds either numbers or words.
 import ./bad_input { BadInput }
 import ./cells { Cell, Value, is_code, is_missing, is_word, number_in_cell, parse_cell }
+import ./csv_rows { Rows }
 
 // A part has one cell for each attribute. A `column` is an index into both lists.
 pub data Part { name: Text, cells: List<Cell> }
@@ -12,13 +11,7 @@ pub data Part { name: Text, cells: List<Cell> }
 pub data Attribute { heading: Text, name: Text, unit: Text }
 
 // Only `parse` can make one.
-pub type Catalog {
-  pub readonly attributes: List<Attribute>,
-  pub readonly parts: List<Part>,
-
-  // The line that starts the first part with a line break in it. Two ditto marks (") read as that.
-  pub readonly first_multiline: Size?,
-}
+pub type Catalog { pub readonly attributes: List<Attribute>, pub readonly parts: List<Part> }
   claim every part in @parts { part.cells.size == @attributes.size }
   claim every part in @parts {
     every other in @parts { are_alike(part, other) }
@@ -56,110 +49,36 @@ fn parse_heading(heading: Str) -> Attribute {
   Attribute { heading, name: heading, unit: "" }
 }
 
-fn parse_header(header: [Text]) -> List<Attribute> {
-  if header.size < 2 {
-    fail BadInput { message: "the first line needs two or more headings, separated by commas" }
-  }
-
-  var attributes = List<Attribute>()
-  for column, heading in header[1..] {
-    if heading.is_empty() {
-      fail BadInput { message: "column {column + 2} has no heading" }
-    }
-
-    if header[..column + 1].has(heading) {
-      fail BadInput { message: "two columns have the heading \"{heading}\"" }
-    }
-
-    attributes.push(parse_heading(heading))
-  }
-
-  attributes
-}
-
-// Returns the trimmed cells of the next row that has anything in it.
-fn next_row(edit reader: csv.Reader) -> List<Text>? {
-  while reader.next() {
-    row = reader.row.map(cell => copy unicode.trim(cell))
-    if row.any(cell => not cell.is_empty()) { return row }
-  }
-
-  none
-}
-
-fn has_line_break(cell: Str) -> Bool { cell.has('\n') or cell.has('\r') }
-
-// Returns the parts' rows, and the line that starts the first one with a line break in it.
-fn read_rows(
-  edit reader: csv.Reader,
-  cell_count: Size,
-  own_marks: [Text],
-) -> (List<List<Text>>, Size?) {
-  var rows = List<List<Text>>(), first_multiline: Size? = none
-  while next_row(edit reader) is some(row) {
-    // Such a row would be empty if its marks were blank.
-    if row[0].is_empty() and row.all(cell => is_missing(cell, own_marks)) { continue }
-
-    if row.size != cell_count {
-      fail csv.ParseError { line: reader.line, kind: :wrong_cell_count }
-    }
-
-    if row[0].is_empty() {
-      fail BadInput { message: "line {reader.line}: the part has no name" }
-    }
-
-    // This looks at the untrimmed cells, since a break may be at either end of one.
-    if first_multiline is none and reader.row.any(cell => has_line_break(cell)) {
-      first_multiline = reader.line
-    }
-
-    rows.push(row)
-  }
-
-  (rows, first_multiline)
-}
-
-fn parse_csv(text: Str, own_marks: [Text]) -> Catalog {
-  var reader = csv.reader(text, ',')
-  header = next_row(edit reader) else []
-  attributes = parse_header(header)
-  (rows, first_multiline) = read_rows(edit reader, header.size, own_marks)
-  if rows.is_empty() { fail BadInput { message: "the catalog has no parts" } }
-
-  has_words =
-    List.filled_by(attributes.size, column => rows.any(row => is_word(row[column + 1], own_marks)))
-  parts = rows.map(row => Part {
-    name: row[0],
-    cells: List.filled_by(
-      attributes.size,
-      column => parse_cell(row[column + 1], own_marks, has_words[column]),
-    ),
-  })
-
-  Catalog { attributes, parts, first_multiline }
-}
-
-pub fn parse(text: Str, own_marks: [Text] = []) -> Catalog {
+pub fn parse(rows: Rows, own_marks: [Text]) -> Catalog {
   // A mark is never read as a value, whatever else its column holds, and nothing else is missing.
   // That `is_missing` knows the right spellings is only tested.
-  claim if succeeds {
-    every part in result.parts {
-      every cell in part.cells { (cell.value is :missing) == is_missing(cell.text, own_marks) }
-    }
+  claim every part in result.parts {
+    every cell in part.cells { (cell.value is :missing) == is_missing(cell.text, own_marks) }
   }
 
   // A code that isn't a mark is a word, with all of its digits.
-  claim if succeeds {
-    every part in result.parts {
-      every cell in part.cells {
-        if is_code(cell.text) and cell.value is not :missing {
-          cell.value is :word(word) and word == cell.text
-        }
+  claim every part in result.parts {
+    every cell in part.cells {
+      if is_code(cell.text) and cell.value is not :missing {
+        cell.value is :word(word) and word == cell.text
       }
     }
   }
 
-  parse_csv(text, own_marks) catch csv.ParseError(e) { fail BadInput { message: "{e}" } }
+  attributes = rows.headings[1..].map(heading => parse_heading(heading))
+  has_words = List.filled_by(
+    attributes.size,
+    column => rows.parts.any(row => is_word(row.cells[column + 1], own_marks)),
+  )
+  parts = rows.parts.map(row => Part {
+    name: row.cells[0],
+    cells: List.filled_by(
+      attributes.size,
+      column => parse_cell(row.cells[column + 1], own_marks, has_words[column]),
+    ),
+  })
+
+  Catalog { attributes, parts }
 }
 
 pub fn Attribute.with_unit(self, amount: Str) -> Text {

@@ -1,8 +1,8 @@
 import ./brief { Request }
-import ./helpers { any_punctuation }
+import ./helpers { any_punctuation, catalog_of }
 
 fn lookup(name: Str) -> Text {
-  stock = catalog.parse("Part,Load (kN),Load (lbf),Speed (rpm),d,D\na,1,2,3,4,5\n")
+  stock = catalog_of("Part,Load (kN),Load (lbf),Speed (rpm),d,D\na,1,2,3,4,5\n")
   column = find(stock.attributes, name) catch e { return e.message }
   stock.attributes[column].heading
 }
@@ -17,7 +17,7 @@ expect lookup("mass")
   == "no column is called \"mass\". The catalog has Load (kN), Load (lbf), Speed (rpm), d, D"
 
 test "an exact heading comes before an exact name" {
-  stock = catalog.parse("Part,d (mm),d,D (mm)\na,1,2,3\n")
+  stock = catalog_of("Part,d (mm),d,D (mm)\na,1,2,3\n")
   expect find(stock.attributes, "d") == 1 and find(stock.attributes, "D") == 2
 }
 
@@ -25,7 +25,7 @@ test "every option can name a column by its heading, whatever is in it" {
   // The first column's heading is the start of the others'.
   mark = any_punctuation()
   (life, grade) = ("L{mark}5y", "L (T{mark}20)")
-  stock = catalog.parse("Part,L,{life},{grade}\na,1,2,x\n")
+  stock = catalog_of("Part,L,{life},{grade}\na,1,2,x\n")
   gap = each("", " ")
   asked = brief.parse(stock, Request {
     need: ["{life}{gap}>=2", "{life}{gap}<3", "{grade}{gap}=x", "{grade}{gap}!=y", "L{gap}<=4"],
@@ -48,7 +48,7 @@ test "every option can name a column by its exact name, whatever differs from it
   names: List<Text> = each(["d", "D"], ["Da", "da", "DA"], ["Δ=1", "δ=1"], ["м", "М"])
   units = each([" (mm)", " (mm)", " (mm)"], ["(in)", "", " (mm)"])
   headings = List.filled_by(names.size, i => names[i] + units[i])
-  stock = catalog.parse("Part,{headings.join(",")}\na{",".repeat(names.size)}\n")
+  stock = catalog_of("Part,{headings.join(",")}\na{",".repeat(names.size)}\n")
   for column, name in names {
     asked = brief.parse(stock, Request { must: ["{name}>=1"], need: ["{name} != x"] })
     expect asked.needs.map(need => need.column) == [column, column]

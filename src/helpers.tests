@@ -1,13 +1,18 @@
 // Helpers for the tests that don't run main. Most take a catalog through the program's own steps.
 import ./brief { Request }
-import ./catalog
+import ./catalog { Catalog }
 import ./chart
+import ./csv_rows
 import ./plot { Plot }
 import ./study { Study }
 import ./survey { Survey }
 
+pub fn catalog_of(csv: Str, own_marks: [Text] = []) -> Catalog {
+  catalog.parse(csv_rows.read(csv, own_marks), own_marks)
+}
+
 pub fn studied(csv: Str, request: Request = Request {}, own_marks: [Text] = []) -> Study {
-  stock = catalog.parse(csv, own_marks)
+  stock = catalog_of(csv, own_marks)
   Study(stock, brief.parse(stock, request))
 }
 

@@ -7,6 +7,7 @@ import ./bad_input { BadInput }
 import ./brief
 import ./catalog
 import ./chart
+import ./csv_rows
 import ./plot { Plot }
 import ./sheet
 import ./study { Study }
@@ -79,13 +80,14 @@ fn run(options: Options) {
 
   own_marks = options.missing.map(word => parse_mark(word))
   text = read_text(options.file)
-  stock = catalog.parse(text, own_marks)
+  rows = csv_rows.read(text, own_marks)
+  stock = catalog.parse(rows, own_marks)
   if options.out is some(out) and file_holds(out.path(), text) {
     fail BadInput { message: "--out would overwrite the catalog" }
   }
 
   // These come first, since merged rows or a mistyped mark may be why an option is refused.
-  warn(warnings.about_rows(stock) + warnings.about_marks(stock, own_marks))
+  warn(warnings.about_rows(rows) + warnings.about_marks(stock, own_marks))
 
   request = brief.Request {
     must: options.must,

@@ -1,6 +1,8 @@
+import ./helpers { catalog_of }
+
 // Says whether the first row beats the second, on high load, low price and a ranking of materials.
 fn wins(part: Str, rival: Str) -> Bool {
-  stock = catalog.parse("Part,Load,Price,Material,Bore\na,{part}\nb,{rival}\n")
+  stock = catalog_of("Part,Load,Price,Material,Bore\na,{part}\nb,{rival}\n")
   counts = [
     parse_direction(stock, "load", :higher),
     parse_direction(stock, "price", :lower),
@@ -30,7 +32,7 @@ test "words that aren't ranked tie below those that are" {
 }
 
 fn refusal(ranking: Str) -> Text {
-  _ = parse_ranking(catalog.parse("Part,Load,Material\na,1,steel\n"), ranking) catch e {
+  _ = parse_ranking(catalog_of("Part,Load,Material\na,1,steel\n"), ranking) catch e {
     return e.message
   }
 
@@ -42,6 +44,6 @@ expect refusal("load=2>1") == "Load holds numbers, so use --high or --low"
 expect refusal("material=steel>") == "a value is missing"
 expect refusal("material=steel>brass>steel") == "\"steel\" is ranked twice"
 
-expect parse_direction(catalog.parse("Part,Price\na,1\nb,POA\n"), "price", :lower) fails BadInput {
+expect parse_direction(catalog_of("Part,Price\na,1\nb,POA\n"), "price", :lower) fails BadInput {
   message: "Price isn't a column of numbers, since b has \"POA\"",
 }

@@ -1,4 +1,5 @@
 import random
+import ./helpers { catalog_of }
 
 const bearings = """
   Part,Load (kN),Material,Seal
@@ -10,7 +11,7 @@ const bearings = """
 
 // Returns the names of the parts that meet a requirement, or else why it's refused.
 fn matching(text: Str) -> Text {
-  stock = catalog.parse(bearings)
+  stock = catalog_of(bearings)
   need = parse(stock, text) catch e { return e.message }
   stock.parts.filter(part => need.is_met_by(part)).map(part => part.name).join(" ")
 }
@@ -58,7 +59,7 @@ test "a range means the numbers that were typed, and is refused if the dots leav
   (from, low) = numbers[each(0..numbers.size)]
   (to, high) = numbers[each(0..numbers.size)]
   dots = each("..", " .. ", "...", " ... ", "....")
-  stock = catalog.parse(bearings)
+  stock = catalog_of(bearings)
   typed = "load={from}{dots}{to}"
   if typed.contains("...") or low > high {
     expect parse(stock, typed) fails BadInput { .. }
@@ -68,7 +69,7 @@ test "a range means the numbers that were typed, and is refused if the dots leav
 }
 
 fn described(text: Str) -> Text {
-  stock = catalog.parse(bearings)
+  stock = catalog_of(bearings)
   parse(stock, text).describe(stock)
 }
 
@@ -93,7 +94,7 @@ fn similar_digits(seed: u64) -> (Text, Text) {
 
 test "asking for one part's digits never finds a part with other digits" (seed: u64) {
   (one, other) = similar_digits(seed)
-  stock = catalog.parse("Part,Code\n{one},{one}\n{other},{other}\n")
+  stock = catalog_of("Part,Code\n{one},{one}\n{other},{other}\n")
   (typed, wanted) =
     each(("={one}", one), ("={other}", other), ("!={one}", other), ("!={other}", one))
   need = parse(stock, "code{typed}")

@@ -1,3 +1,5 @@
+import ./helpers { catalog_of }
+
 // A row has a load, a price and a bore, where 0 is a missing value.
 type Sample = Int where 0 <= it <= 4
 type Row = [Sample; 3]
@@ -5,7 +7,7 @@ type Rows = List<Row> where it.size > 0
 
 fn verdicts(rows: [Row]) -> List<Verdict> {
   lines = rows.map(row => "p," + row.map(n => if n == 0 { "" } else { "{n}" }).join(","))
-  stock = catalog.parse("Part,Load,Price,Bore\n" + lines.join("\n"))
+  stock = catalog_of("Part,Load,Price,Bore\n" + lines.join("\n"))
   needs = [requirement.parse(stock, "load>=2"), requirement.parse(stock, "bore!=3")]
   counts = [
     preference.parse_direction(stock, "load", :higher),
@@ -49,5 +51,5 @@ test "twins are both finalists, and an unsuitable part beats nobody" {
 }
 
 test "with nothing asked, every part is a finalist" {
-  expect judge(catalog.parse("Part,Load\na,1\nb,\n").parts, [], []) == [:finalist, :finalist]
+  expect judge(catalog_of("Part,Load\na,1\nb,\n").parts, [], []) == [:finalist, :finalist]
 }

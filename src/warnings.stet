@@ -3,7 +3,14 @@ import unicode
 import ./brief { Brief }
 import ./catalog { Catalog }
 import ./cells
+import ./csv_rows { Rows }
 import ./plot { Plot }
+
+// Two ditto marks (") read as the quotes around a line break. Only the first such row is named.
+pub fn about_rows(rows: Rows) -> List<Text> {
+  row = rows.parts.first_where(row => row.has_line_break) else return []
+  ["line {row.line}: a cell runs over more than one line"]
+}
 
 fn uses_mark(stock: Catalog, mark: Str) -> Bool {
   stock.parts.any(
@@ -14,12 +21,6 @@ fn uses_mark(stock: Catalog, mark: Str) -> Bool {
 pub fn about_marks(stock: Catalog, own_marks: [Text]) -> List<Text> {
   unused = Set.of(own_marks).filter(mark => not uses_mark(stock, mark))
   unused.map(mark => "no cell is \"{mark}\"")
-}
-
-// Two ditto marks (") read as the quotes around a line break.
-pub fn about_rows(stock: Catalog) -> List<Text> {
-  line = stock.first_multiline else return []
-  ["line {line}: a cell runs over more than one line"]
 }
 
 // Returns the words that the requirements and the ranking name in one column.

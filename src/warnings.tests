@@ -1,4 +1,5 @@
 import ./brief { Request }
+import ./helpers { catalog_of }
 
 // Each list has ways to write, or to mention, the same thing.
 const spellings: List<List<Text>> = [
@@ -11,7 +12,7 @@ const spellings: List<List<Text>> = [
 ]
 
 fn warnings_for(words: [Text], named: Str) -> List<Text> {
-  stock = catalog.parse("Part,Kind\nz,other\n" + words.map(word => "p,{word}\n").join(""))
+  stock = catalog_of("Part,Kind\nz,other\n" + words.map(word => "p,{word}\n").join(""))
   request = each(
     Request { need: ["kind={named}"] },
     Request { need: ["kind!={named}"] },

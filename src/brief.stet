@@ -15,26 +15,32 @@ pub data Request {
 
 pub data Brief { needs: List<Requirement>, counts: List<Preference> }
 
-fn blame(option: Str, text: Str, problem: BadInput) -> BadInput {
-  BadInput { message: "--{option} '{text}': {problem.message}" }
+// Parses each value that one option was given. A refusal names the option and the value.
+fn parse_each<T>(option: Str, texts: [Text], parse_one: fn(Str) -> T fails BadInput) -> List<T> {
+  texts.map(text => parse_one(text) catch e {
+    fail BadInput { message: "--{option} '{text}': {e.message}" }
+  })
+}
+
+// A requirement that's given twice counts once, or no part could be a near miss by failing it.
+// The firm ones come first, so one that's given both ways is firm.
+fn parse_needs(stock: Catalog, request: Request) -> List<Requirement> {
+  firm = parse_each("must", request.must, text => requirement.parse(stock, text))
+  others = parse_each("need", request.need, text => requirement.parse(stock, text))
+  var needs = List<Requirement>()
+  for need in firm.map(need => Requirement { ..need, is_firm: true }) + others {
+    if not needs.any(earlier => need.repeats(earlier)) { needs.push(need) }
+  }
+
+  needs
 }
 
 fn parse_counts(stock: Catalog, request: Request) -> List<Preference> {
+  given = parse_each("high", request.high, text => preference.parse_direction(stock, text, :higher))
+    + parse_each("low", request.low, text => preference.parse_direction(stock, text, :lower))
+    + parse_each("rank", request.rank, text => preference.parse_ranking(stock, text))
   var counts = List<Preference>()
-  for text in request.high {
-    count = preference.parse_direction(stock, text, :higher) catch e { fail blame("high", text, e) }
-    counts.push_unique(count)
-  }
-
-  for text in request.low {
-    count = preference.parse_direction(stock, text, :lower) catch e { fail blame("low", text, e) }
-    counts.push_unique(count)
-  }
-
-  for text in request.rank {
-    count = preference.parse_ranking(stock, text) catch e { fail blame("rank", text, e) }
-    counts.push_unique(count)
-  }
+  for count in given { counts.push_unique(count) }
 
   for column, attribute in stock.attributes {
     if counts.count(count => count.column == column) > 1 {
@@ -45,23 +51,8 @@ fn parse_counts(stock: Catalog, request: Request) -> List<Preference> {
   counts
 }
 
-// A requirement that's given twice counts once, or no part could be a near miss by failing it.
-// The firm ones come first, so one that's given both ways is firm.
 pub fn parse(stock: Catalog, request: Request) -> Brief {
-  var needs = List<Requirement>()
-  for text in request.must {
-    need = requirement.parse(stock, text) catch e { fail blame("must", text, e) }
-    if not needs.any(earlier => need.repeats(earlier)) {
-      needs.push(Requirement { ..need, is_firm: true })
-    }
-  }
-
-  for text in request.need {
-    need = requirement.parse(stock, text) catch e { fail blame("need", text, e) }
-    if not needs.any(earlier => need.repeats(earlier)) { needs.push(need) }
-  }
-
-  Brief { needs, counts: parse_counts(stock, request) }
+  Brief { needs: parse_needs(stock, request), counts: parse_counts(stock, request) }
 }
 
 pub fn Brief.needs_for(self, column: Size) -> List<Requirement> {

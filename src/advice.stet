@@ -18,7 +18,7 @@ spec fn is_let_in(rival: Part, asked: Brief, eased: Int, part: Part) -> Bool {
 spec fn wins_if_eased(stock: Catalog, asked: Brief, index: Int, eased: Int) -> Bool {
   part = stock.parts.get(index) else return false
   is_let_in(part, asked, eased, part) and not any rival in stock.parts {
-    is_let_in(rival, asked, eased, part) and dominates(asked.counts, rival, part)
+    is_let_in(rival, asked, eased, part) and dominates(asked.preferences, rival, part)
   }
 }
 
@@ -41,7 +41,7 @@ fn would_win(facts: Study, index: Size, need: Size) -> Bool {
       :unsuitable => false
     }
 
-    if is_in and beats(facts.asked.counts, rival, part) { return false }
+    if is_in and beats(facts.asked.preferences, rival, part) { return false }
   }
 
   true
@@ -58,7 +58,7 @@ fn worth_a_look(facts: Study) -> List<Size> {
   // that's worse than one they could have as it is.
   claim every index in result {
     spec part = facts.stock.parts[index]
-    not is_outdone(part, facts.stock.parts, facts.asked.needs, facts.asked.counts)
+    not is_outdone(part, facts.stock.parts, facts.asked.needs, facts.asked.preferences)
       and every need in facts.asked.needs {
         value_of(part, need.column) is not :missing and if need.is_firm { meets(part, need) }
       }
@@ -79,7 +79,7 @@ pub data Loss { part: Size, winner: Size }
 pub spec fn wins_over(facts: Study, index: Int, other: Int) -> Bool {
   part = facts.stock.parts.get(index) else return false
   rival = facts.stock.parts.get(other) else return false
-  dominates(facts.asked.counts, part, rival)
+  dominates(facts.asked.preferences, part, rival)
 }
 
 fn places_beaten_by(facts: Study, finalists: [Size], part: Size) -> List<Size> {
@@ -89,7 +89,7 @@ fn places_beaten_by(facts: Study, finalists: [Size], part: Size) -> List<Size> {
   parts = facts.stock.parts
   var places = List<Size>()
   for place, finalist in finalists {
-    if beats(facts.asked.counts, parts[part], parts[finalist]) { places.push(place) }
+    if beats(facts.asked.preferences, parts[part], parts[finalist]) { places.push(place) }
   }
 
   places
@@ -130,7 +130,7 @@ pub proof fn a_finalist_beats_each_beaten_part(facts: Study, part: Size) {
     judged is :finalist and wins_over(facts, other, part)
   }
 
-  verdict.some_finalist_beats(facts.stock, facts.asked.needs, facts.asked.counts, part)
+  verdict.some_finalist_beats(facts.stock, facts.asked.needs, facts.asked.preferences, part)
 }
 
 // Returns the beaten parts in the catalog's order.
@@ -152,7 +152,7 @@ pub fn losses(facts: Study) -> List<Loss> {
   (parts, finalists) = (facts.stock.parts, facts.finalists())
   facts.parts_where(judged => judged is :beaten).map(part => {
     winner = finalists.find_where(
-      finalist => beats(facts.asked.counts, parts[finalist], parts[part])
+      finalist => beats(facts.asked.preferences, parts[finalist], parts[part])
     ) else panic("some finalist beats each beaten part")
     Loss { part, winner }
   })

@@ -53,22 +53,22 @@ fn is_better_on_top(facts: Study, geometry: Plot, position: Size) -> Bool? {
 
   // The end that's named really is the better one, going by the lines as they're drawn.
   spec column = geometry.axes[position].column
-  claim (result is none) == facts.asked.counts.all(count => count.column != column)
+  claim (result is none) == facts.asked.preferences.all(preference => preference.column != column)
   claim if result is some(is_top)
-      and facts.asked.preference_for(column) is some(count)
+      and facts.asked.preference_for(column) is some(preference)
       and geometry.scales.get(column) is some(fitted)
       and faithful.can_keep_order(values_in(facts.stock, column), fitted) {
     faithful.is_better_end(
       is_top,
       spec_heights(geometry.columns, geometry.axes, position),
       facts.stock.parts,
-      count,
+      preference,
     )
   }
 
   axis = geometry.axes[position]
-  compared = try facts.asked.preference_for(axis.column)
-  plot.pin_for(compared.better).allows(axis.flipped)
+  preference = try facts.asked.preference_for(axis.column)
+  plot.pin_for(preference.better).allows(axis.flipped)
 }
 
 fn draw_better_end(x: Int, is_on_top: Bool) -> Html {

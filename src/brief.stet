@@ -13,7 +13,7 @@ pub data Request {
   rank: List<Text> = [],
 }
 
-pub data Brief { needs: List<Requirement>, counts: List<Preference> }
+pub data Brief { needs: List<Requirement>, preferences: List<Preference> }
 
 // Parses each value that one option was given. A refusal names the option and the value.
 fn parse_each<T>(option: Str, texts: [Text], parse_one: fn(Str) -> T fails BadInput) -> List<T> {
@@ -35,24 +35,24 @@ fn parse_needs(stock: Catalog, request: Request) -> List<Requirement> {
   needs
 }
 
-fn parse_counts(stock: Catalog, request: Request) -> List<Preference> {
+fn parse_preferences(stock: Catalog, request: Request) -> List<Preference> {
   given = parse_each("high", request.high, text => preference.parse_direction(stock, text, :higher))
     + parse_each("low", request.low, text => preference.parse_direction(stock, text, :lower))
     + parse_each("rank", request.rank, text => preference.parse_ranking(stock, text))
-  var counts = List<Preference>()
-  for count in given { counts.push_unique(count) }
+  var preferences = List<Preference>()
+  for preference in given { preferences.push_unique(preference) }
 
   for column, attribute in stock.attributes {
-    if counts.count(count => count.column == column) > 1 {
+    if preferences.count(preference => preference.column == column) > 1 {
       fail BadInput { message: "the preferences for {attribute.name} disagree" }
     }
   }
 
-  counts
+  preferences
 }
 
 pub fn parse(stock: Catalog, request: Request) -> Brief {
-  Brief { needs: parse_needs(stock, request), counts: parse_counts(stock, request) }
+  Brief { needs: parse_needs(stock, request), preferences: parse_preferences(stock, request) }
 }
 
 pub fn Brief.needs_for(self, column: Size) -> List<Requirement> {
@@ -60,5 +60,5 @@ pub fn Brief.needs_for(self, column: Size) -> List<Requirement> {
 }
 
 pub fn Brief.preference_for(self, column: Size) -> Preference? {
-  @counts.first_where(count => count.column == column)
+  @preferences.first_where(preference => preference.column == column)
 }

@@ -40,7 +40,7 @@ test "every option can name a column by its heading, whatever is in it" {
     (2, :none_of([:word("y")])),
     (0, :at_most(4.0)),
   ]
-  expect asked.counts.map(count => (count.column, count.better))
+  expect asked.preferences.map(preference => (preference.column, preference.better))
     == [(1, :higher), (2, :ranked(["x", "y"]))]
 }
 
@@ -57,7 +57,8 @@ test "every option can name a column by its exact name, whatever differs from it
       Request { low: [name] },
       Request { rank: ["{name}=x"] },
     ] {
-      expect brief.parse(stock, request).counts.map(count => count.column) == [column]
+      expect brief.parse(stock, request).preferences.map(preference => preference.column)
+        == [column]
     }
   }
 }

@@ -68,8 +68,9 @@ pub spec fn has_words_in_order(upright: [Int], values: [Value], ranking: [Text])
 }
 
 pub spec fn ranking_for(asked: Brief, column: Int) -> [Text] {
-  count = asked.counts.first_where(count => count.column == column) else return []
-  if count.better is :ranked(ranking) { ranking } else { [] }
+  preference =
+    asked.preferences.first_where(preference => preference.column == column) else return []
+  if preference.better is :ranked(ranking) { ranking } else { [] }
 }
 
 pub spec fn shows(heights: Heights, values: [Value], fitted: Scale, ranking: [Text]) -> Bool {
@@ -91,11 +92,16 @@ pub spec fn can_keep_order(values: [Value], fitted: Scale) -> Bool {
 }
 
 // Of two parts with known values, the better one is never further from this end of the axis.
-pub spec fn is_better_end(is_top: Bool, heights: [Int], parts: [Part], count: Preference) -> Bool {
+pub spec fn is_better_end(
+  is_top: Bool,
+  heights: [Int],
+  parts: [Part],
+  preference: Preference,
+) -> Bool {
   heights.size == parts.size and every a in 0..parts.size {
     every b in 0..parts.size {
-      if is_better_at(count, parts[a], parts[b])
-          and value_of(parts[b], count.column) is not :missing {
+      if is_better_at(preference, parts[a], parts[b])
+          and value_of(parts[b], preference.column) is not :missing {
         if is_top { heights[a] >= heights[b] } else { heights[a] <= heights[b] }
       }
     }

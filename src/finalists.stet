@@ -87,11 +87,11 @@ fn add_brief(edit section: Section, facts: Study) {
     need => need.describe(facts.stock) + if need.is_firm { " (firm)" } else { "" }
   )
   if not needs.is_empty() { section.add_remark("Required: {needs.join(" · ")}") }
-  counts = facts.asked.counts.map(count => count.describe(facts.stock))
-  if counts.is_empty() {
+  preferences = facts.asked.preferences.map(preference => preference.describe(facts.stock))
+  if preferences.is_empty() {
     section.add_remark("No preference was given, so no part beats another.")
   } else {
-    section.add_remark("Compared on: {counts.join(" · ")}")
+    section.add_remark("Compared on: {preferences.join(" · ")}")
   }
 
   section.height += 6

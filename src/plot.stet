@@ -45,8 +45,9 @@ pub spec fn Plot.is_no_more_tangled(self, column_count: Size) -> Bool {
 // Of the compared columns, just those where less is better are flipped.
 pub spec fn Plot.is_better_up(self, asked: Brief) -> Bool {
   every axis in @axes {
-    if asked.counts.first_where(count => count.column == axis.column) is some(count) {
-      axis.flipped == (count.better is :lower)
+    if asked.preferences.first_where(preference => preference.column == axis.column)
+        is some(preference) {
+      axis.flipped == (preference.better is :lower)
     }
   }
 }
@@ -92,9 +93,13 @@ pub table pin_for(better: Better?) -> Pin {
 fn better_up_pins(asked: Brief, column_count: Size) -> List<Pin> {
   claim result.size == column_count
   claim every column, pin in result {
-    match asked.counts.first_where(count => count.column == column) {
+    match asked.preferences.first_where(preference => preference.column == column) {
       none => pin is :free
-      some(count) => if count.better is :lower { pin is :flipped } else { pin is :upright }
+      some(preference) => if preference.better is :lower {
+        pin is :flipped
+      } else {
+        pin is :upright
+      }
     }
   }
 
@@ -123,9 +128,9 @@ pub fn Plot.new(stock: Catalog, asked: Brief, better_up: Bool = false) -> Plot {
 
   claim result.gave_way == (better_up and not result.is_better_up(asked))
 
-  count = stock.attributes.size
-  scales = List.filled_by(count, column => scale_for(stock, asked, column))
-  columns = List.filled_by(count, column => measure(stock.values(column), scales[column]))
+  column_count = stock.attributes.size
+  scales = List.filled_by(column_count, column => scale_for(stock, asked, column))
+  columns = List.filled_by(column_count, column => measure(stock.values(column), scales[column]))
   prove every column, heights in columns {
     faithful.shows(heights, values_in(stock, column), scales[column], ranking_for(asked, column))
   } by {
@@ -137,7 +142,7 @@ pub fn Plot.new(stock: Catalog, asked: Brief, better_up: Bool = false) -> Plot {
     )
   }
 
-  pins = if better_up { better_up_pins(asked, count) } else { all_free(count) }
+  pins = if better_up { better_up_pins(asked, column_count) } else { all_free(column_count) }
   axes = arrange(columns, pins)
 
   // This goes by the axes, since a search without the pins may still happen to obey them.

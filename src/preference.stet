@@ -14,21 +14,21 @@ pub spec fn ranks_above(ranking: [Text], a: Text, b: Text) -> Bool {
 }
 
 // Any known value is better than a missing one.
-pub spec fn is_better_at(count: Preference, part: Part, rival: Part) -> Bool {
-  match (value_of(part, count.column), value_of(rival, count.column)) {
+pub spec fn is_better_at(preference: Preference, part: Part, rival: Part) -> Bool {
+  match (value_of(part, preference.column), value_of(rival, preference.column)) {
     (:missing, _) => false
     (_, :missing) => true
     (:number(a), :number(b)) =>
-      (count.better is :higher and a > b) or (count.better is :lower and a < b)
-    (:word(a), :word(b)) => count.better is :ranked(ranking) and ranks_above(ranking, a, b)
+      (preference.better is :higher and a > b) or (preference.better is :lower and a < b)
+    (:word(a), :word(b)) => preference.better is :ranked(ranking) and ranks_above(ranking, a, b)
     else => false
   }
 }
 
 // The part is at least as good as its rival everywhere, and better somewhere.
-pub spec fn dominates(counts: [Preference], part: Part, rival: Part) -> Bool {
-  (every count in counts { not is_better_at(count, rival, part) })
-    and (any count in counts { is_better_at(count, part, rival) })
+pub spec fn dominates(preferences: [Preference], part: Part, rival: Part) -> Bool {
+  (every preference in preferences { not is_better_at(preference, rival, part) })
+    and (any preference in preferences { is_better_at(preference, part, rival) })
 }
 
 pub fn place_in(ranking: [Text], word: Text) -> Size { ranking.find(word) else ranking.size }
@@ -50,11 +50,11 @@ pub fn Preference.favors(self, part: Part, rival: Part) -> Bool {
   @better.prefers(part.cells[@column].value, rival.cells[@column].value)
 }
 
-pub fn beats(counts: [Preference], part: Part, rival: Part) -> Bool {
-  claim result == dominates(counts, part, rival)
+pub fn beats(preferences: [Preference], part: Part, rival: Part) -> Bool {
+  claim result == dominates(preferences, part, rival)
 
-  counts.all(count => not count.favors(rival, part))
-    and counts.any(count => count.favors(part, rival))
+  preferences.all(preference => not preference.favors(rival, part))
+    and preferences.any(preference => preference.favors(part, rival))
 }
 
 pub fn parse_direction(stock: Catalog, name: Str, better: Better) -> Preference {

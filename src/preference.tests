@@ -3,15 +3,15 @@ import ./helpers { catalog_of }
 // Says whether the first row beats the second, on high load, low price and a ranking of materials.
 fn wins(part: Str, rival: Str) -> Bool {
   stock = catalog_of("Part,Load,Price,Material,Bore\na,{part}\nb,{rival}\n")
-  counts = [
+  preferences = [
     parse_direction(stock, "load", :higher),
     parse_direction(stock, "price", :lower),
     parse_ranking(stock, "material = ceramic > steel"),
   ]
-  beats(counts, stock.parts[0], stock.parts[1])
+  beats(preferences, stock.parts[0], stock.parts[1])
 }
 
-test "one better count is enough, if none is worse" {
+test "one better value is enough, if none is worse" {
   better = each("11,5,steel,1", "10,4,steel,1", "10,5,ceramic,1")
   expect wins(better, "10,5,steel,1") and not wins("10,5,steel,1", better)
 }

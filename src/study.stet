@@ -6,7 +6,8 @@ import ./verdict { Verdict, fails_only, is_outdone, is_suitable }
 // The part at this index meets every requirement, and no other part that does beats it.
 pub spec fn is_finalist(stock: Catalog, asked: Brief, index: Int) -> Bool {
   part = stock.parts.get(index) else return false
-  is_suitable(part, asked.needs) and not is_outdone(part, stock.parts, asked.needs, asked.counts)
+  is_suitable(part, asked.needs)
+    and not is_outdone(part, stock.parts, asked.needs, asked.preferences)
 }
 
 // The part at this index fails the requirement at that one, which isn't firm, and no other.
@@ -40,7 +41,7 @@ pub type Study {
 pub fn Study.new(take stock: Catalog, take asked: Brief) -> Study {
   claim identical(result.stock, old stock) and identical(result.asked, old asked)
 
-  verdicts = verdict.judge(stock.parts, asked.needs, asked.counts)
+  verdicts = verdict.judge(stock.parts, asked.needs, asked.preferences)
   Study { stock, asked, verdicts }
 }
 
@@ -57,7 +58,8 @@ pub fn Study.parts_where(self, matches: fn(Verdict) -> Bool) -> List<Size> {
   found
 }
 
-// Returns the finalists in the order that they're numbered: the best on the first count leads.
+// Returns the finalists in the order that they're numbered: the best by the first preference
+// leads.
 pub fn Study.finalists(self) -> List<Size> {
   claim every part in result { is_finalist(@stock, @asked, part) }
   claim every part in 0..@stock.parts.size {
@@ -65,8 +67,8 @@ pub fn Study.finalists(self) -> List<Size> {
   }
 
   var found = @parts_where(judged => judged is :finalist)
-  if @asked.counts.first() is some(count) {
-    found.sort_with((a, b) => count.favors(@stock.parts[a], @stock.parts[b]))
+  if @asked.preferences.first() is some(preference) {
+    found.sort_with((a, b) => preference.favors(@stock.parts[a], @stock.parts[b]))
   }
 
   found

@@ -26,9 +26,11 @@ pub spec fn is_outdone(
   part: Part,
   parts: [Part],
   needs: [Requirement],
-  counts: [Preference],
+  preferences: [Preference],
 ) -> Bool {
-  any rival in parts { is_suitable(rival, needs) and dominates(counts, rival, part) }
+  any rival in parts {
+    is_suitable(rival, needs) and dominates(preferences, rival, part)
+  }
 }
 
 // Returns the verdict on a part that fails a requirement, or none if it's suitable.
@@ -46,13 +48,13 @@ fn rejection(part: Part, needs: [Requirement]) -> Verdict? {
 }
 
 // Returns a verdict for each part.
-pub fn judge(parts: [Part], needs: [Requirement], counts: [Preference]) -> List<Verdict> {
+pub fn judge(parts: [Part], needs: [Requirement], preferences: [Preference]) -> List<Verdict> {
   claim result.size == parts.size
 
   // The finalists are exactly the suitable parts that no suitable part beats.
   claim every i, part in parts {
     (result[i] is :finalist)
-      == (is_suitable(part, needs) and not is_outdone(part, parts, needs, counts))
+      == (is_suitable(part, needs) and not is_outdone(part, parts, needs, preferences))
   }
 
   claim every i, part in parts {
@@ -88,7 +90,7 @@ pub fn judge(parts: [Part], needs: [Requirement], counts: [Preference]) -> List<
   suitable = parts.filter(part => rejection(part, needs) is none)
   parts.map(part => {
     if rejection(part, needs) is some(rejected) { return rejected }
-    if suitable.any(rival => beats(counts, rival, part)) {
+    if suitable.any(rival => beats(preferences, rival, part)) {
       Verdict.beaten
     } else {
       Verdict.finalist

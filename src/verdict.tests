@@ -9,11 +9,11 @@ fn verdicts(rows: [Row]) -> List<Verdict> {
   lines = rows.map(row => "p," + row.map(n => if n == 0 { "" } else { "{n}" }).join(","))
   stock = catalog_of("Part,Load,Price,Bore\n" + lines.join("\n"))
   needs = [requirement.parse(stock, "load>=2"), requirement.parse(stock, "bore!=3")]
-  counts = [
+  preferences = [
     preference.parse_direction(stock, "load", :higher),
     preference.parse_direction(stock, "price", :lower),
   ]
-  judge(stock.parts, needs, counts)
+  judge(stock.parts, needs, preferences)
 }
 
 fn model(row: Row, rows: [Row]) -> Verdict {

@@ -1,12 +1,13 @@
-// Draws the axes, with their headings, ticks and marks.
+// Draws the axes, with their headings, ticks, bands and crosses.
 import markup
 import unicode
 import ./arrangement { spec_heights }
+import ./bands
 import ./catalog { Attribute, Catalog, values_in }
 import ./cells { Value }
+import ./crosses
 import ./faithful
 import ./layout { axis_foot, axis_top, y_at }
-import ./marks
 import ./plot { Plot }
 import ./scale { Scale }
 import ./study { Study }
@@ -100,8 +101,8 @@ pub fn draw(facts: Study, geometry: Plot, position: Size) -> Html {
     <text class="heading" x="{x}" y="{axis_top - 50}">{heading}</text>
     <text class="note" x="{x}" y="{axis_top - 34}">{notes}</text>
     <text class="need" x="{x}" y="{axis_top - 17}">{unicode.truncate(needs, text_room.needs_length)}</text>
-    {marks.draw_bands(facts, geometry, position)}<line class="rule" x1="{x}" y1="{axis_top}" x2="{x}" y2="{axis_foot}"/>
-    {better}{slot}{marks.draw_crosses(facts, geometry, position)}{draw_ticks(x, axis_scale, axis.flipped)}</g>
+    {bands.draw(facts, geometry, position)}<line class="rule" x1="{x}" y1="{axis_top}" x2="{x}" y2="{axis_foot}"/>
+    {better}{slot}{crosses.draw(facts, geometry, position)}{draw_ticks(x, axis_scale, axis.flipped)}</g>
 
     """
 }

@@ -23,8 +23,8 @@ test "an exact heading comes before an exact name" {
 
 test "every option can name a column by its heading, whatever is in it" {
   // The first column's heading is the start of the others'.
-  mark = any_punctuation()
-  (life, grade) = ("L{mark}5y", "L (T{mark}20)")
+  sign = any_punctuation()
+  (life, grade) = ("L{sign}5y", "L (T{sign}20)")
   stock = catalog_of("Part,L,{life},{grade}\na,1,2,x\n")
   gap = each("", " ")
   asked = brief.parse(stock, Request {

@@ -1,7 +1,7 @@
 // The key under the title, which also counts the parts of each kind.
 import markup
+import ./crosses
 import ./layout { Pixels, Section, margin }
-import ./marks
 import ./study { Study }
 import ./text_room
 
@@ -46,7 +46,7 @@ pub fn draw(facts: Study, worth_a_look: Size?) -> Section {
     failing = "where a near miss fails"
     drawn.push("""
       <rect class="band" x="{x}" y="{y - 7}" width="14" height="14" rx="3"/>{caption(x + 21, "values that pass")}
-      {marks.cross_at(x + 146, Pixels(y))}{caption(x + 156, failing)}
+      {crosses.draw_at(x + 146, Pixels(y))}{caption(x + 156, failing)}
       """)
     x += 156 + text_room.for_body(failing)
   }

@@ -1,8 +1,8 @@
 // Lists the near misses under the one requirement that each of them fails.
 import markup
 import ./cells { Value }
+import ./crosses
 import ./layout { Pixels, Section, margin }
-import ./marks
 import ./requirement { Condition }
 import ./study { Study, is_near_miss }
 import ./text_room
@@ -76,7 +76,7 @@ fn add_heading(edit section: Section, text: Str) {
   section.height += 6
   y = section.height + 10
   row: Html = """
-    {marks.cross_at(margin + 4, Pixels(y))}<text class="failed" x="{margin + 14}" y="{y + 4}">{text}</text>
+    {crosses.draw_at(margin + 4, Pixels(y))}<text class="failed" x="{margin + 14}" y="{y + 4}">{text}</text>
 
     """
   section.add_row(row, right: margin + 14 + text_room.for_body(text))

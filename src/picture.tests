@@ -59,7 +59,7 @@ fn number_of(element: Str, attribute: Str) -> F64 {
   between(element, " {attribute}=\"", "\"")[0].to_float() else panic("{attribute} is a number")
 }
 
-// An axis, with the y coordinates of its marks. A band runs from its top to its bottom.
+// An axis, with the y coordinates of what's on it. A band runs from its top to its bottom.
 pub data Axis {
   heading: Text,
   x: F64,

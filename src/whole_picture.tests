@@ -84,7 +84,7 @@ test "the table has the finalists and no others, numbered from the best" (seed: 
     == asked.parts().all(part => not asked.failures(part).is_empty())
 }
 
-test "the list of requirements marks the firm ones, and the key allows for them" (seed: u64) {
+test "the list of requirements says which are firm, and the key allows for them" (seed: u64) {
   asked = any_survey(seed)
   svg = chart_of(study_of(asked))
   wanted =

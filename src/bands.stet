@@ -1,4 +1,4 @@
-// Marks the buyer's requirements on the axes: what passes them, and where each near miss fails.
+// Draws a band on an axis around the values that pass its requirements.
 import markup
 import ./layout { y_at }
 import ./plot { Plot }
@@ -26,7 +26,7 @@ fn bands(passing: [Int], failing: [Int]) -> List<Band> {
   found
 }
 
-pub fn draw_bands(facts: Study, geometry: Plot, position: Size) -> List<Html> {
+pub fn draw(facts: Study, geometry: Plot, position: Size) -> List<Html> {
   needs = facts.asked.needs_for(geometry.axes[position].column)
   if needs.is_empty() { return [] }
 
@@ -44,23 +44,6 @@ pub fn draw_bands(facts: Study, geometry: Plot, position: Size) -> List<Html> {
       <rect class="band" x="{x - 7}" y="{y}" width="14" height="{y_at(band.low) - y}" rx="3"/>
 
       """)
-  }
-
-  drawn
-}
-
-pub fn cross_at(x: Int, y: layout.Pixels) -> Html {
-  "<path class=\"cross\" d=\"M{x - 3},{y - 3} l6,6 m0,-6 l-6,6\"/>\n"
-}
-
-pub fn draw_crosses(facts: Study, geometry: Plot, position: Size) -> List<Html> {
-  column = geometry.axes[position].column
-  x = geometry.xs[position]
-  var drawn = List<Html>()
-  for part, height in geometry.heights(position) {
-    if facts.verdicts[part] is :near_miss(need) and facts.asked.needs[need].column == column {
-      drawn.push(cross_at(x, y_at(height)))
-    }
   }
 
   drawn

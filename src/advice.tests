@@ -38,9 +38,9 @@ test "with no finalist, or with no preference, a near miss can still be worth a 
 }
 
 test "the advice is what easing each requirement and starting again would give" (seed: u64) {
-  asked = any_survey(seed)
-  facts = study_of(asked)
-  expect worth_a_look(facts).map(part => Int(part)) == asked.worth_a_look()
+  survey = any_survey(seed)
+  facts = study_of(survey)
+  expect worth_a_look(facts).map(part => Int(part)) == survey.worth_a_look()
 }
 
 test "a beaten part gets the first finalist that beats it, and a prospect all that it beats" {
@@ -54,21 +54,21 @@ test "a beaten part gets the first finalist that beats it, and a prospect all th
 }
 
 test "who beats whom matches a plain model" (seed: u64) {
-  asked = any_survey(seed)
-  facts = study_of(asked)
+  survey = any_survey(seed)
+  facts = study_of(survey)
   expect losses(facts).map(loss => (Int(loss.part), loss.winner + 1))
-    == asked.beaten().map(part => (part, asked.winner_over(part)))
+    == survey.beaten().map(part => (part, survey.winner_over(part)))
   expect prospects(facts).map(prospect => prospect.outdone.map(place => place + 1))
-    == asked.worth_a_look().map(part => asked.outdone_by(part))
+    == survey.worth_a_look().map(part => survey.outdone_by(part))
 }
 
 test "the surveys have near misses of every kind that are worth a look, and that aren't" {
   all = List.filled_by(1000, seed => Survey(u64(seed)))
   (sign, is_worth) = (each("≥ ", "> ", "≤ ", "< ", " to ", " or ", "not "), each(true, false))
-  expect all.count(asked => asked.near_misses().any(part => {
-    asked.near_miss(part) is some(need)
+  expect all.count(survey => survey.near_misses().any(part => {
+    survey.near_miss(part) is some(need)
       and need.wording.contains(sign)
-      and asked.rows[part][need.column] != 0
-      and asked.worth_a_look().has(part) == is_worth
+      and survey.rows[part][need.column] != 0
+      and survey.worth_a_look().has(part) == is_worth
   })) >= 10
 }

@@ -8,32 +8,32 @@ import ./survey { any_survey, name_of }
 fn spaced(numbers: [Int]) -> Text { numbers.map(number => "{number}").join(" ") }
 
 test "the two tables match a plain model, and an empty one is left out" (seed: u64) {
-  asked = any_survey(seed)
-  svg = chart_of(study_of(asked), advises: true)
-  expect picture.rows(svg, "Worth a look") == asked.worth_a_look().map(part => {
-    outdone = asked.outdone_by(part)
+  survey = any_survey(seed)
+  svg = chart_of(study_of(survey), advises: true)
+  expect picture.rows(svg, "Worth a look") == survey.worth_a_look().map(part => {
+    outdone = survey.outdone_by(part)
     [name_of(part)]
-      + List.filled_by(asked.columns.size, i => asked.columns[i].kind.cell(asked.rows[part][i]))
+      + List.filled_by(survey.columns.size, i => survey.columns[i].kind.cell(survey.rows[part][i]))
       + [
-        asked.wording(asked.failures(part)[0]),
+        survey.wording(survey.failures(part)[0]),
         if outdone.is_empty() { "none" } else { spaced(outdone) },
       ]
   })
 
   expect picture.rows(svg, "Beaten").map(row => row.join(" by "))
-    == asked.beaten().map(part => "{name_of(part)} by {asked.winner_over(part)}")
+    == survey.beaten().map(part => "{name_of(part)} by {survey.winner_over(part)}")
 
   var sections: List<Text> = ["Finalists"]
-  if not asked.worth_a_look().is_empty() { sections.push("Worth a look") }
-  if not asked.beaten().is_empty() { sections.push("Beaten") }
-  if not asked.near_misses().is_empty() { sections.push("Near misses") }
+  if not survey.worth_a_look().is_empty() { sections.push("Worth a look") }
+  if not survey.beaten().is_empty() { sections.push("Beaten") }
+  if not survey.near_misses().is_empty() { sections.push("Near misses") }
   expect texts(svg, "section") == sections
-  expect texts(svg, "miss") == asked.near_misses().map(name_of)
+  expect texts(svg, "miss") == survey.near_misses().map(name_of)
 }
 
 test "the chart and the CSV agree on every part" (seed: u64) {
-  asked = any_survey(seed)
-  facts = study_of(asked)
+  survey = any_survey(seed)
+  facts = study_of(survey)
   svg = chart_of(facts, advises: true)
   rows = csv.rows(sheet.write(facts), ',')[1..]
   expect rows.filter(row => row[1] == "finalist").map(row => "{row[2]} {row[0]}")

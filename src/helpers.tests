@@ -16,7 +16,9 @@ pub fn studied(csv: Str, request: Request = Request {}, own_marks: [Text] = []) 
   Study(stock, brief.parse(stock, request))
 }
 
-pub fn study_of(asked: Survey) -> Study { studied(asked.csv(), asked.request(), asked.own_marks) }
+pub fn study_of(survey: Survey) -> Study {
+  studied(survey.csv(), survey.request(), survey.own_marks)
+}
 
 pub fn chart_of(facts: Study, advises: Bool = false, better_up: Bool = false) -> Text {
   chart.draw("Parts", facts, Plot(facts.stock, facts.asked, better_up), advises)

@@ -38,15 +38,15 @@ fn repeated(option: Str, values: [Text]) -> Text {
   values.map(value => " --{option} '{value}'").join("")
 }
 
-pub fn run_survey(asked: Survey, flags: Str = "") -> CommandResult {
-  request = asked.request()
+pub fn run_survey(survey: Survey, flags: Str = "") -> CommandResult {
+  request = survey.request()
   options = repeated("rank", request.rank)
     + repeated("need", request.need)
     + repeated("must", request.must)
     + repeated("low", request.low)
     + repeated("high", request.high)
-    + repeated("missing", asked.own_marks)
-  run_command("{flags}{options}".trim(), input: asked.csv())
+    + repeated("missing", survey.own_marks)
+  run_command("{flags}{options}".trim(), input: survey.csv())
 }
 
 pub const gave_way =

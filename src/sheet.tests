@@ -17,19 +17,19 @@ fn Survey.line(self, part: Int, verdict: Str) -> Text {
 }
 
 test "the whole table matches a plain model" (seed: u64) {
-  asked = any_survey(seed)
-  advised = asked.worth_a_look()
-  unsuitable = asked.parts()
-    .filter(part => not asked.failures(part).is_empty() and asked.near_miss(part) is none)
-  lines = asked.finalists().map(part => asked.line(part, "finalist"))
-    + asked.beaten().map(part => asked.line(part, "beaten"))
-    + advised.map(part => asked.line(part, "worth a look"))
-    + asked.near_misses()
+  survey = any_survey(seed)
+  advised = survey.worth_a_look()
+  unsuitable = survey.parts()
+    .filter(part => not survey.failures(part).is_empty() and survey.near_miss(part) is none)
+  lines = survey.finalists().map(part => survey.line(part, "finalist"))
+    + survey.beaten().map(part => survey.line(part, "beaten"))
+    + advised.map(part => survey.line(part, "worth a look"))
+    + survey.near_misses()
       .filter(part => not advised.has(part))
-      .map(part => asked.line(part, "near miss"))
-    + unsuitable.map(part => asked.line(part, "unsuitable"))
-  attributes = asked.columns.map(column => column.heading()).join(",")
-  expect write(study_of(asked))
+      .map(part => survey.line(part, "near miss"))
+    + unsuitable.map(part => survey.line(part, "unsuitable"))
+  attributes = survey.columns.map(column => column.heading()).join(",")
+  expect write(study_of(survey))
     == "Part,Verdict,Number,Fails,Beaten by,Beats,{attributes}\n{lines.join("")}"
 }
 

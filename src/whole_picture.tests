@@ -5,8 +5,8 @@ import ./picture { between, texts }
 import ./survey { Need, Survey, any_survey, name_of }
 
 // Tries the chart both with --better-up and without it.
-fn drawn_either_way(asked: Survey) -> Text {
-  chart_of(study_of(asked), better_up: each(false, true))
+fn drawn_either_way(survey: Survey) -> Text {
+  chart_of(study_of(survey), better_up: each(false, true))
 }
 
 fn Survey.failing_value(self, part: Int, need: Need) -> Text {
@@ -27,9 +27,9 @@ fn Survey.line(self, part: Int) -> (Text, Text) {
 }
 
 test "each part is one line, in the style that the rules call for" (seed: u64) {
-  asked = any_survey(seed)
-  svg = drawn_either_way(asked)
-  wanted = asked.parts().map(part => asked.line(part))
+  survey = any_survey(seed)
+  svg = drawn_either_way(survey)
+  wanted = survey.parts().map(part => survey.line(part))
   shown = picture.lines(svg).map(line => (line.class, line.title))
   expect shown.sorted() == wanted.sorted()
 
@@ -44,11 +44,11 @@ test "each part is one line, in the style that the rules call for" (seed: u64) {
 }
 
 test "advice makes the lines that are worth a look stand out, and the key counts them" (seed: u64) {
-  asked = any_survey(seed)
-  (plain, svg) = (chart_of(study_of(asked)), chart_of(study_of(asked), advises: true))
-  advised = asked.worth_a_look()
-  wanted = asked.parts().map(part => {
-    (class, title) = asked.line(part)
+  survey = any_survey(seed)
+  (plain, svg) = (chart_of(study_of(survey)), chart_of(study_of(survey), advises: true))
+  advised = survey.worth_a_look()
+  wanted = survey.parts().map(part => {
+    (class, title) = survey.line(part)
     (if advised.has(part) { "near-miss worth-a-look" } else { class }, title)
   })
 
@@ -59,7 +59,7 @@ test "advice makes the lines that are worth a look stand out, and the key counts
   expect lines
     .map(line => (line.class.starts_with("finalist"), line.class.ends_with("look")))
     .is_sorted()
-  for part in asked.parts() {
+  for part in survey.parts() {
     expect line_of(lines, part).ys == line_of(picture.lines(plain), part).ys
   }
 
@@ -71,28 +71,28 @@ test "advice makes the lines that are worth a look stand out, and the key counts
 }
 
 test "the table has the finalists and no others, numbered from the best" (seed: u64) {
-  asked = any_survey(seed)
-  best = asked.finalists()
-  table_rows = between(drawn_either_way(asked), ">Finalists</text>", ">Near misses</text>")[0]
+  survey = any_survey(seed)
+  best = survey.finalists()
+  table_rows = between(drawn_either_way(survey), ">Finalists</text>", ">Near misses</text>")[0]
   expect texts(table_rows, "name") == best.map(name_of)
   expect texts(table_rows, "number") == List.filled_by(best.size, place => "{place + 1}")
   expect texts(table_rows, "cell") == best.flat_map(part => {
-    List.filled_by(asked.columns.size, i => asked.columns[i].kind.cell(asked.rows[part][i]))
+    List.filled_by(survey.columns.size, i => survey.columns[i].kind.cell(survey.rows[part][i]))
   })
 
   expect texts(table_rows, "remark").has("No part meets every requirement.")
-    == asked.parts().all(part => not asked.failures(part).is_empty())
+    == survey.parts().all(part => not survey.failures(part).is_empty())
 }
 
 test "the list of requirements says which are firm, and the key allows for them" (seed: u64) {
-  asked = any_survey(seed)
-  svg = chart_of(study_of(asked))
-  wanted =
-    asked.firm_first().map(need => asked.wording(need) + if need.is_firm { " (firm)" } else { "" })
+  survey = any_survey(seed)
+  svg = chart_of(study_of(survey))
+  wanted = survey.firm_first()
+    .map(need => survey.wording(need) + if need.is_firm { " (firm)" } else { "" })
   expect texts(svg, "remark").filter(remark => remark.starts_with("Required"))
     == if wanted.is_empty() { [] } else { ["Required: {wanted.join(" · ")}"] }
   expect texts(svg, "key")[3].cut(' ').1
-    == if asked.needs.any(need => need.is_firm) { "unsuitable" } else { "failing two or more" }
+    == if survey.needs.any(need => need.is_firm) { "unsuitable" } else { "failing two or more" }
 }
 
 // A heading in the list of near misses, with the name and the value of each part under it.
@@ -109,31 +109,31 @@ fn near_misses_in(svg: Str) -> List<Misses> {
 }
 
 test "each near miss is listed once, under the requirement that it fails" (seed: u64) {
-  asked = any_survey(seed)
-  wanted = asked.needs.map(need => Misses {
-    heading: "Fails {asked.wording(need)}",
-    parts: asked.parts()
-      .filter(part => asked.near_miss(part) == need)
-      .map(part => (name_of(part), asked.failing_value(part, need)))
+  survey = any_survey(seed)
+  wanted = survey.needs.map(need => Misses {
+    heading: "Fails {survey.wording(need)}",
+    parts: survey.parts()
+      .filter(part => survey.near_miss(part) == need)
+      .map(part => (name_of(part), survey.failing_value(part, need)))
       .sorted(),
   })
 
-  expect near_misses_in(drawn_either_way(asked))
+  expect near_misses_in(drawn_either_way(survey))
     == wanted.filter(group => not group.parts.is_empty())
 }
 
 test "the near misses of a limit are listed closest first, and those with no value last" (
   seed: u64,
 ) {
-  asked = any_survey(seed)
-  listed = texts(chart_of(study_of(asked)), "miss")
-  for need in asked.needs {
+  survey = any_survey(seed)
+  listed = texts(chart_of(study_of(survey)), "miss")
+  for need in survey.needs {
     if need.limits.is_empty() { continue }
-    kind = asked.columns[need.column].kind
+    kind = survey.columns[need.column].kind
     gaps = listed
-      .filter_map(name => asked.parts().find_where(part => name_of(part) == name))
-      .filter(part => asked.near_miss(part) == need)
-      .map(part => asked.rows[part][need.column])
+      .filter_map(name => survey.parts().find_where(part => name_of(part) == name))
+      .filter(part => survey.near_miss(part) == need)
+      .map(part => survey.rows[part][need.column])
       .map(level => if level == 0 {
         1e9
       } else {
@@ -156,32 +156,32 @@ fn line_of(lines: [picture.Line], part: Int) -> picture.Line {
 fn is_near(y: F64, wanted: F64) -> Bool { (y - wanted).abs() <= 0.00051 }
 
 test "each column is one axis, and each line meets it at the part's value" (seed: u64) {
-  asked = any_survey(seed)
-  svg = drawn_either_way(asked)
+  survey = any_survey(seed)
+  svg = drawn_either_way(survey)
   (axes, lines) = (picture.axes(svg), picture.lines(svg))
-  expect axes.map(axis => axis.heading).sorted() == asked.columns.map(it => it.heading()).sorted()
+  expect axes.map(axis => axis.heading).sorted() == survey.columns.map(it => it.heading()).sorted()
   expect axes.map(axis => axis.x).is_sorted()
     and lines.all(line => line.xs == axes.map(axis => axis.x))
   for position, axis in axes {
-    (column, flipped) = (asked.column_of(axis), axis.notes.contains("flipped"))
-    expect axis.notes.contains("log") == asked.is_logarithmic(column)
-    for part, row in asked.rows {
-      expect is_near(line_of(lines, part).ys[position], asked.y(column, row[column], flipped))
+    (column, flipped) = (survey.column_of(axis), axis.notes.contains("flipped"))
+    expect axis.notes.contains("log") == survey.is_logarithmic(column)
+    for part, row in survey.rows {
+      expect is_near(line_of(lines, part).ys[position], survey.y(column, row[column], flipped))
     }
   }
 }
 
 test "the ticks and the better end agree with the lines" (seed: u64) {
-  asked = any_survey(seed)
-  for axis in picture.axes(drawn_either_way(asked)) {
-    (column, flipped) = (asked.column_of(axis), axis.notes.contains("flipped"))
-    kind = asked.columns[column].kind
+  survey = any_survey(seed)
+  for axis in picture.axes(drawn_either_way(survey)) {
+    (column, flipped) = (survey.column_of(axis), axis.notes.contains("flipped"))
+    kind = survey.columns[column].kind
     for (label, y) in axis.ticks {
       level = [1, 2, 3, 4, 5].first_where(level => kind.word(level) == label) else continue
-      expect is_near(y, asked.y(column, level, flipped))
+      expect is_near(y, survey.y(column, level, flipped))
     }
 
-    match asked.way(column) {
+    match survey.way(column) {
       none => expect axis.better == []
       some(way) =>
         expect axis.better == [if (way is :low) == flipped { "▲ better" } else { "▼ better" }]
@@ -190,34 +190,34 @@ test "the ticks and the better end agree with the lines" (seed: u64) {
 }
 
 test "an axis has its own requirements, and a slot if a value is missing" (seed: u64) {
-  asked = any_survey(seed)
-  for axis in picture.axes(chart_of(study_of(asked))) {
-    column = asked.column_of(axis)
+  survey = any_survey(seed)
+  for axis in picture.axes(chart_of(study_of(survey))) {
+    column = survey.column_of(axis)
     needs =
-      asked.firm_first().filter(need => need.column == column).map(need => need.wording).join(", ")
+      survey.firm_first().filter(need => need.column == column).map(need => need.wording).join(", ")
     if needs.char_count() <= 24 {
       expect axis.needs == needs
     } else {
       expect axis.needs.strip_suffix("…") is some(start) and needs.starts_with(start)
     }
 
-    expect axis.has_slot == asked.rows.any(row => row[column] == 0)
+    expect axis.has_slot == survey.rows.any(row => row[column] == 0)
   }
 }
 
 test "a band covers the values that pass, and a cross is where a near miss fails" (seed: u64) {
-  asked = any_survey(seed)
-  svg = drawn_either_way(asked)
+  survey = any_survey(seed)
+  svg = drawn_either_way(survey)
   lines = picture.lines(svg)
   for position, axis in picture.axes(svg) {
-    column = asked.column_of(axis)
-    needs = asked.needs.filter(need => need.column == column)
+    column = survey.column_of(axis)
+    needs = survey.needs.filter(need => need.column == column)
     var crosses = List<F64>()
-    for part, row in asked.rows {
+    for part, row in survey.rows {
       y = line_of(lines, part).ys[position]
       passes = not needs.is_empty() and needs.all(need => need.passing.has(row[column]))
       expect axis.bands.any(((top, bottom)) => top <= y <= bottom) == passes
-      if asked.near_miss(part) is some(need) and need.column == column { crosses.push(y) }
+      if survey.near_miss(part) is some(need) and need.column == column { crosses.push(y) }
     }
 
     expect axis.crosses.size == crosses.size
@@ -226,11 +226,11 @@ test "a band covers the values that pass, and a cross is where a near miss fails
 }
 
 test "each finalist's label leads to its own line, with its number and color" (seed: u64) {
-  asked = any_survey(seed)
-  svg = drawn_either_way(asked)
+  survey = any_survey(seed)
+  svg = drawn_either_way(survey)
   labels = picture.labels(svg)
-  expect labels.size == asked.finalists().size
-  for place, part in asked.finalists() {
+  expect labels.size == survey.finalists().size
+  for place, part in survey.finalists() {
     line = line_of(picture.lines(svg), part)
     expect labels.has(picture.Label {
       name: name_of(part),
@@ -242,30 +242,33 @@ test "each finalist's label leads to its own line, with its number and color" (s
 }
 
 test "the lines cross no more than in the catalog's order, which stays if they tie" (seed: u64) {
-  asked = any_survey(seed)
-  svg = chart_of(study_of(asked))
-  (shown, unchanged) = (picture.crossings(svg), asked.crossings_in_column_order())
+  survey = any_survey(seed)
+  svg = chart_of(study_of(survey))
+  (shown, unchanged) = (picture.crossings(svg), survey.crossings_in_column_order())
   expect shown <= unchanged
   expect texts(svg, "footer")
     == ["Crossings: {shown} as drawn, and {unchanged} in the catalog's order."]
   if shown == unchanged {
     expect picture.axes(svg).map(axis => (axis.heading, axis.notes.contains("flipped")))
-      == asked.columns.map(column => (column.heading(), false))
+      == survey.columns.map(column => (column.heading(), false))
   }
 }
 
 test "no known value is nearer to a better label than one that's better" (seed: u64) {
-  asked = any_survey(seed)
-  svg = drawn_either_way(asked)
+  survey = any_survey(seed)
+  svg = drawn_either_way(survey)
   lines = picture.lines(svg)
   for position, axis in picture.axes(svg) {
-    column = asked.column_of(axis)
-    way = asked.way(column) else continue
-    known = asked.parts().filter(part => asked.rows[part][column] != 0)
+    column = survey.column_of(axis)
+    way = survey.way(column) else continue
+    known = survey.parts().filter(part => survey.rows[part][column] != 0)
     label_y = axis.better_ys[0]
     for part in known {
       for rival in known {
-        if way.merit(asked.rows[part][column]) <= way.merit(asked.rows[rival][column]) { continue }
+        if way.merit(survey.rows[part][column]) <= way.merit(survey.rows[rival][column]) {
+          continue
+        }
+
         (y, rival_y) = (line_of(lines, part).ys[position], line_of(lines, rival).ys[position])
         expect if label_y < 420.0 { y < rival_y } else { y > rival_y }
       }
@@ -276,43 +279,43 @@ test "no known value is nearer to a better label than one that's better" (seed: 
 test "--better-up gets the best axes with better on top, unless the catalog's order is less tangled" (
   seed: u64,
 ) {
-  asked = Survey(seed)
-  svg = chart_of(study_of(asked), better_up: true)
-  (shown, unchanged) = (picture.crossings(svg), asked.crossings_in_column_order())
+  survey = Survey(seed)
+  svg = chart_of(study_of(survey), better_up: true)
+  (shown, unchanged) = (picture.crossings(svg), survey.crossings_in_column_order())
   expect shown <= unchanged
   expect texts(svg, "footer")
     == ["Crossings: {shown} as drawn, and {unchanged} in the catalog's order."]
 
-  (fewest, wanted) = asked.best_with_better_up()
+  (fewest, wanted) = survey.best_with_better_up()
   if fewest > unchanged {
-    expect svg == chart_of(study_of(asked))
+    expect svg == chart_of(study_of(survey))
   } else {
-    expect picture.axes(svg).map(axis => (asked.column_of(axis), axis.notes.contains("flipped")))
+    expect picture.axes(svg).map(axis => (survey.column_of(axis), axis.notes.contains("flipped")))
       == wanted
-    expect texts(svg, "better halo") == List.filled(asked.wishes.size, "▲ better")
+    expect texts(svg, "better halo") == List.filled(survey.wishes.size, "▲ better")
   }
 }
 
 test "the surveys ask about every kind of thing, and have every kind of answer" {
   all = List.filled_by(200, seed => Survey(u64(seed)))
   for sign in ["≥ ", "> ", "≤ ", "< ", " to ", " or ", " and not "] {
-    expect all.count(asked => asked.parts().any(part => {
-      asked.near_miss(part) is some(need) and need.wording.contains(sign)
+    expect all.count(survey => survey.parts().any(part => {
+      survey.near_miss(part) is some(need) and need.wording.contains(sign)
     })) >= 10
   }
 
   with_firm = List.filled_by(200, seed => Survey(u64(seed), has_firm: true))
   expect with_firm.count(
-    asked => asked.parts().any(part => asked.failures(part) is [need] and need.is_firm)
+    survey => survey.parts().any(part => survey.failures(part) is [need] and need.is_firm)
   ) >= 20
 
-  contested = all.filter(asked => asked.parts().any(part => asked.line(part).0 == "beaten"))
-  expect contested.count(asked => asked.wishes.any(wish => wish.way is :high)) >= 20
-  expect contested.count(asked => asked.wishes.any(wish => wish.way is :low)) >= 20
-  expect contested.count(asked => asked.wishes.any(wish => wish.way is :rank(_))) >= 20
-  expect all.count(asked => asked.is_logarithmic(0)) >= 20
+  contested = all.filter(survey => survey.parts().any(part => survey.line(part).0 == "beaten"))
+  expect contested.count(survey => survey.wishes.any(wish => wish.way is :high)) >= 20
+  expect contested.count(survey => survey.wishes.any(wish => wish.way is :low)) >= 20
+  expect contested.count(survey => survey.wishes.any(wish => wish.way is :rank(_))) >= 20
+  expect all.count(survey => survey.is_logarithmic(0)) >= 20
 
   // --better-up sometimes has to give way, and sometimes only just holds.
-  spare = all.map(asked => asked.crossings_in_column_order() - asked.best_with_better_up().0)
+  spare = all.map(survey => survey.crossings_in_column_order() - survey.best_with_better_up().0)
   expect [-1, 0, 1].all(sign => spare.count(count => count.sign() == sign) >= 10)
 }

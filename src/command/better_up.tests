@@ -105,12 +105,12 @@ test "--better-up gives way, with a warning, if it needs more crossings than the
     with scenarios {
   with_tool(() => {
     write_file("in.csv", "Part,Load,Price\na,10,10\nb,20,20\nc,30,30\n")
-    asked = "in.csv --high load --low price"
-    run = run_command("{asked} --better-up")
-    expect run == CommandResult { stdout: run_command(asked).stdout, stderr: gave_way }
+    arguments = "in.csv --high load --low price"
+    run = run_command("{arguments} --better-up")
+    expect run == CommandResult { stdout: run_command(arguments).stdout, stderr: gave_way }
     expect arrangement_in(run.stdout) == ("Load, Price", footer(0, 0))
     expect texts(run.stdout, "better halo") == ["▲ better", "▼ better"]
-    expect run_command("{asked} --better-up --csv") == run_command("{asked} --csv")
+    expect run_command("{arguments} --better-up --csv") == run_command("{arguments} --csv")
   })
 }
 
@@ -145,11 +145,11 @@ fn verdicts_in(svg: Str) -> (Text, List<(Text, Text)>) {
 
 test "--better-up changes no verdict or number, and warns just when it gives way" (seed: u64)
     with scenarios {
-  asked = Survey(seed, has_firm: true)
+  survey = Survey(seed, has_firm: true)
   with_tool(() => {
-    (plain, run) = (run_survey(asked, "--advise"), run_survey(asked, "--advise --better-up"))
+    (plain, run) = (run_survey(survey, "--advise"), run_survey(survey, "--advise --better-up"))
     expect run.exit_code == 0 and verdicts_in(run.stdout) == verdicts_in(plain.stdout)
-    is_clash = asked.best_with_better_up().0 > asked.crossings_in_column_order()
+    is_clash = survey.best_with_better_up().0 > survey.crossings_in_column_order()
     expect run.stderr == plain.stderr + if is_clash { gave_way } else { "" }
     expect texts(run.stdout, "better halo").has("▼ better") == is_clash
   })

@@ -140,10 +140,10 @@ test "the CSV has a firm requirement once and first, and quotes only what it mus
 
 test "the CSV is saved, warned of and refused as the chart is" with scenarios {
   with_tool(() => {
-    asked = "in.csv --need material!=plastc --csv"
-    expect run_command("{asked} -o out.csv")
+    arguments = "in.csv --need material!=plastc --csv"
+    expect run_command("{arguments} -o out.csv")
       == CommandResult { stderr: "axes: warning: no part has \"plastc\" as its Material\n" }
-    expect read_file("out.csv") == run_command(asked).stdout
+    expect read_file("out.csv") == run_command(arguments).stdout
     expect run_command("in.csv --csv -o in.csv") == refused("--out would overwrite the catalog")
     expect read_file("in.csv") == bearings
     expect run_command("--must load>=heavy --csv", input: "Part,Load\na,4\n")

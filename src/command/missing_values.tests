@@ -25,8 +25,8 @@ const exported = """
 test "a material of NULL, NaN, TBD or Unknown doesn't pass as not plastic" with scenarios {
   with_tool(() => {
     write_file("in.csv", exported)
-    asked = "in.csv --need material!=plastic --low price"
-    expect styles(saved_chart(asked)) == [
+    arguments = "in.csv --need material!=plastic --low price"
+    expect styles(saved_chart(arguments)) == [
       "near-miss: toy fails Material not plastic, with plastic",
       "near-miss: dump fails Material not plastic, with no value",
       "near-miss: frame fails Material not plastic, with no value",
@@ -43,8 +43,8 @@ test "a NaN or a TBD among numbers leaves them numbers" with scenarios {
       "in.csv",
       "Part,Load (kN),Bore (mm),Price\na,15,20.0,1\nb,15,25,5\nc,15,tbd,2\nd,nan,25,3\n",
     )
-    asked = "in.csv --need load>=12 --need bore!=20 --low price"
-    expect styles(saved_chart(asked)) == [
+    arguments = "in.csv --need load>=12 --need bore!=20 --low price"
+    expect styles(saved_chart(arguments)) == [
       "near-miss: a fails Bore not 20 mm, with 20.0 mm",
       "near-miss: c fails Bore not 20 mm, with no value",
       "near-miss: d fails Load ≥ 12 kN, with no value",
@@ -66,9 +66,9 @@ test "NA, none and unknown alloy are words, and a name or a heading is never a m
         d,NK,2RS,plastic,3
         """,
     )
-    asked = "in.csv --need series=NA --need seal=none --need unknown!=plastic --low price"
-    expect texts(saved_chart(asked), "heading").has("Unknown")
-    expect styles(saved_chart(asked)) == [
+    arguments = "in.csv --need series=NA --need seal=none --need unknown!=plastic --low price"
+    expect texts(saved_chart(arguments), "heading").has("Unknown")
+    expect styles(saved_chart(arguments)) == [
       "unsuitable: d",
       "near-miss: c fails Series NA, with NK",
       "beaten: NULL",
@@ -85,22 +85,23 @@ test "a catalog's own marks can be named" with scenarios {
       "in.csv",
       "Part,Load (kN),Price (EUR)\na,15,9.50\nb,20,POA\nc,15, On Request \nd,poa,4\n",
     )
-    asked = "in.csv --missing POA --missing 'on request' --need load>=12 --high load --low price"
-    expect styles(saved_chart(asked)) == [
+    arguments =
+      "in.csv --missing POA --missing 'on request' --need load>=12 --high load --low price"
+    expect styles(saved_chart(arguments)) == [
       "near-miss: d fails Load ≥ 12 kN, with no value",
       "beaten: c",
       "finalist color0: b",
       "finalist color1: a",
     ]
-    expect texts(saved_chart(asked), "cell") == ["20", "no value", "15", "9.50"]
+    expect texts(saved_chart(arguments), "cell") == ["20", "no value", "15", "9.50"]
   })
 }
 
 test "a named mark goes by its spelling, even if it's a number" with scenarios {
   with_tool(() => {
     write_file("in.csv", "Part,Price\na,0\nb,0.00\nc,4\n")
-    asked = "in.csv --missing 0 --need price<=10 --low price"
-    expect styles(saved_chart(asked))
+    arguments = "in.csv --missing 0 --need price<=10 --low price"
+    expect styles(saved_chart(arguments))
       == ["near-miss: a fails Price ≤ 10, with no value", "beaten: c", "finalist color0: b"]
     expect texts(run_command("in.csv --missing 0 --need price=0").stdout, "name") == ["b"]
   })
@@ -146,19 +147,19 @@ test "an option that names a mark acts as it does for n/a" with scenarios {
   mark = each("n/a", "NULL", "NaN", "TBD", "unknown", "POA")
   with_tool(() => {
     write_file("in.csv", "Part,Load,Material\na,1,steel\nb,{mark},{mark}\nc,POA,POA\n")
-    asked = "in.csv --missing POA"
+    arguments = "in.csv --missing POA"
     for (option, finalists) in [
       ("--need material={mark}", ""),
       ("--need material!={mark}", "a"),
       ("--rank material={mark}>steel", "a"),
     ] {
-      run = run_command("{asked} {option}")
+      run = run_command("{arguments} {option}")
       expect run.stderr == "axes: warning: no part has \"{mark}\" as its Material\n"
       expect run.exit_code == 0 and texts(run.stdout, "name").join(" ") == finalists
     }
 
     for operator in ["=", "!=", ">="] {
-      expect run_command("{asked} --need load{operator}{mark}")
+      expect run_command("{arguments} --need load{operator}{mark}")
         == refused("--need 'load{operator}{mark}': \"{mark}\" isn't a number")
     }
   })
@@ -166,10 +167,10 @@ test "an option that names a mark acts as it does for n/a" with scenarios {
 
 test "however the gaps are marked, the answer is the one for blank cells" (seed: u64)
     with scenarios {
-  asked = any_survey(seed)
+  survey = any_survey(seed)
   with_tool(() => {
-    blank = run_survey(Survey { ..asked, gaps: [""], own_marks: [] })
-    unused = asked.unused_marks().map(mark => "axes: warning: no cell is \"{mark}\"\n").join("")
-    expect run_survey(asked) == CommandResult { ..blank, stderr: unused + blank.stderr }
+    blank = run_survey(Survey { ..survey, gaps: [""], own_marks: [] })
+    unused = survey.unused_marks().map(mark => "axes: warning: no cell is \"{mark}\"\n").join("")
+    expect run_survey(survey) == CommandResult { ..blank, stderr: unused + blank.stderr }
   })
 }

@@ -21,11 +21,11 @@ test "each part's line shows its verdict" with scenarios {
 }
 
 test "every option counts, however often it's repeated" (seed: u64) with scenarios {
-  asked = any_survey(seed)
+  survey = any_survey(seed)
   with_tool(() => {
-    run = run_survey(asked)
+    run = run_survey(survey)
     expect run.exit_code == 0
-    expect texts(run.stdout, "name") == asked.finalists().map(name_of)
+    expect texts(run.stdout, "name") == survey.finalists().map(name_of)
   })
 }
 

@@ -157,6 +157,3 @@ pub fn losses(facts: Study) -> List<Loss> {
     Loss { part, winner }
   })
 }
-
-// Returns the numbers of the finalists at these places, as in "1 2".
-pub fn numbers(places: [Size]) -> Text { places.map(place => "{place + 1}").join(" ") }

@@ -1,15 +1,15 @@
 // The tables that --advise adds: the near misses that are worth a look, and the beaten parts.
 import ./advice { Loss, Prospect }
+import ./badges
 import ./layout { Section }
 import ./study { Study }
 import ./tables { Column }
 
 fn prospect_row(facts: Study, prospect: Prospect) -> List<Text> {
-  part = facts.stock.parts[prospect.part]
   :near_miss(need) = facts.verdicts[prospect.part] else panic("a prospect is a near miss")
   failed = facts.asked.needs[need].describe(facts.stock)
-  outdone = if prospect.outdone.is_empty() { "none" } else { advice.numbers(prospect.outdone) }
-  [part.name] + part.cells.map(cell => cell.label()) + [failed, outdone]
+  outdone = if prospect.outdone.is_empty() { "none" } else { badges.numbers(prospect.outdone) }
+  tables.part_cells(facts.stock.parts[prospect.part]) + [failed, outdone]
 }
 
 fn draw_prospects(facts: Study, prospects: [Prospect]) -> Section {
@@ -18,13 +18,14 @@ fn draw_prospects(facts: Study, prospects: [Prospect]) -> Section {
     "Each would be a finalist, were the requirement that it fails eased just enough to let it in. The numbers are the finalists that it beats outright."
   )
   section.height += 6
-  headings =
-    ["Part"] + facts.stock.attributes.map(attribute => attribute.heading) + ["Fails", "Beats"]
-  columns =
-    tables.part_columns(facts.stock, "part") + [Column { kind: :list }, Column { kind: :list }]
-  rows = [headings] + prospects.map(prospect => prospect_row(facts, prospect))
-  tables.add(edit section, columns, rows, (_, _) => "")
+  columns = tables.part_columns(facts.stock, "part")
+    + [Column { heading: "Fails", kind: :list }, Column { heading: "Beats", kind: :list }]
+  tables.add(edit section, columns, prospects.map(prospect => prospect_row(facts, prospect)))
   section
+}
+
+fn loss_row(facts: Study, loss: Loss) -> List<Text> {
+  [facts.stock.parts[loss.part].name, badges.number(loss.winner)]
 }
 
 fn draw_losses(facts: Study, losses: [Loss]) -> Section {
@@ -33,13 +34,8 @@ fn draw_losses(facts: Study, losses: [Loss]) -> Section {
     "Each meets every requirement, but the finalist with this number beats it outright."
   )
   section.height += 6
-  var rows: List<List<Text>> = [["Part", "Beaten by"]]
-  for loss in losses {
-    rows.push([facts.stock.parts[loss.part].name, advice.numbers([loss.winner])])
-  }
-
-  columns = [Column { class: "part", kind: :words }, Column { kind: :numbers }]
-  tables.add(edit section, columns, rows, (_, _) => "")
+  columns = [tables.name_column("part"), Column { heading: "Beaten by", kind: :numbers }]
+  tables.add(edit section, columns, losses.map(loss => loss_row(facts, loss)))
   section
 }
 

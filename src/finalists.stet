@@ -1,7 +1,7 @@
 // Names the finalists: beside their lines, and in a table below the chart.
 import markup
-import ./layout { Pixels, Section, margin, overhang, y_at }
-import ./lines { color_class }
+import ./badges
+import ./layout { Section, overhang, y_at }
 import ./plot { Plot }
 import ./scale
 import ./study { Study }
@@ -28,14 +28,6 @@ fn spread(heights: [Int]) -> List<Int> {
   })
 }
 
-fn badge(place: Size, x: Int, y: Pixels) -> Html {
-  """
-    <g class="{color_class(place)}"><rect class="badge" x="{x}" y="{y - 8}" width="26" height="16" rx="8"/>
-    <text class="number" x="{x + 13}" y="{y + 4}">{place + 1}</text></g>
-
-    """
-}
-
 pub fn draw_labels(facts: Study, geometry: Plot) -> List<Html> {
   proved require geometry.is_right_for(facts.stock, facts.asked)
 
@@ -53,8 +45,8 @@ pub fn draw_labels(facts: Study, geometry: Plot) -> List<Html> {
     (from, y) = (y_at(ends[place]), y_at(height))
     name = text_room.shorten(names[place], names, text_room.finalist_length)
     drawn.push("""
-      <path class="leader {color_class(place)}" d="M{x},{from} C{x + 36},{from} {x + 26},{y} {x + 62},{y}"/>
-      {badge(place, x + 62, y)}<text class="label" x="{x + 94}" y="{y + 4}">{name}</text>
+      <path class="leader {badges.color_class(place)}" d="M{x},{from} C{x + 36},{from} {x + 26},{y} {x + 62},{y}"/>
+      {badges.draw(place, x + 62, y)}<text class="label" x="{x + 94}" y="{y + 4}">{name}</text>
 
       """)
   }
@@ -62,23 +54,14 @@ pub fn draw_labels(facts: Study, geometry: Plot) -> List<Html> {
   drawn
 }
 
-// Returns the table's headings, and then a row for each finalist.
 fn table_rows(facts: Study) -> List<List<Text>> {
-  // After the headings, each row starts with the full name of the finalist that has its number.
-  claim result.size == 1 + facts.finalists().size
+  // Each row starts with the full name of the finalist that has its number.
+  claim result.size == facts.finalists().size
   claim every place, part in facts.finalists() {
-    result[1 + place].first() == facts.stock.parts[part].name
+    result[place].first() == facts.stock.parts[part].name
   }
 
-  var rows: List<List<Text>> = [
-    ["Part"] + facts.stock.attributes.map(attribute => attribute.heading),
-  ]
-  for index in facts.finalists() {
-    part = facts.stock.parts[index]
-    rows.push([part.name] + part.cells.map(cell => cell.label()))
-  }
-
-  rows
+  facts.finalists().map(part => tables.part_cells(facts.stock.parts[part]))
 }
 
 // Says what was asked for, so that the picture makes sense without its command line.
@@ -101,12 +84,12 @@ pub fn draw_table(facts: Study) -> Section {
   var section = Section.titled("Finalists")
   add_brief(edit section, facts)
   rows = table_rows(facts)
-  if rows.size == 1 {
+  if rows.is_empty() {
     section.add_remark("No part meets every requirement.")
     return section
   }
 
   columns = tables.part_columns(facts.stock, "name")
-  tables.add(edit section, columns, rows, (place, y) => badge(place, margin, Pixels(y)))
+  tables.add(edit section, columns, rows, has_badges: true)
   section
 }

@@ -1,15 +1,10 @@
 // Draws each part as a line, in a style that shows its verdict.
 import markup
+import ./badges { color_class }
 import ./layout { overhang, y_at }
 import ./plot { Plot }
 import ./study { Study, is_finalist, is_near_miss }
 import ./verdict { Verdict, is_suitable }
-
-// This many classes in style.html give a finalist its color.
-const color_count = 10
-
-// Returns the class for the finalist at this place in the list, counting from 0.
-pub fn color_class(place: Size) -> Text { "color{place % color_count}" }
 
 fn points(geometry: Plot, part: Size) -> Text {
   var corners = List<Text>()

@@ -1,5 +1,6 @@
 // The table for purchasing, as CSV: a row for each part, with its verdict and its values.
 import ./advice { is_worth_a_look, wins_over }
+import ./badges
 import ./near_misses
 import ./study { Study }
 
@@ -119,10 +120,10 @@ fn fields(facts: Study, row: Row) -> List<Text> {
   own: List<Text> = [
     part.name,
     row.standing.label(),
-    if row.standing is :finalist(place) { advice.numbers([place]) } else { "" },
+    if row.standing is :finalist(place) { badges.number(place) } else { "" },
     failed.map(need => need.describe(facts.stock)).join("; "),
-    if row.standing is :beaten(winner) { advice.numbers([winner]) } else { "" },
-    if row.standing is :worth_a_look(outdone) { advice.numbers(outdone) } else { "" },
+    if row.standing is :beaten(winner) { badges.number(winner) } else { "" },
+    if row.standing is :worth_a_look(outdone) { badges.numbers(outdone) } else { "" },
   ]
   own + part.cells.map(cell => if cell.value is :missing { "" } else { cell.text })
 }

@@ -1,38 +1,39 @@
 // Lays out the tables below the chart.
 import markup
 import unicode/wrapping
-import ./catalog { Catalog }
-import ./layout { Section, margin, row_height }
+import ./badges
+import ./catalog { Catalog, Part }
+import ./layout { Pixels, Section, margin, row_height }
 import ./text_room
 
 // Numbers line up on the right, and names and words on the left. A list wraps onto more lines.
 pub type Kind = words | numbers | list
-pub data Column { class: Text = "cell", kind: Kind }
+pub data Column { heading: Text, class: Text = "cell", kind: Kind }
 
 const max_list_width = 260.0
 
+pub fn name_column(class: Str) -> Column { Column { heading: "Part", class, kind: :words } }
+
 // Returns a column for a part's name, and then one for each of its values.
 pub fn part_columns(stock: Catalog, name_class: Str) -> List<Column> {
-  [Column { class: name_class, kind: :words }]
-    + List.filled_by(stock.attributes.size, column => Column {
-      kind: if stock.has_numbers(column) { :numbers } else { :words },
-    })
+  [name_column(name_class)] + List.filled_by(stock.attributes.size, column => Column {
+    heading: stock.attributes[column].heading,
+    kind: if stock.has_numbers(column) { :numbers } else { :words },
+  })
 }
+
+// Returns what a part has in those columns.
+pub fn part_cells(part: Part) -> List<Text> { [part.name] + part.cells.map(cell => cell.label()) }
 
 fn Column.lines(self, text: Str) -> List<Text> {
   if @kind is not :list { return [text] }
   wrapping.at_spaces(text, max_list_width, words => F64(text_room.for_body(words)))
 }
 
-// The first row has the headings. `badge` draws what goes to the left of each other row, given its
-// place from 0 and its y.
-pub fn add(
-  edit section: Section,
-  columns: [Column],
-  rows: [List<Text>],
-  badge: fn(Size, Int) -> Html,
-) {
-  cells = rows.map(row => List.filled_by(row.size, column => columns[column].lines(row[column])))
+// Adds the headings and then the rows. With `has_badges`, the rows are the finalists in order.
+pub fn add(edit section: Section, columns: [Column], rows: [List<Text>], has_badges: Bool = false) {
+  cells = [columns.map(column => column.lines(column.heading))]
+    + rows.map(row => List.filled_by(row.size, column => columns[column].lines(row[column])))
   var x = margin + 36, anchors = List<(Int, Text)>()
   for column, described in columns {
     var width = 0
@@ -54,7 +55,7 @@ pub fn add(
       )
     }
 
-    if index > 0 { drawn.push(badge(index - 1, y)) }
+    if has_badges and index > 0 { drawn.push(badges.draw(index - 1, margin, Pixels(y))) }
     for column, lines in row {
       class = if index == 0 { "column" } else { columns[column].class }
       (cell_x, anchor) = anchors[column]

@@ -17,6 +17,29 @@ import ./text_room
 const style: Html = embed "style.html"
 const advice_style: Html = embed "advice_style.html"
 
+// What --advise adds to the picture. Without it, all of these are empty.
+data Extras {
+  advised: Set<Size> = Set(),  // the near misses whose lines stand out
+  key_entries: List<legend.Entry> = [],
+  tables: List<Section> = [],
+  styles: List<Html> = [],
+}
+
+fn extras_for_advice(facts: Study) -> Extras {
+  claim every part in 0..facts.stock.parts.size {
+    result.advised.has(part) == is_worth_a_look(facts.stock, facts.asked, part)
+  }
+
+  prospects = advice.prospects(facts)
+  entry = legend.Entry { class: "near-miss worth-a-look", text: "{prospects.size} worth a look" }
+  Extras {
+    advised: advice.parts_of(prospects),
+    key_entries: [entry],
+    tables: advice_tables.draw(facts, prospects),
+    styles: [advice_style],
+  }
+}
+
 fn describe_crossings(geometry: Plot) -> Text {
   chosen = count_crossings(geometry.columns, geometry.axes)
   unchanged = count_crossings(geometry.columns, original(geometry.axes.size))
@@ -46,10 +69,9 @@ pub fn draw(title: Str, facts: Study, geometry: Plot, advises: Bool = false) -> 
   }
 
   count = geometry.axes.size
-  prospects = if advises { advice.prospects(facts) } else { [] }
-  tables = if advises { advice_tables.draw(facts, prospects) } else { [] }
-  below = stack([finalists.draw_table(facts)] + tables + [near_misses.draw(facts)])
-  key = legend.draw(facts, if advises { prospects.size } else { none })
+  extras = if advises { extras_for_advice(facts) } else { Extras {} }
+  below = stack([finalists.draw_table(facts)] + extras.tables + [near_misses.draw(facts)])
+  key = legend.draw(facts, extras.key_entries)
   title_right = margin + text_room.for_title(title)
   width = max(
     spacing.chart_width(geometry.xs[count - 1]),
@@ -57,14 +79,13 @@ pub fn draw(title: Str, facts: Study, geometry: Plot, advises: Bool = false) -> 
   )
   height = below.height + 56
   density = if finalists.is_crowded(facts) { "crowded" } else { "sparse" }
-  styles: List<Html> = if advises { [style, advice_style] } else { [style] }
   picture: Html = """
     <svg xmlns="http://www.w3.org/2000/svg" width="{width}" height="{height}" viewBox="0 0 {width} {height}" class="{density}">
     <title>{title}</title>
-    {styles}<rect class="paper" width="{width}" height="{height}"/>
+    {style}{extras.styles}<rect class="paper" width="{width}" height="{height}"/>
     <text class="title" x="{margin}" y="50">{title}</text>
     {key.rows}
-    {lines.draw(facts, geometry, advice.parts_of(prospects))}{finalists.draw_labels(facts, geometry)}
+    {lines.draw(facts, geometry, extras.advised)}{finalists.draw_labels(facts, geometry)}
     {List.filled_by(count, position => axes.draw(facts, geometry, position))}
     {below.rows}
     <text class="footer" x="{margin}" y="{height - 20}">{describe_crossings(geometry)}</text>

@@ -7,39 +7,36 @@ import ./text_room
 
 const y = 84
 
-fn counted(facts: Study, worth_a_look: Size?) -> List<(Text, Text)> {
+// A kind of line, with the words that go beside its sample.
+pub data Entry { class: Text, text: Text }
+
+fn entries(facts: Study, extra: [Entry]) -> List<Entry> {
   finalist = facts.verdicts.count(judged => judged is :finalist)
   beaten = facts.verdicts.count(judged => judged is :beaten)
   near_miss = facts.verdicts.count(judged => judged is :near_miss(_))
   unsuitable = facts.verdicts.count(judged => judged is :unsuitable)
   has_firm = facts.asked.needs.any(need => need.is_firm)
-  var kinds: List<(Text, Text)> = [
-    ("finalist color0", finalist.with_noun("finalist", "finalists")),
-    ("beaten", "{beaten} suitable but beaten"),
-    ("near-miss", near_miss.with_noun("near miss", "near misses")),
+  rest = if has_firm { "unsuitable" } else { "failing two or more" }
+  found: List<Entry> = [
+    Entry { class: "finalist color0", text: finalist.with_noun("finalist", "finalists") },
+    Entry { class: "beaten", text: "{beaten} suitable but beaten" },
+    Entry { class: "near-miss", text: near_miss.with_noun("near miss", "near misses") },
   ]
-  if worth_a_look is some(count) {
-    kinds.push(("near-miss worth-a-look", "{count} worth a look"))
-  }
-
-  kinds.push(
-    ("unsuitable", "{unsuitable} {if has_firm { "unsuitable" } else { "failing two or more" }}")
-  )
-  kinds
+  found + extra + [Entry { class: "unsuitable", text: "{unsuitable} {rest}" }]
 }
 
 fn caption(x: Int, text: Str) -> Html {
   "<text class=\"key\" x=\"{x}\" y=\"{y + 4}\">{text}</text>\n"
 }
 
-// `worth_a_look` is how many near misses are, or none if no advice was asked for.
-pub fn draw(facts: Study, worth_a_look: Size?) -> Section {
+// The extra entries go after the near misses.
+pub fn draw(facts: Study, extra: [Entry]) -> Section {
   var drawn = List<Html>(), x = margin
-  for (class, text) in counted(facts, worth_a_look) {
+  for entry in entries(facts, extra) {
     drawn.push(
-      "<line class=\"{class} sample\" x1=\"{x}\" y1=\"{y}\" x2=\"{x + 25}\" y2=\"{y}\"/>{caption(x + 32, text)}"
+      "<line class=\"{entry.class} sample\" x1=\"{x}\" y1=\"{y}\" x2=\"{x + 25}\" y2=\"{y}\"/>{caption(x + 32, entry.text)}"
     )
-    x += text_room.for_body(text) + 52
+    x += text_room.for_body(entry.text) + 52
   }
 
   if not facts.asked.needs.is_empty() {

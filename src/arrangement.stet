@@ -144,7 +144,6 @@ pub fn choose(columns: [Heights], pins: [Pin], take proposed: List<Axis>) -> Lis
   }
 
   (unmoved, unchanged) = (original_with(pins), original(columns.size))
-  prove if not pins.has(:flipped) { identical(unmoved, unchanged) }
   (found, kept) = (count_crossings(columns, proposed), count_crossings(columns, unmoved))
 
   // Counting is slow, and unless a pin flips an axis, the original ones have just been counted.

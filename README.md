@@ -228,7 +228,8 @@ for, and that each value has a place on its axis.
   back and compares it with a plain model, on made-up catalogs of up to 14 parts and five
   attributes, with every kind of column, requirement and preference. test/large.py does so for the
   names and crossings of up to 2,000 parts or 60 attributes, and src/labels.tests checks that long
-  names stay apart. The style sheet's rules are checked, but no test renders the picture.
+  names stay apart. Three whole pictures are compared byte for byte with those in src/golden. The
+  style sheet's rules are checked, but no test renders the picture.
 - That nothing in the lists and tables is printed over anything else, or leaves the picture. Also
   that each number on an axis is inside the picture, and clear of any `better` label and the next
   axis. The tests measure by the widths of Liberation Sans, which match Arial's, with no kerning.
@@ -242,3 +243,20 @@ for, and that each value has a place on its axis.
 - That `--better-up` gets the best arrangement with better at the top, and gives way with a warning
   only if that one has too many crossings. It's compared with trying every arrangement of up to five
   attributes. Also that it leaves the finalists' numbers and the tables as they are.
+
+## Working on the code
+`stet test --scripts` runs the tests, and `stet prove` proves the claims. NOTES.md has the rules that
+a change has to keep. src/main.stet takes a catalog through these steps, whose modules are in src/.
+
+| Step | Modules |
+|-|-|
+| Read the catalog | csv_rows, cells, catalog |
+| Read the options, and warn | brief, requirement, preference, column_names, warnings |
+| Judge the parts | verdict, study, advice |
+| Arrange the axes | plot, scale, search, arrangement, spacing |
+| Write the CSV or the SVG | sheet, or chart and the modules that it imports |
+
+A module's tests are beside it. Those that run the whole command are in src/main.tests and
+src/command/, with a file for each subject. The tests share src/helpers.tests, and src/picture.tests
+reads an SVG back. src/survey.tests and src/arial.tests are models, and src/faithful.stet defines
+terms for claims. Keep those three apart from the code that they check.
